@@ -1,0 +1,57 @@
+// These tests run the real main on a simulated network, disk and clock.
+import tasks
+import server/scenarios {
+  count_writes_containing, power_loss, start, write_bytes, write_bytes_until,
+}
+
+with scenarios
+
+fn with_server(scenario: fn()) {
+  scenarios.run(main, settings: ["--listen", "127.0.0.1:8090"], scenario)
+}
+
+// Sends a line on the named connection, which stays open, and returns all that comes back.
+fn send(connection: Str, line: Str) -> Text {
+  write_bytes(connection, "{line}\n", 5s).bytes().utf8_lossy()
+}
+
+// Founds a firm on a connection of the same name, and returns its key.
+fn found(name: Str) -> Text {
+  reply = send(name, "found {name}")
+  reply.words().first_where(word => word.size == 32) else panic("no key in {reply}")
+}
+
+test "a firm's name stays taken after a power failure, and its key isn't saved" {
+  with_server(() => {
+    key = found("acme")
+    power_loss()
+    start([])
+    expect send("rival", "FOUND  Acme").ends_with("No: there's already a firm of that name.\n\n")
+    expect count_writes_containing("acme") > 0
+    expect count_writes_containing(key) == 0
+  })
+}
+
+test "of those who ask for a name at once, one gets it" {
+  with_server(() => {
+    replies = simulate(only: [], () => tasks.map_index(3, i => send("player-{i}", "found acme")))
+    expect replies.count(reply => reply.contains("open for business")) == 1
+  })
+}
+
+test "one address can't found firms without end" {
+  with_server(() => {
+    for i in 0..60 { _ = found("firm-{i}") }
+    expect send("late", "found late").contains("No: too many firms")
+  })
+}
+
+test "a stranger's line that isn't a command closes the connection" {
+  with_server(() => {
+    expect send("stranger", "found").ends_with("No: write it as: found NAME\n\n")
+    reply = write_bytes("stranger", "EHLO there\nfound acme\n", 1s)
+    expect reply.bytes() == "No: that isn't a command. Type help for the list.\n\n"
+    expect reply.is_closed()
+    _ = found("acme")
+  })
+}

@@ -1,0 +1,91 @@
+// Handles one connection. Every reply ends with an empty line, and a change gets its reply only
+// once it's on disk.
+import codec
+import error
+import net
+import server/listener
+import server/rate
+import server/rules
+import ./firms { FirmName }
+import ./protocol
+import ./refusal { Refusal }
+import ./village { database }
+
+const max_line_size = 256
+const foundings = rate.Rate { name: "foundings", n: 60, per: 1h }  // For each address.
+
+const greeting = """
+  GOATS TO REMOVE GOATS
+  Start a firm with: found NAME
+
+  """
+
+pub const options: listener.Options = listener.Options {
+  idle_timeout: 1h,
+  request_read_timeout: 5m,
+  shutdown_timeout: 4s,
+  files_per_connection: 0,
+}
+
+type Session { is_over: Bool = false }
+
+pub fn handle_connection(edit connection: listener.Connection) {
+  var session = Session {}
+  connection.send("{greeting}\n")
+  while not session.is_over {
+    connection.mark_idle()
+    line = connection.read_line(max_line_size)
+    reply = session.respond(connection, line) catch e {
+      match e {
+        Refusal(reason) => {
+          // The client may be speaking another protocol, so its later lines mustn't run.
+          if reason is :unknown_command { session.is_over = true }
+          "No: {reason.explain()}\n"
+        }
+        error.Error(failure) => explain_failed_save(failure)
+      }
+    }
+
+    connection.send("{reply}\n")
+  }
+}
+
+pub fn send_goodbye(socket: net.Conn, reason: listener.EndReason) {
+  message = match reason {
+    :full => "The village is crowded. Try later."
+    :idle => "You seem to have dozed off. Goodbye."
+    :draining => "The village is closing for now. Your firm is saved."
+    :too_long => "That line is too long. Goodbye."
+    :stopped(_) | :closed | :aborted => return
+  }
+
+  _ = Net.write(socket, "{message}\n\n")
+}
+
+fn explain_failed_save(failure: error.Error) -> Text {
+  Log.line("can't save a change: {failure}")
+  if failure.had_no_effect() {
+    "No: that couldn't be saved, so it didn't happen. Try later.\n"
+  } else {
+    "Trouble: that may or may not have been saved. Look before you try again.\n"
+  }
+}
+
+fn Session.respond(edit self, connection: listener.Connection, line: [u8]) -> Text {
+  match protocol.parse(line) {
+    :blank => ""
+    :help => protocol.help()
+    :quit => {
+      @is_over = true
+      "Mind the gate on your way out.\n"
+    }
+    :found(name) => found(connection, name)
+  }
+}
+
+fn found(connection: listener.Connection, name: FirmName) -> Text {
+  if not rate.spend(foundings, "{connection.source()}", 1) { fail Refusal.founding_too_fast }
+  key = codec.hex(Random.bytes(16))
+  database.change(rules.no_caller(), (village, _) => village.found_firm(name, firms.hash_key(key)))
+  "{name} is open for business. Its key is {key}\n"
+}
