@@ -1,0 +1,37 @@
+// A goat, and how much it likes another.
+import ./firms { FirmName }
+
+pub type Charm = beard | bell | bleat | curls | hat | horns | musk | spots
+
+// The charms that a goat admires, starting with the one it admires most.
+pub type Tastes = List<Charm> where it.size <= 3
+
+// Ids count up, so the goat with the higher one is the younger.
+pub type GoatId = Int
+
+// The parish's goats are the ones that householders hire, and the dealer's are for sale.
+pub type Owner = firm(FirmName) | parish | dealer
+
+pub data Goat { id: GoatId, name: Text, owner: Owner, charms: List<Charm>, tastes: Tastes }
+
+pub type Hearts = Int where 0 <= it <= 6
+
+// Three hearts if `other` has this goat's first taste, two for its second, and one for its third.
+pub fn Goat.hearts_for(self, other: Goat) -> Hearts {
+  // A goat is indifferent to exactly those that have nothing it admires.
+  claim (result == 0) == every charm in @tastes { not other.charms.has(charm) }
+
+  @hearts_at(0, other) + @hearts_at(1, other) + @hearts_at(2, other)
+}
+
+fn Goat.hearts_at(self, rank: Size, other: Goat) -> Int {
+  if rank < @tastes.size and other.charms.has(@tastes[rank]) { 3 - rank } else { 0 }
+}
+
+// Whether this goat would rather follow `one` than `other`. A tie goes to the younger, so that no
+// goat is ever beyond being outcharmed.
+pub fn Goat.prefers(self, one: Goat, other: Goat) -> Bool {
+  one_hearts = @hearts_for(one)
+  other_hearts = @hearts_for(other)
+  one_hearts > other_hearts or (one_hearts == other_hearts and one.id > other.id)
+}

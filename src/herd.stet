@@ -1,0 +1,57 @@
+// Who follows whom. A herd is the goats that can see one another, and each is known here by its
+// position in the list.
+import ./goats { Goat }
+
+// Returns the goat that the one at `at` follows, or none if it admires nobody in sight.
+pub fn favorite(herd: [Goat], at: Size) -> Size? {
+  require at < herd.size
+
+  // It follows another goat that it admires, and there's none in sight that it likes better.
+  claim if result is some(leader) {
+    leader < herd.size and leader != at and herd[at].hearts_for(herd[leader]) > 0
+  }
+
+  claim every other in 0..herd.size {
+    if other != at and herd[at].hearts_for(herd[other]) > 0 {
+      result is some(leader) and not herd[at].prefers(herd[other], herd[leader])
+    }
+  }
+
+  goat = herd[at]
+  var best: Size? = none
+  for candidate in 0..herd.size {
+    invariant if best is some(leader) {
+      leader < candidate and leader != at and goat.hearts_for(herd[leader]) > 0
+    }
+
+    invariant every other in 0..candidate {
+      if other != at and goat.hearts_for(herd[other]) > 0 {
+        best is some(leader) and not goat.prefers(herd[other], herd[leader])
+      }
+    }
+
+    if candidate == at or goat.hearts_for(herd[candidate]) == 0 { continue }
+    if best is some(leader) and not goat.prefers(herd[candidate], herd[leader]) { continue }
+    best = candidate
+  }
+
+  best
+}
+
+// Returns the goat at `at`, the one that it follows, the one that that one follows, and so on. It
+// ends at a goat that follows nobody, or just before it would repeat one.
+pub fn trail(herd: [Goat], at: Size) -> List<Size> {
+  var seen: List<Size> = [at], last = at
+  while favorite(herd, last) is some(next) and not seen.has(next) {
+    seen.push(next)
+    last = next
+  }
+
+  seen
+}
+
+// A goat is settled if it's in a circle of admirers. One that merely trails after a circle isn't.
+pub fn is_settled(herd: [Goat], at: Size) -> Bool {
+  last = trail(herd, at).last() else panic("a trail has its first goat")
+  favorite(herd, last) == at
+}
