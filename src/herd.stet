@@ -1,6 +1,8 @@
 // Who follows whom. A herd is the goats that can see one another, and each is known here by its
 // position in the list.
-import ./goats { Goat }
+part proofs/herd
+
+import ./goats { Goat, Owner }
 
 // Returns the goat that the one at `at` follows, or none if it admires nobody in sight.
 pub fn favorite(herd: [Goat], at: Size) -> Size? {
@@ -54,4 +56,50 @@ pub fn trail(herd: [Goat], at: Size) -> List<Size> {
 pub fn is_settled(herd: [Goat], at: Size) -> Bool {
   last = trail(herd, at).last() else panic("a trail has its first goat")
   favorite(herd, last) == at
+}
+
+// ## Opening the gate
+
+// Whether a goat goes through the gate once those in `gone` have. One that follows another goes
+// after it. One that follows nobody comes only to its owner's call.
+pub spec fn goes_after(herd: [Goat], at: Size, caller: Owner, gone: [Size]) -> Bool {
+  require at < herd.size
+
+  if favorite(herd, at) is some(leader) { gone.has(leader) } else { herd[at].owner == caller }
+}
+
+// Each goat is in the line once, and has its reason to go among those ahead of it.
+pub spec fn is_orderly(herd: [Goat], caller: Owner, line: [Size]) -> Bool {
+  every place, at in line {
+    at < herd.size and not line[..place].has(at) and goes_after(herd, at, caller, line[..place])
+  }
+}
+
+// Returns the goats that leave when `caller` opens the gate, in the order that they go through it.
+pub fn procession(herd: [Goat], caller: Owner) -> List<Size> {
+  claim is_orderly(herd, caller, result)
+  claim every at in 0..herd.size { result.has(at) == goes_after(herd, at, caller, result) }
+
+  var line = List<Size>()
+  while next_to_go(herd, caller, line) is some(at) {
+    invariant is_orderly(herd, caller, line)
+
+    line.push(at)
+  }
+
+  line
+}
+
+fn next_to_go(herd: [Goat], caller: Owner, gone: [Size]) -> Size? {
+  for at in 0..herd.size {
+    if gone.has(at) { continue }
+    goes = match favorite(herd, at) {
+      some(leader) => gone.has(leader)
+      none => herd[at].owner == caller
+    }
+
+    if goes { return at }
+  }
+
+  none
 }

@@ -1,4 +1,4 @@
-import ./samples { goat, sweethearts }
+import ./samples { acme, goat, rival, sweethearts }
 
 fn favorites(herd: [Goat]) -> List<Size?> { List.filled_by(herd.size, at => favorite(herd, at)) }
 
@@ -25,4 +25,25 @@ test "a circle is settled, and a goat that trails after it isn't" {
 test "a goat that's liked better breaks a circle, and may make a new one" {
   expect settled(sweethearts() + [goat(3, [:hat], [:musk])]) == [false, false, false]
   expect settled(sweethearts() + [goat(3, [:hat], [:bell])]) == [false, true, true]
+}
+
+test "a charming goat leads a whole circle out, with those that trail after it" {
+  herd = [goat(0, [], [:beard])] + sweethearts() + [goat(3, [:hat], [:musk], acme)]
+  expect procession(herd, acme) == [3, 1, 0, 2]
+  expect procession(herd, rival) == []
+}
+
+test "a goat that's following another ignores its owner's call" {
+  expect procession(sweethearts() + [goat(3, [:spots], [:bell], acme)], acme) == []
+}
+
+test "a smitten charmer can be led out by a goat that it likes better still" {
+  charmer = goat(3, [:hat], [:curls, :bell], acme)
+  expect procession(sweethearts() + [charmer], acme) == []
+  expect procession(sweethearts() + [charmer, goat(4, [:curls], [], acme)], acme) == [3, 2, 0, 1]
+}
+
+test "a rival's goat can be lured, but doesn't come when called" {
+  herd = [goat(1, [], [:hat], rival), goat(2, [], [:musk], rival), goat(3, [:hat], [], acme)]
+  expect procession(herd, acme) == [2, 0]
 }
