@@ -7,7 +7,7 @@ pub type Charm = beard | bell | bleat | curls | hat | horns | musk | spots
 pub type Tastes = List<Charm> where it.size <= 3
 
 // Ids count up, so the goat with the higher one is the younger.
-pub type GoatId = Int
+pub type GoatId = Size
 
 // The parish's goats are the ones that householders hire, and the dealer's are for sale.
 pub type Owner = firm(FirmName) | parish | dealer

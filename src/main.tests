@@ -55,3 +55,25 @@ test "a stranger's line that isn't a command closes the connection" {
     _ = found("acme")
   })
 }
+
+test "a firm's key gets its player back to its goats, and no other key does" {
+  with_server(() => {
+    key = found("acme")
+    rival_key = found("rival")
+    yard = send("acme", "yard")
+    expect yard.starts_with("acme has 30 coins.\n") and yard.contains("beard bell bleat")
+    expect send("acme", "yrad").starts_with("No: that isn't a command")
+    expect send("acme", "yard") == yard
+
+    power_loss()
+    start([])
+    expect send("back", "yard").contains("No: you need a firm")
+    expect send("back", "enter acme {key}") == "Welcome back.\n{yard}"
+
+    for attempt in ["acme {rival_key}", "nobody {key}"] {
+      reply = write_bytes(attempt, "enter {attempt}\nyard\n", 1s)
+      expect reply.bytes().ends_with("No: that isn't the key to such a firm.\n\n")
+      expect reply.is_closed()
+    }
+  })
+}

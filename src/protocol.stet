@@ -2,10 +2,12 @@
 import ./firms { FirmName }
 import ./refusal { Refusal }
 
-pub type Request = blank | help | quit | found(FirmName)
+pub type Request = blank | help | quit | found(FirmName) | enter(name: FirmName, key: Text) | yard
 
 table Verb | operands: Str | purpose: Str {
   found    | "NAME"        | "start a firm, and get its key"
+  enter    | "NAME KEY"    | "come back to your firm"
+  yard     | ""            | "see your goats and your coins"
   help     | ""            | "show this list"
   quit     | ""            | "leave"
 }
@@ -23,6 +25,8 @@ pub fn parse(line: [u8]) -> Request {
   verb = Verb.from_name(first) else fail Refusal.unknown_command
   match (verb, words[1..]) {
     (:found, [name]) => :found(parse_firm_name(name))
+    (:enter, [name, key]) => :enter(parse_firm_name(name), key)
+    (:yard, []) => :yard
     (:help, _) => :help
     (:quit, []) => :quit
     else => fail Refusal.usage(verb.form())

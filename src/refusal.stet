@@ -7,6 +7,9 @@ pub type Refusal =
   | name_taken
   | village_full
   | founding_too_fast
+  | wrong_key
+  | try_later
+  | no_firm
 
 pub fn Refusal.explain(self) -> Text {
   match self {
@@ -16,5 +19,8 @@ pub fn Refusal.explain(self) -> Text {
     :name_taken => "there's already a firm of that name."
     :village_full => "the village has no room for another firm."
     :founding_too_fast => "too many firms have been founded from your address. Try later."
+    :wrong_key => "that isn't the key to such a firm."
+    :try_later => "too many wrong keys have come from your address. Try later."
+    :no_firm => "you need a firm for that. Type found NAME, or enter NAME KEY."
   }
 }

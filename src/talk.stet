@@ -3,12 +3,14 @@
 import codec
 import error
 import net
+import server/auth_throttle
 import server/listener
 import server/rate
 import server/rules
 import ./firms { FirmName }
 import ./protocol
 import ./refusal { Refusal }
+import ./views
 import ./village { database }
 
 const max_line_size = 256
@@ -17,6 +19,7 @@ const foundings = rate.Rate { name: "foundings", n: 60, per: 1h }  // For each a
 const greeting = """
   GOATS TO REMOVE GOATS
   Start a firm with: found NAME
+  Come back to one with: enter NAME KEY
 
   """
 
@@ -27,7 +30,7 @@ pub const options: listener.Options = listener.Options {
   files_per_connection: 0,
 }
 
-type Session { is_over: Bool = false }
+type Session { firm: FirmName? = none, is_over: Bool = false }
 
 pub fn handle_connection(edit connection: listener.Connection) {
   var session = Session {}
@@ -38,8 +41,7 @@ pub fn handle_connection(edit connection: listener.Connection) {
     reply = session.respond(connection, line) catch e {
       match e {
         Refusal(reason) => {
-          // The client may be speaking another protocol, so its later lines mustn't run.
-          if reason is :unknown_command { session.is_over = true }
+          session.is_over = session.ends_after(reason)
           "No: {reason.explain()}\n"
         }
         error.Error(failure) => explain_failed_save(failure)
@@ -71,6 +73,14 @@ fn explain_failed_save(failure: error.Error) -> Text {
   }
 }
 
+// A stranger may be speaking another protocol, so its later lines mustn't run. A player who has
+// entered a firm is forgiven a typing mistake.
+fn Session.ends_after(self, reason: Refusal) -> Bool {
+  reason is :wrong_key or (reason is :unknown_command and @firm is none)
+}
+
+fn Session.require_firm(self) -> FirmName { @firm else fail Refusal.no_firm }
+
 fn Session.respond(edit self, connection: listener.Connection, line: [u8]) -> Text {
   match protocol.parse(line) {
     :blank => ""
@@ -79,13 +89,32 @@ fn Session.respond(edit self, connection: listener.Connection, line: [u8]) -> Te
       @is_over = true
       "Mind the gate on your way out.\n"
     }
-    :found(name) => found(connection, name)
+    :found(name) => @found(connection, name)
+    :enter(name, key) => @enter(connection, name, key)
+    :yard => views.yard(database.state(), @require_firm())
   }
 }
 
-fn found(connection: listener.Connection, name: FirmName) -> Text {
+fn Session.found(edit self, connection: listener.Connection, name: FirmName) -> Text {
   if not rate.spend(foundings, "{connection.source()}", 1) { fail Refusal.founding_too_fast }
   key = codec.hex(Random.bytes(16))
   database.change(rules.no_caller(), (village, _) => village.found_firm(name, firms.hash_key(key)))
-  "{name} is open for business. Its key is {key}\n"
+  @firm = name
+  "{name} is open for business. Keep this line, which gets you back in:\nenter {name} {key}\n"
+    + views.yard(database.state(), name)
+}
+
+fn Session.enter(edit self, connection: listener.Connection, name: FirmName, key: Str) -> Text {
+  source = auth_throttle.from_conn(connection.socket).unless_long_token_text(key)
+  outcome = auth_throttle.attempt(source, () => {
+    if database.state().is_key_of(name, firms.hash_key(key)) { some(name) } else { none }
+  })
+
+  match outcome {
+    :valid(firm) => @firm = firm
+    :invalid => fail Refusal.wrong_key
+    :try_later => fail Refusal.try_later
+  }
+
+  "Welcome back.\n{views.yard(database.state(), name)}"
 }

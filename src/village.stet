@@ -1,12 +1,36 @@
 // The saved state, and the rules that every change to it has to follow.
 import server/saved_state
 import server/store
+import ./breeds { Breed }
 import ./firms { Firm, FirmName, KeyHash }
+import ./goats { Goat, GoatId, Owner }
+import ./names
 import ./refusal { Refusal }
 
 const max_firms = 10_000
 
-pub type Village { pub readonly firms: store.Table<FirmName, Firm> = store.Table() }
+data GoatIndexes { name: store.Index<Text>, owner: store.Index<(Text, Text)> }
+
+GoatIndexes is store.Indexes<GoatId, Goat> {
+  fn add_keys(edit self, _id: GoatId, goat: Goat) {
+    @name.add_unique(goat.name.lower_ascii())
+    @owner.add(owner_key(goat.owner))
+  }
+}
+
+fn owner_key(owner: Owner) -> (Text, Text) {
+  match owner {
+    :firm(name) => ("firm", name)
+    :parish => ("parish", "")
+    :dealer => ("dealer", "")
+  }
+}
+
+pub type Village {
+  pub readonly firms: store.Table<FirmName, Firm> = store.Table(),
+  goats: store.Table<GoatId, Goat, store.InMemory, GoatIndexes> = store.Table(),
+  last_goat_id: GoatId = 0,
+}
 
 pub Village is store.Tables
 
@@ -15,7 +39,15 @@ pub const database = saved_state.Database<Village>.new()
 pub fn Village.new() -> Village { Village {} }
 
 pub Village is saved_state.Stored {
-  fn rules(_before: Village, _after: Village, edit _tx: saved_state.Tx) {}
+  // This runs after every change, and nothing is saved if a rule is broken.
+  fn rules(before: Village, after: Village, edit tx: saved_state.Tx) {
+    natures_last = after.goats.all_changes(before.goats, (_, was, now) => match (was, now) {
+      (some(a), some(b)) => a.id == b.id and a.charms == b.charms and a.tastes == b.tastes
+      else => true
+    })
+
+    tx.guard_rule("a goat's age, charms and tastes never change", natures_last)
+  }
 }
 
 // ## Firms
@@ -24,4 +56,31 @@ pub fn Village.found_firm(edit self, name: FirmName, key_hash: KeyHash) {
   if @firms.has(name) { fail Refusal.name_taken }
   if @firms.size() >= max_firms { fail Refusal.village_full }
   @firms.insert(name, Firm { key_hash })
+  for breed in breeds.starters { @add_goat(breed, :firm(name)) }
+}
+
+pub fn Village.is_key_of(self, name: FirmName, key_hash: KeyHash) -> Bool {
+  @firms.get(name) is some(firm) and firm.key_hash == key_hash
+}
+
+pub fn Village.firm(self, name: FirmName) -> Firm {
+  @firms.get(name) else panic("a firm is never removed")
+}
+
+// ## Goats
+
+pub fn Village.goat_named(self, name: Str) -> Goat? {
+  (_, goat) = try @goats.find(it => it.name, name.lower_ascii())
+  goat
+}
+
+pub fn Village.goats_of(self, owner: Owner) -> List<Goat> {
+  @goats.all_with_key(it => it.owner, owner_key(owner)).values()
+}
+
+fn Village.add_goat(edit self, breed: Breed, owner: Owner) {
+  @last_goat_id += 1
+  id = @last_goat_id
+  name = names.pick(id, name => @goat_named(name) is not none)
+  @goats.insert(id, Goat { id, name, owner, charms: breed.charms, tastes: breed.tastes })
 }

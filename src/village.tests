@@ -1,0 +1,32 @@
+fn village_with(firm_names: [FirmName]) -> Village {
+  var village = Village.new()
+  for name in firm_names { village.found_firm(name, firms.hash_key(name)) }
+  village
+}
+
+// Returns whether the rules allow this edit. The tests break each rule on purpose, which the
+// commands never do.
+fn is_allowed(before: Village, make_edit: fn(edit Village)) -> Bool {
+  var after = copy before, tx = saved_state.fake_tx("", Moment.epoch())
+  make_edit(edit after)
+  saved_state.run_rules(before, after, edit tx)
+  tx.broken_rule is none
+}
+
+fn Village.alter(edit self, id: GoatId, make_edit: fn(edit Goat)) {
+  expect @goats.update(id, goat => make_edit(edit goat))
+}
+
+test "every goat has a name of its own, even once the plain names run out" {
+  village = village_with(List.filled_by(50, i => FirmName("firm-{i}")))
+  for goat in village.goats.all().values() { expect village.goat_named(goat.name) == goat }
+  expect village.goats.size() == 150
+}
+
+test "the rules don't let a goat's nature change" {
+  village = village_with(["acme"])
+  expect is_allowed(village, it => it.alter(1, goat => { goat.name = "Gruff" }))
+  expect not is_allowed(village, it => it.alter(1, goat => { goat.tastes = [:spots] }))
+  expect not is_allowed(village, it => it.alter(1, goat => { goat.charms = [:spots] }))
+  expect not is_allowed(village, it => it.alter(1, goat => { goat.id = 9 }))
+}
