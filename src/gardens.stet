@@ -1,0 +1,58 @@
+// A garden, its removal job, and what that pays.
+import ./goats { Goat, GoatId, Owner }
+import ./herd as following
+
+pub const full_bloom = 30  // The roses in a garden that no goat has settled in.
+pub const fee_per_goat = 10
+pub const bells_per_job = 30
+
+pub type Roses = Int where 0 <= it <= full_bloom
+
+// The job keeps its own record of each goat, since one that has left may be gone for good.
+pub data NamedGoat { id: GoatId, name: Text, owner: Owner }
+
+pub data Job { named: List<NamedGoat>, bells_left: Size = bells_per_job }
+
+pub type Phase = blooming | brambles(left: Size) | removal(Job)
+
+pub data Garden { phase: Phase = :blooming, roses: Roses = full_bloom }
+
+pub fn Job.naming(herd: [Goat]) -> Job {
+  Job { named: herd.map(goat => NamedGoat { id: goat.id, name: goat.name, owner: goat.owner }) }
+}
+
+pub fn Job.names(self, goat: Goat) -> Bool { @named.any(named => named.id == goat.id) }
+
+// The fee for each named goat that isn't the caller's own, and a coin for each rose that's left.
+pub fn Job.fee(self, caller: Owner, roses: Roses) -> Size {
+  // Nobody earns anything by planting their own goats and fetching them back.
+  claim (result == 0) == every named in @named { named.owner == caller }
+
+  heads = @named.count(named => named.owner != caller)
+  if heads == 0 { 0 } else { heads * fee_per_goat + roses }
+}
+
+// What comes of opening a gate. `leavers` are positions in the herd, in the order that they go.
+// There's a `fee` if that finishes a job.
+pub data Outing { leavers: List<Size>, fee: Size? }
+
+// Both the preview and the real opening of a gate are worked out here.
+pub fn Garden.outing(self, herd: [Goat], caller: Owner) -> Outing {
+  claim result.leavers == following.procession(herd, caller)
+
+  // It pays exactly when there's a job, and no goat that it names stays behind.
+  claim (result.fee is not none)
+    == (@phase is :removal(job) and every at, goat in herd {
+      every named in job.named {
+        if named.id == goat.id { result.leavers.has(at) }
+      }
+    })
+
+  leavers = following.procession(herd, caller)
+  :removal(job) = @phase else return Outing { leavers, fee: none }
+  for at, goat in herd {
+    if job.names(goat) and not leavers.has(at) { return Outing { leavers, fee: none } }
+  }
+
+  Outing { leavers, fee: job.fee(caller, @roses) }
+}
