@@ -1,4 +1,5 @@
 // The charms and tastes that goats are born with.
+import random { Rng }
 import ./goats { Charm, Tastes }
 
 pub data Breed { charms: List<Charm>, tastes: Tastes }
@@ -10,3 +11,11 @@ pub const starters: List<Breed> = [
   Breed { charms: [:curls, :hat, :horns], tastes: [:musk] },
   Breed { charms: [:musk, :spots], tastes: [:curls] },
 ]
+
+// The parish's goats are plain and easily impressed, so they tend to settle.
+pub fn common(edit rng: Rng) -> Breed { draw(edit rng, 2, 3) }
+
+fn draw(edit rng: Rng, charm_count: Size, taste_count: Size) -> Breed {
+  charms = rng.sample(Charm.all, charm_count).sorted_by(charm => Int(charm))
+  Breed { charms, tastes: rng.sample(Charm.all, taste_count) }
+}

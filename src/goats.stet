@@ -1,4 +1,5 @@
 // A goat, and how much it likes another.
+import ./addresses { Address }
 import ./firms { FirmName }
 
 pub type Charm = beard | bell | bleat | curls | hat | horns | musk | spots
@@ -12,7 +13,17 @@ pub type GoatId = Size
 // The parish's goats are the ones that householders hire, and the dealer's are for sale.
 pub type Owner = firm(FirmName) | parish | dealer
 
-pub data Goat { id: GoatId, name: Text, owner: Owner, charms: List<Charm>, tastes: Tastes }
+// At home, each goat has a stall of its own and sees nobody.
+pub type Place = home | garden(Address)
+
+pub data Goat {
+  id: GoatId,
+  name: Text,
+  owner: Owner,
+  charms: List<Charm>,
+  tastes: Tastes,
+  place: Place = :home,
+}
 
 pub type Hearts = Int where 0 <= it <= 6
 

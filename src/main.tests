@@ -1,13 +1,17 @@
 // These tests run the real main on a simulated network, disk and clock.
 import tasks
 import server/scenarios {
-  count_writes_containing, power_loss, start, write_bytes, write_bytes_until,
+  count_writes_containing, power_loss, start, wait, write_bytes, write_bytes_until,
 }
 
 with scenarios
 
 fn with_server(scenario: fn()) {
-  scenarios.run(main, settings: ["--listen", "127.0.0.1:8090"], scenario)
+  scenarios.run(
+    main,
+    settings: ["--listen", "127.0.0.1:8090", "--bell", "10m", "--seed", "1"],
+    scenario,
+  )
 }
 
 // Sends a line on the named connection, which stays open, and returns all that comes back.
@@ -75,5 +79,18 @@ test "a firm's key gets its player back to its goats, and no other key does" {
       expect reply.bytes().ends_with("No: that isn't the key to such a firm.\n\n")
       expect reply.is_closed()
     }
+  })
+}
+
+test "the village keeps issuing jobs, and remembers them" {
+  with_server(() => {
+    at_first = send("visitor", "jobs")
+    for _ in 0..12 { wait(10m) }
+    later = send("later", "jobs")
+    expect later.count("remove") > at_first.count("remove") > 0
+
+    power_loss()
+    start([])
+    expect send("after", "jobs") == later
   })
 }

@@ -2,12 +2,20 @@
 import ./firms { FirmName }
 import ./refusal { Refusal }
 
-pub type Request = blank | help | quit | found(FirmName) | enter(name: FirmName, key: Text) | yard
+pub type Request =
+  | blank
+  | help
+  | quit
+  | found(FirmName)
+  | enter(name: FirmName, key: Text)
+  | yard
+  | jobs
 
 table Verb | operands: Str | purpose: Str {
   found    | "NAME"        | "start a firm, and get its key"
   enter    | "NAME KEY"    | "come back to your firm"
   yard     | ""            | "see your goats and your coins"
+  jobs     | ""            | "see what each garden needs"
   help     | ""            | "show this list"
   quit     | ""            | "leave"
 }
@@ -27,6 +35,7 @@ pub fn parse(line: [u8]) -> Request {
     (:found, [name]) => :found(parse_firm_name(name))
     (:enter, [name, key]) => :enter(parse_firm_name(name), key)
     (:yard, []) => :yard
+    (:jobs, []) => :jobs
     (:help, _) => :help
     (:quit, []) => :quit
     else => fail Refusal.usage(verb.form())

@@ -8,6 +8,7 @@ import server/listener
 import server/rate
 import server/rules
 import ./firms { FirmName }
+import ./goats { Owner }
 import ./protocol
 import ./refusal { Refusal }
 import ./views
@@ -79,6 +80,11 @@ fn Session.ends_after(self, reason: Refusal) -> Bool {
   reason is :wrong_key or (reason is :unknown_command and @firm is none)
 }
 
+// A visitor is shown the fees that a firm with no goats in the village would get.
+fn Session.viewer(self) -> Owner {
+  if @firm is some(name) { :firm(name) } else { :dealer }
+}
+
 fn Session.require_firm(self) -> FirmName { @firm else fail Refusal.no_firm }
 
 fn Session.respond(edit self, connection: listener.Connection, line: [u8]) -> Text {
@@ -91,6 +97,7 @@ fn Session.respond(edit self, connection: listener.Connection, line: [u8]) -> Te
     }
     :found(name) => @found(connection, name)
     :enter(name, key) => @enter(connection, name, key)
+    :jobs => views.jobs(database.state(), @viewer())
     :yard => views.yard(database.state(), @require_firm())
   }
 }

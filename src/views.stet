@@ -1,7 +1,11 @@
 // What players are shown. Each function returns whole lines.
 import unicode
+import ./addresses { Address }
+import ./bell
 import ./firms { FirmName }
-import ./goats { Goat }
+import ./gardens { Garden }
+import ./goats { Goat, Owner }
+import ./words
 import ./village { Village }
 
 fn table(rows: [List<Text>]) -> Text { unicode.format_table(rows, []) }
@@ -13,5 +17,28 @@ fn tastes(goat: Goat) -> Text { goat.tastes.map(charm => charm.name).join(" > ")
 pub fn yard(village: Village, name: FirmName) -> Text {
   var rows: List<List<Text>> = [["GOAT", "HAS", "ADMIRES"]]
   for goat in village.goats_of(:firm(name)) { rows.push([goat.name, charms(goat), tastes(goat)]) }
-  "{name} has {village.firm(name).coins.with_noun("coin", "coins")}.\n{table(rows)}"
+  "{name} has {words.coins(village.firm(name).coins)}.\n{table(rows)}"
+}
+
+fn need(garden: Garden, viewer: Owner) -> Text {
+  match garden.phase {
+    :blooming => "nothing, thank you"
+    :brambles(left) =>
+      "clear {left.with_noun("bramble", "brambles")}, for {words.coins(bell.wage)} a goat each bell"
+    :removal(job) => {
+      named = words.listing(job.named.map(goat => goat.name))
+      "remove {named}, for {words.coins(job.fee(viewer, garden.roses))}"
+    }
+  }
+}
+
+pub fn jobs(village: Village, viewer: Owner) -> Text {
+  var rows: List<List<Text>> = [["GARDEN", "GOATS", "ROSES", "WANTED"]]
+  for address in Address.all {
+    garden = village.garden(address)
+    herd = village.herd_at(address)
+    rows.push([address.name, "{herd.size}", "{garden.roses}", need(garden, viewer)])
+  }
+
+  table(rows)
 }

@@ -1,20 +1,27 @@
 // The saved state, and the rules that every change to it has to follow.
 import server/saved_state
 import server/store
+import ./addresses { Address }
 import ./breeds { Breed }
 import ./firms { Firm, FirmName, KeyHash }
-import ./goats { Goat, GoatId, Owner }
+import ./gardens { Garden }
+import ./goats { Goat, GoatId, Owner, Place }
 import ./names
 import ./refusal { Refusal }
 
 const max_firms = 10_000
 
-data GoatIndexes { name: store.Index<Text>, owner: store.Index<(Text, Text)> }
+data GoatIndexes {
+  name: store.Index<Text>,
+  owner: store.Index<(Text, Text)>,
+  garden: store.Index<Text>,
+}
 
 GoatIndexes is store.Indexes<GoatId, Goat> {
   fn add_keys(edit self, _id: GoatId, goat: Goat) {
     @name.add_unique(goat.name.lower_ascii())
     @owner.add(owner_key(goat.owner))
+    if goat.place is :garden(address) { @garden.add(address.name) }
   }
 }
 
@@ -29,7 +36,9 @@ fn owner_key(owner: Owner) -> (Text, Text) {
 pub type Village {
   pub readonly firms: store.Table<FirmName, Firm> = store.Table(),
   goats: store.Table<GoatId, Goat, store.InMemory, GoatIndexes> = store.Table(),
+  gardens: store.Table<Text, Garden> = store.Table(),
   last_goat_id: GoatId = 0,
+  pub bells_rung: Size = 0,
 }
 
 pub Village is store.Tables
@@ -56,7 +65,7 @@ pub fn Village.found_firm(edit self, name: FirmName, key_hash: KeyHash) {
   if @firms.has(name) { fail Refusal.name_taken }
   if @firms.size() >= max_firms { fail Refusal.village_full }
   @firms.insert(name, Firm { key_hash })
-  for breed in breeds.starters { @add_goat(breed, :firm(name)) }
+  for breed in breeds.starters { @add_goat(breed, :firm(name), :home) }
 }
 
 pub fn Village.is_key_of(self, name: FirmName, key_hash: KeyHash) -> Bool {
@@ -65,6 +74,14 @@ pub fn Village.is_key_of(self, name: FirmName, key_hash: KeyHash) -> Bool {
 
 pub fn Village.firm(self, name: FirmName) -> Firm {
   @firms.get(name) else panic("a firm is never removed")
+}
+
+// Only firms keep accounts, so the parish's goats work for nothing.
+pub fn Village.pay_wage(edit self, owner: Owner, coins: Size) {
+  :firm(name) = owner else return
+  var firm = @firm(name)
+  firm.coins += coins
+  @firms.put(name, firm)
 }
 
 // ## Goats
@@ -78,9 +95,25 @@ pub fn Village.goats_of(self, owner: Owner) -> List<Goat> {
   @goats.all_with_key(it => it.owner, owner_key(owner)).values()
 }
 
-fn Village.add_goat(edit self, breed: Breed, owner: Owner) {
+pub fn Village.add_goat(edit self, breed: Breed, owner: Owner, place: Place) {
   @last_goat_id += 1
   id = @last_goat_id
   name = names.pick(id, name => @goat_named(name) is not none)
-  @goats.insert(id, Goat { id, name, owner, charms: breed.charms, tastes: breed.tastes })
+  @goats.insert(id, Goat { id, name, owner, charms: breed.charms, tastes: breed.tastes, place })
+}
+
+// ## Gardens
+
+// A garden has no row until something happens in it.
+pub fn Village.garden(self, address: Address) -> Garden {
+  @gardens.get(address.name) else Garden {}
+}
+
+pub fn Village.put_garden(edit self, address: Address, garden: Garden) {
+  @gardens.put(address.name, garden)
+}
+
+// Returns the goats in a garden, from oldest to youngest. They can all see one another.
+pub fn Village.herd_at(self, address: Address) -> List<Goat> {
+  @goats.all_with_key(it => it.garden, address.name).values()
 }

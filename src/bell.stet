@@ -1,0 +1,57 @@
+// The church bell, which moves the village on. In each garden brambles grow, goats are hired to
+// clear them, and then a job is posted to get rid of the goats.
+import random { Rng }
+import ./addresses { Address }
+import ./breeds
+import ./gardens { Garden, Job }
+import ./goats { Goat }
+import ./herd as following
+import ./village { Village }
+
+pub const wage = 2   // For each goat that's clearing brambles when the bell rings.
+const max_hired = 5  // A householder gives up on the brambles after this many parish goats.
+const bells_before_opening = 7
+
+// Gives a new village some history, so that its first player finds work.
+pub fn open_village(edit village: Village, edit rng: Rng) {
+  while village.bells_rung < bells_before_opening { ring(edit village, edit rng) }
+}
+
+pub fn ring(edit village: Village, edit rng: Rng) {
+  village.bells_rung += 1
+  for address in Address.all { tend(edit village, address, edit rng) }
+}
+
+fn tend(edit village: Village, address: Address, edit rng: Rng) {
+  var garden = village.garden(address)
+  herd = village.herd_at(address)
+  var roaming = List<Goat>()
+  for at, goat in herd {
+    if not following.is_settled(herd, at) {
+      roaming.push(goat)
+    } else if garden.roses > 0 {
+      garden.roses -= 1
+    }
+  }
+
+  match garden.phase {
+    :blooming => if not herd.is_empty() {
+      // These came to remove the last lot, and stayed.
+      garden.phase = :removal(Job.naming(herd))
+    } else if rng.below(3) == 0 {
+      garden = Garden { phase: :brambles(rng.between(3, 9)) }
+    }
+    :brambles(left) => {
+      for goat in roaming { village.pay_wage(goat.owner, wage) }
+      if roaming.size >= left or herd.count(goat => goat.owner is :parish) >= max_hired {
+        garden.phase = :removal(Job.naming(herd))
+      } else {
+        garden.phase = :brambles(left - roaming.size)
+        village.add_goat(breeds.common(edit rng), :parish, :garden(address))
+      }
+    }
+    :removal(_) => {}
+  }
+
+  village.put_garden(address, garden)
+}

@@ -1,0 +1,59 @@
+import ./breeds { Breed }
+import ./goats { Owner }
+import ./samples { acme, sweethearts }
+
+// A village with the firm acme, and these goats at the mill.
+fn village_with(phase: gardens.Phase, herd: [Goat]) -> Village {
+  var village = Village.new()
+  village.found_firm("acme", [0; 32])
+  village.put_garden(:mill, Garden { phase })
+  for goat in herd {
+    village.add_goat(Breed { charms: goat.charms, tastes: goat.tastes }, goat.owner, :garden(:mill))
+  }
+
+  village
+}
+
+fn ring_times(edit village: Village, count: Size) {
+  var rng = random.new(1)
+  for _ in 0..count { ring(edit village, edit rng) }
+}
+
+fn loner(owner: Owner) -> Goat { samples.goat(0, [], [], owner) }
+
+test "a working goat earns its wage, and the householder hires another" {
+  var village = village_with(:brambles(5), [loner(acme)])
+  ring_times(edit village, 1)
+  expect village.firm("acme").coins == 32
+  expect village.garden(:mill) == Garden { phase: :brambles(4) }
+  expect village.herd_at(:mill).map(goat => goat.owner) == [acme, :parish]
+}
+
+test "settled goats eat roses and not brambles, and earn nothing" {
+  var village = village_with(:brambles(5), sweethearts().map(goat => Goat { ..goat, owner: acme }))
+  ring_times(edit village, 1)
+  expect village.firm("acme").coins == 30
+  expect village.garden(:mill) == Garden { phase: :brambles(5), roses: 28 }
+}
+
+test "once the brambles are gone, a job names every goat in the garden" {
+  var village = village_with(each(:brambles(1), :blooming), sweethearts() + [loner(acme)])
+  ring_times(edit village, 1)
+  expect village.garden(:mill).phase is :removal(job)
+    and job.named.map(named => named.id) == [4, 5, 6]
+}
+
+test "a circle eats the roses until there are none" {
+  var village = village_with(:blooming, sweethearts())
+  ring_times(edit village, 20)
+  expect village.garden(:mill).roses == 0
+}
+
+test "a new village opens with work to do" {
+  var village = Village.new(), rng = random.new(each(0..50))
+  open_village(edit village, edit rng)
+  expect Address.all.any(address => village.garden(address).phase is not :blooming)
+
+  open_village(edit village, edit rng)
+  expect village.bells_rung == bells_before_opening
+}
