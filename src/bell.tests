@@ -1,18 +1,5 @@
-import ./breeds { Breed }
 import ./goats { Owner }
-import ./samples { acme, sweethearts }
-
-// A village with the firm acme, and these goats at the mill.
-fn village_with(phase: gardens.Phase, herd: [Goat]) -> Village {
-  var village = Village.new()
-  village.found_firm("acme", [0; 32])
-  village.put_garden(:mill, Garden { phase })
-  for goat in herd {
-    village.add_goat(Breed { charms: goat.charms, tastes: goat.tastes }, goat.owner, :garden(:mill))
-  }
-
-  village
-}
+import ./samples { acme, sweethearts, village_with }
 
 fn ring_times(edit village: Village, count: Size) {
   var rng = random.new(1)
@@ -40,7 +27,7 @@ test "once the brambles are gone, a job names every goat in the garden" {
   var village = village_with(each(:brambles(1), :blooming), sweethearts() + [loner(acme)])
   ring_times(edit village, 1)
   expect village.garden(:mill).phase is :removal(job)
-    and job.named.map(named => named.id) == [4, 5, 6]
+    and job.named.map(named => named.id) == [7, 8, 9]
 }
 
 test "a circle eats the roses until there are none" {

@@ -14,4 +14,8 @@ pub type KeyHash = [u8; 32]
 
 pub fn hash_key(key: Str) -> KeyHash { sha256.sha256(key) }
 
-pub data Firm { key_hash: KeyHash, coins: Size = starting_coins }
+pub data Firm {
+  key_hash: KeyHash,
+  coins: Size = starting_coins,
+  fees: Size = 0,  // All that it has ever been paid for removals, which is its score.
+}

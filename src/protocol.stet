@@ -1,4 +1,5 @@
 // Parses a player's line into a request. Case and extra spaces don't matter.
+import ./addresses { Address }
 import ./firms { FirmName }
 import ./refusal { Refusal }
 
@@ -10,14 +11,19 @@ pub type Request =
   | enter(name: FirmName, key: Text)
   | yard
   | jobs
+  | command(Command)
 
-table Verb | operands: Str | purpose: Str {
-  found    | "NAME"        | "start a firm, and get its key"
-  enter    | "NAME KEY"    | "come back to your firm"
-  yard     | ""            | "see your goats and your coins"
-  jobs     | ""            | "see what each garden needs"
-  help     | ""            | "show this list"
-  quit     | ""            | "leave"
+pub type Command = send(address: Address, goats: List<Text>) | open(Address)
+
+table Verb | operands: Str    | purpose: Str {
+  found    | "NAME"           | "start a firm, and get its key"
+  enter    | "NAME KEY"       | "come back to your firm"
+  yard     | ""               | "see your goats and your coins"
+  jobs     | ""               | "see what each garden needs"
+  send     | "GARDEN GOAT..." | "let your goats into a garden"
+  open     | "GARDEN"         | "open the gate and call your goats"
+  help     | ""               | "show this list"
+  quit     | ""               | "leave"
 }
 
 fn Verb.form(self) -> Text { "{@name} {@operands}".trim_end() }
@@ -36,6 +42,8 @@ pub fn parse(line: [u8]) -> Request {
     (:enter, [name, key]) => :enter(parse_firm_name(name), key)
     (:yard, []) => :yard
     (:jobs, []) => :jobs
+    (:send, [garden, _, ..]) => :command(:send(parse_address(garden), names(words[2..])))
+    (:open, [garden]) => :command(:open(parse_address(garden)))
     (:help, _) => :help
     (:quit, []) => :quit
     else => fail Refusal.usage(verb.form())
@@ -43,3 +51,7 @@ pub fn parse(line: [u8]) -> Request {
 }
 
 fn parse_firm_name(word: Str) -> FirmName { FirmName.of(word) else fail Refusal.bad_firm_name }
+
+fn parse_address(word: Str) -> Address { Address.from_name(word) else fail Refusal.no_such_garden }
+
+fn names(words: [Str]) -> List<Text> { words.map(word => copy word) }

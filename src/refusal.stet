@@ -1,4 +1,5 @@
 // The reasons that a command is turned down. A refused command changes nothing.
+import ./addresses { Address }
 
 pub type Refusal =
   | unknown_command
@@ -10,6 +11,12 @@ pub type Refusal =
   | wrong_key
   | try_later
   | no_firm
+  | no_such_garden
+  | no_such_goat
+  | not_yours(goat: Text)
+  | not_at_home(goat: Text)
+  | no_goats_wanted(Address)
+  | garden_full
 
 pub fn Refusal.explain(self) -> Text {
   match self {
@@ -22,5 +29,11 @@ pub fn Refusal.explain(self) -> Text {
     :wrong_key => "that isn't the key to such a firm."
     :try_later => "too many wrong keys have come from your address. Try later."
     :no_firm => "you need a firm for that. Type found NAME, or enter NAME KEY."
+    :no_such_garden => "the gardens are {Address.all.map(address => address.name).join(", ")}."
+    :no_such_goat => "no goat in the village answers to that name."
+    :not_yours(goat) => "{goat} isn't yours."
+    :not_at_home(goat) => "{goat} is out in a garden."
+    :no_goats_wanted(address) => "{address.householder} has no work for goats just now."
+    :garden_full => "that garden has no room for more goats."
   }
 }

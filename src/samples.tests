@@ -1,5 +1,8 @@
-// Goats for other modules' tests.
+// Goats and villages for other modules' tests.
+import ./breeds { Breed }
+import ./gardens { Garden, Job, Phase }
 import ./goats { Charm, Goat, GoatId, Owner, Tastes }
+import ./village { Village }
 
 pub const acme = Owner.firm("acme")
 pub const rival = Owner.firm("rival")
@@ -11,4 +14,25 @@ pub fn goat(id: GoatId, charms: List<Charm>, tastes: Tastes, owner: Owner = :par
 // Two goats that admire each other for two hearts, and would give three for a hat.
 pub fn sweethearts() -> List<Goat> {
   [goat(1, [:beard], [:hat, :bell]), goat(2, [:bell], [:hat, :beard])]
+}
+
+// A village with the firms acme and rival, whose goats have the ids 1 to 6, and goats like these at
+// the mill.
+pub fn village_with(phase: Phase, herd: [Goat]) -> Village {
+  var village = Village.new()
+  village.found_firm("acme", [0; 32])
+  village.found_firm("rival", [1; 32])
+  village.put_garden(:mill, Garden { phase })
+  for each in herd {
+    village.add_goat(Breed { charms: each.charms, tastes: each.tastes }, each.owner, :garden(:mill))
+  }
+
+  village
+}
+
+// The same, with a job to remove them all.
+pub fn village_with_job(herd: [Goat]) -> Village {
+  var village = village_with(:blooming, herd)
+  village.put_garden(:mill, Garden { phase: :removal(Job.naming(village.herd_at(:mill))) })
+  village
 }

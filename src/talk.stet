@@ -7,6 +7,7 @@ import server/auth_throttle
 import server/listener
 import server/rate
 import server/rules
+import ./commands
 import ./firms { FirmName }
 import ./goats { Owner }
 import ./protocol
@@ -98,6 +99,10 @@ fn Session.respond(edit self, connection: listener.Connection, line: [u8]) -> Te
     :found(name) => @found(connection, name)
     :enter(name, key) => @enter(connection, name, key)
     :jobs => views.jobs(database.state(), @viewer())
+    :command(command) => {
+      firm = @require_firm()
+      database.change(rules.no_caller(), (village, _) => commands.run(edit village, firm, command))
+    }
     :yard => views.yard(database.state(), @require_firm())
   }
 }

@@ -5,6 +5,7 @@ import ./bell
 import ./firms { FirmName }
 import ./gardens { Garden }
 import ./goats { Goat, Owner }
+import ./herd as following
 import ./words
 import ./village { Village }
 
@@ -14,9 +15,21 @@ fn charms(goat: Goat) -> Text { goat.charms.map(charm => charm.name).join(" ") }
 
 fn tastes(goat: Goat) -> Text { goat.tastes.map(charm => charm.name).join(" > ") }
 
+fn whereabouts(village: Village, goat: Goat) -> Text {
+  :garden(address) = goat.place else return "home"
+  herd = village.herd_at(address)
+  at = herd.find_where(other => other.id == goat.id) else panic("a goat is in its own herd")
+  leader = following.favorite(herd, at) else return address.name
+  state = if following.is_settled(herd, at) { "settled with" } else { "following" }
+  "{address.name}, {state} {herd[leader].name}"
+}
+
 pub fn yard(village: Village, name: FirmName) -> Text {
-  var rows: List<List<Text>> = [["GOAT", "HAS", "ADMIRES"]]
-  for goat in village.goats_of(:firm(name)) { rows.push([goat.name, charms(goat), tastes(goat)]) }
+  var rows: List<List<Text>> = [["GOAT", "HAS", "ADMIRES", "WHERE"]]
+  for goat in village.goats_of(:firm(name)) {
+    rows.push([goat.name, charms(goat), tastes(goat), whereabouts(village, goat)])
+  }
+
   "{name} has {words.coins(village.firm(name).coins)}.\n{table(rows)}"
 }
 

@@ -4,12 +4,13 @@ import server/store
 import ./addresses { Address }
 import ./breeds { Breed }
 import ./firms { Firm, FirmName, KeyHash }
-import ./gardens { Garden }
+import ./gardens { Garden, Outing }
 import ./goats { Goat, GoatId, Owner, Place }
 import ./names
 import ./refusal { Refusal }
 
 const max_firms = 10_000
+const max_herd = 24  // A garden with this many goats takes no more from firms.
 
 data GoatIndexes {
   name: store.Index<Text>,
@@ -95,6 +96,13 @@ pub fn Village.goats_of(self, owner: Owner) -> List<Goat> {
   @goats.all_with_key(it => it.owner, owner_key(owner)).values()
 }
 
+pub fn Village.own_goat_at_home(self, firm: FirmName, name: Str) -> Goat {
+  goat = @goat_named(name) else fail Refusal.no_such_goat
+  if goat.owner != :firm(firm) { fail Refusal.not_yours(goat.name) }
+  if goat.place is not :home { fail Refusal.not_at_home(goat.name) }
+  goat
+}
+
 pub fn Village.add_goat(edit self, breed: Breed, owner: Owner, place: Place) {
   @last_goat_id += 1
   id = @last_goat_id
@@ -116,4 +124,45 @@ pub fn Village.put_garden(edit self, address: Address, garden: Garden) {
 // Returns the goats in a garden, from oldest to youngest. They can all see one another.
 pub fn Village.herd_at(self, address: Address) -> List<Goat> {
   @goats.all_with_key(it => it.garden, address.name).values()
+}
+
+pub fn Village.check_room(self, address: Address, newcomers: Size) {
+  if @garden(address).phase is :blooming { fail Refusal.no_goats_wanted(address) }
+  if @herd_at(address).size + newcomers > max_herd { fail Refusal.garden_full }
+}
+
+pub fn Village.send_goat(edit self, firm: FirmName, name: Str, address: Address) -> Goat {
+  goat = @own_goat_at_home(firm, name)
+  @check_room(address, 1)
+  @move_goat(goat.id, :garden(address))
+  goat
+}
+
+// This is the only way out of a garden. A firm's goat goes back to its own yard, whoever it
+// followed, and the parish's wander off to the common.
+pub fn Village.open_gate(edit self, address: Address, caller: Owner) -> Outing {
+  garden = @garden(address)
+  herd = @herd_at(address)
+  outing = garden.outing(herd, caller)
+  for at in outing.leavers {
+    goat = herd[at]
+    if goat.owner is :parish { @goats.remove(goat.id) } else { @move_goat(goat.id, :home) }
+  }
+
+  if outing.fee is some(fee) {
+    @put_garden(address, Garden { ..garden, phase: :blooming })
+    @pay_fee(caller, fee)
+  }
+
+  outing
+}
+
+fn Village.move_goat(edit self, id: GoatId, place: Place) {
+  if not @goats.update(id, goat => { goat.place = place }) { panic("the goat was just found") }
+}
+
+fn Village.pay_fee(edit self, caller: Owner, fee: Size) {
+  :firm(name) = caller else return
+  firm = @firm(name)
+  @firms.put(name, Firm { ..firm, coins: firm.coins + fee, fees: firm.fees + fee })
 }

@@ -1,0 +1,41 @@
+// The commands that change the village. Each edits a draft, which is discarded if the command is
+// refused, and returns its reply.
+import ./addresses { Address }
+import ./firms { FirmName }
+import ./protocol { Command }
+import ./village { Village }
+import ./words
+
+pub fn run(edit village: Village, firm: FirmName, command: Command) -> Text {
+  match command {
+    :send(address, names) => send(edit village, firm, address, names)
+    :open(address) => open(edit village, firm, address)
+  }
+}
+
+fn send(edit village: Village, firm: FirmName, address: Address, names: [Text]) -> Text {
+  sent = names.map(name => village.send_goat(firm, name, address).name)
+  "You let {words.listing(sent)} into the {address.name} garden.\n"
+}
+
+fn open(edit village: Village, firm: FirmName, address: Address) -> Text {
+  herd = village.herd_at(address)
+  outing = village.open_gate(address, :firm(firm))
+  if outing.leavers.is_empty() { return "You open the gate and call. Nobody stirs.\n" }
+
+  leavers = words.listing(outing.leavers.map(at => herd[at].name))
+  verb = if outing.leavers.size == 1 { "trots" } else { "trot" }
+  payment = match outing.fee {
+    some(0) => "The job is done, but {address.householder} won't pay you for your own goats.\n"
+    some(fee) => "The job is done! {address.householder} pays you {words.coins(fee)}.\n"
+    none => still_wanted(village, address)
+  }
+
+  "You open the gate and call. Out {verb} {leavers}.\n{payment}"
+}
+
+fn still_wanted(village: Village, address: Address) -> Text {
+  :removal(job) = village.garden(address).phase else return ""
+  names = village.herd_at(address).filter(goat => job.names(goat)).map(goat => goat.name)
+  "There's no pay until you've also shifted {words.listing(names)}.\n"
+}

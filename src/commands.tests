@@ -1,0 +1,70 @@
+import ./gardens { Garden }
+import ./refusal { Refusal }
+import ./samples { acme, goat, rival, sweethearts, village_with_job }
+
+// Runs a line as a firm's player would. A refusal leaves the village as it was.
+fn say(edit village: Village, firm: FirmName, line: Str) -> Text {
+  :command(command) = protocol.parse(line) else panic("{line} isn't a command")
+  var draft = copy village
+  reply = run(edit draft, firm, command)
+  village = draft
+  reply
+}
+
+// Each firm's second goat has a hat, which the sweethearts can't resist.
+fn charmer_of(village: Village, firm: FirmName) -> Text { village.goats_of(:firm(firm))[1].name }
+
+test "a lured herd pays once, and every goat goes to its own home" {
+  var herd = sweethearts()
+  herd[0].owner = rival
+  var village = village_with_job(herd)
+  [lured, stray] = village.herd_at(:mill).map(goat => goat.name) else panic("two goats")
+  charmer = charmer_of(village, "acme")
+
+  expect say(edit village, "acme", "open mill") == "You open the gate and call. Nobody stirs.\n"
+  expect say(edit village, "acme", "send mill {charmer}")
+    == "You let {charmer} into the mill garden.\n"
+  expect say(edit village, "acme", "open mill") == """
+    You open the gate and call. Out trot {charmer}, {lured} and {stray}.
+    The job is done! Old Mr Grist pays you 50 coins.
+
+    """
+  expect say(edit village, "acme", "open mill").contains("Nobody stirs")
+
+  expect village.firm("acme").coins == 80 and village.firm("rival").coins == 30
+  expect village.goat_named(lured) is some(goat) and goat.owner == rival and goat.place is :home
+  expect village.goat_named(stray) is none
+  expect village.garden(:mill) == Garden {}
+}
+
+test "a rival can finish a job that was left half done, and take the fee" {
+  var village = village_with_job(sweethearts() + [goat(0, [], [:spots])])
+  straggler = village.herd_at(:mill)[2].name
+  _ = say(edit village, "acme", "send mill {charmer_of(village, "acme")}")
+  expect say(edit village, "acme", "open mill")
+    .ends_with("There's no pay until you've also shifted {straggler}.\n")
+
+  _ = say(edit village, "rival", "send mill {village.goats_of(rival)[2].name}")
+  expect say(edit village, "rival", "open mill").ends_with("pays you 60 coins.\n")
+  expect village.firm("acme").coins == 30
+}
+
+test "only a goat's owner can send it, from home, to a garden that wants goats" {
+  var village = village_with_job(sweethearts())
+  mine = charmer_of(village, "acme")
+  expect say(edit village, "rival", "send mill {mine}") fails Refusal.not_yours(_)
+  expect say(edit village, "acme", "send mill gruff") fails Refusal.no_such_goat
+  expect say(edit village, "acme", "send forge {mine}") fails Refusal.no_goats_wanted(:forge)
+  expect say(edit village, "acme", "send mill {mine} {mine}") fails Refusal.not_at_home(_)
+  expect village.goats_of(acme).all(goat => goat.place is :home)
+}
+
+test "a garden only holds so many goats" {
+  var village = village_with_job(List.filled(23, goat(0, [], [])))
+  _ = say(edit village, "acme", "send mill {charmer_of(village, "acme")}")
+  expect say(
+    edit village,
+    "rival",
+    "send mill {charmer_of(village, "rival")}",
+  ) fails Refusal.garden_full
+}
