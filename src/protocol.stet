@@ -11,6 +11,8 @@ pub type Request =
   | enter(name: FirmName, key: Text)
   | yard
   | jobs
+  | look(Address)
+  | imagine(address: Address, goats: List<Text>)
   | command(Command)
 
 pub type Command = send(address: Address, goats: List<Text>) | open(Address)
@@ -20,6 +22,8 @@ table Verb | operands: Str    | purpose: Str {
   enter    | "NAME KEY"       | "come back to your firm"
   yard     | ""               | "see your goats and your coins"
   jobs     | ""               | "see what each garden needs"
+  look     | "GARDEN"         | "see who follows whom"
+  imagine  | "GARDEN GOAT..." | "see who would, if you sent these goats in"
   send     | "GARDEN GOAT..." | "let your goats into a garden"
   open     | "GARDEN"         | "open the gate and call your goats"
   help     | ""               | "show this list"
@@ -42,6 +46,8 @@ pub fn parse(line: [u8]) -> Request {
     (:enter, [name, key]) => :enter(parse_firm_name(name), key)
     (:yard, []) => :yard
     (:jobs, []) => :jobs
+    (:look, [garden]) => :look(parse_address(garden))
+    (:imagine, [garden, _, ..]) => :imagine(parse_address(garden), names(words[2..]))
     (:send, [garden, _, ..]) => :command(:send(parse_address(garden), names(words[2..])))
     (:open, [garden]) => :command(:open(parse_address(garden)))
     (:help, _) => :help

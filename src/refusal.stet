@@ -15,6 +15,7 @@ pub type Refusal =
   | no_such_goat
   | not_yours(goat: Text)
   | not_at_home(goat: Text)
+  | named_twice(goat: Text)
   | no_goats_wanted(Address)
   | garden_full
 
@@ -33,6 +34,7 @@ pub fn Refusal.explain(self) -> Text {
     :no_such_goat => "no goat in the village answers to that name."
     :not_yours(goat) => "{goat} isn't yours."
     :not_at_home(goat) => "{goat} is out in a garden."
+    :named_twice(goat) => "there's only one {goat}."
     :no_goats_wanted(address) => "{address.householder} has no work for goats just now."
     :garden_full => "that garden has no room for more goats."
   }

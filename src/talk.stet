@@ -9,7 +9,7 @@ import server/rate
 import server/rules
 import ./commands
 import ./firms { FirmName }
-import ./goats { Owner }
+import ./look
 import ./protocol
 import ./refusal { Refusal }
 import ./views
@@ -81,11 +81,6 @@ fn Session.ends_after(self, reason: Refusal) -> Bool {
   reason is :wrong_key or (reason is :unknown_command and @firm is none)
 }
 
-// A visitor is shown the fees that a firm with no goats in the village would get.
-fn Session.viewer(self) -> Owner {
-  if @firm is some(name) { :firm(name) } else { :dealer }
-}
-
 fn Session.require_firm(self) -> FirmName { @firm else fail Refusal.no_firm }
 
 fn Session.respond(edit self, connection: listener.Connection, line: [u8]) -> Text {
@@ -98,7 +93,9 @@ fn Session.respond(edit self, connection: listener.Connection, line: [u8]) -> Te
     }
     :found(name) => @found(connection, name)
     :enter(name, key) => @enter(connection, name, key)
-    :jobs => views.jobs(database.state(), @viewer())
+    :jobs => views.jobs(database.state(), @firm)
+    :look(address) => look.at_garden(database.state(), address, @firm)
+    :imagine(address, names) => look.with_goats(database.state(), address, @require_firm(), names)
     :command(command) => {
       firm = @require_firm()
       database.change(rules.no_caller(), (village, _) => commands.run(edit village, firm, command))

@@ -9,11 +9,11 @@ import ./herd as following
 import ./words
 import ./village { Village }
 
-fn table(rows: [List<Text>]) -> Text { unicode.format_table(rows, []) }
+pub fn table(rows: [List<Text>]) -> Text { unicode.format_table(rows, []) }
 
-fn charms(goat: Goat) -> Text { goat.charms.map(charm => charm.name).join(" ") }
+pub fn charms(goat: Goat) -> Text { goat.charms.map(charm => charm.name).join(" ") }
 
-fn tastes(goat: Goat) -> Text { goat.tastes.map(charm => charm.name).join(" > ") }
+pub fn tastes(goat: Goat) -> Text { goat.tastes.map(charm => charm.name).join(" > ") }
 
 fn whereabouts(village: Village, goat: Goat) -> Text {
   :garden(address) = goat.place else return "home"
@@ -33,24 +33,29 @@ pub fn yard(village: Village, name: FirmName) -> Text {
   "{name} has {words.coins(village.firm(name).coins)}.\n{table(rows)}"
 }
 
-fn need(garden: Garden, viewer: Owner) -> Text {
+// A visitor is shown the fees that a firm with no goats in the gardens would get.
+pub fn viewer(firm: FirmName?) -> Owner {
+  if firm is some(name) { :firm(name) } else { :dealer }
+}
+
+pub fn need(garden: Garden, caller: Owner) -> Text {
   match garden.phase {
     :blooming => "nothing, thank you"
     :brambles(left) =>
       "clear {left.with_noun("bramble", "brambles")}, for {words.coins(bell.wage)} a goat each bell"
     :removal(job) => {
       named = words.listing(job.named.map(goat => goat.name))
-      "remove {named}, for {words.coins(job.fee(viewer, garden.roses))}"
+      "remove {named}, for {words.coins(job.fee(caller, garden.roses))}"
     }
   }
 }
 
-pub fn jobs(village: Village, viewer: Owner) -> Text {
+pub fn jobs(village: Village, firm: FirmName?) -> Text {
   var rows: List<List<Text>> = [["GARDEN", "GOATS", "ROSES", "WANTED"]]
   for address in Address.all {
     garden = village.garden(address)
     herd = village.herd_at(address)
-    rows.push([address.name, "{herd.size}", "{garden.roses}", need(garden, viewer)])
+    rows.push([address.name, "{herd.size}", "{garden.roses}", need(garden, viewer(firm))])
   }
 
   table(rows)

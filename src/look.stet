@@ -1,0 +1,105 @@
+// Shows who follows whom in a garden, and what opening its gate would do.
+import ./addresses { Address }
+import ./firms { FirmName }
+import ./gardens { Garden }
+import ./goats { Goat, Owner }
+import ./herd as following
+import ./refusal { Refusal }
+import ./views
+import ./village { Village }
+import ./words
+
+pub fn at_garden(village: Village, address: Address, firm: FirmName?) -> Text {
+  garden = village.garden(address)
+  herd = village.herd_at(address)
+  roses = garden.roses.with_noun("rose", "roses")
+  heading = """
+    {address.householder}'s garden at the {address.name} has {roses}.
+    Wanted: {views.need(garden, views.viewer(firm))}.
+
+    """
+  if herd.is_empty() { return "{heading}There's not a goat in sight.\n" }
+
+  heading + who_follows_whom(herd) + (firm.map(name => forecast(garden, herd, name)) else "")
+}
+
+// Shows the garden as it would be if the firm sent these goats in.
+pub fn with_goats(village: Village, address: Address, firm: FirmName, names: [Text]) -> Text {
+  var herd = village.herd_at(address), party = List<Text>()
+  for name in names {
+    goat = village.own_goat_at_home(firm, name)
+    if party.has(goat.name) { fail Refusal.named_twice(goat.name) }
+    party.push(goat.name)
+    herd.push(goat)
+  }
+
+  village.check_room(address, party.size)
+  herd.sort_by(goat => goat.id)
+  "If you let {words.listing(party)} into the {address.name} garden:\n"
+    + who_follows_whom(herd)
+    + forecast(village.garden(address), herd, firm)
+}
+
+fn who_follows_whom(herd: [Goat]) -> Text {
+  var rows: List<List<Text>> = [["GOAT", "OWNER", "HAS", "ADMIRES", "FOLLOWS"]]
+  for at, goat in herd {
+    follows = match following.favorite(herd, at) {
+      some(leader) => "{herd[leader].name} ({goat.hearts_for(herd[leader])})"
+      none => "nobody"
+    }
+
+    rows.push([goat.name, owner_name(goat.owner), views.charms(goat), views.tastes(goat), follows])
+  }
+
+  views.table(rows) + circles(herd) + chains(herd)
+}
+
+// The brackets keep a firm from passing for the parish.
+fn owner_name(owner: Owner) -> Text {
+  match owner {
+    :firm(name) => name
+    :parish => "(parish)"
+    :dealer => "(dealer)"
+  }
+}
+
+fn arrows(herd: [Goat], path: [Size]) -> Text { path.map(at => herd[at].name).join(" -> ") }
+
+// Each circle is drawn once, from its oldest goat.
+fn circles(herd: [Goat]) -> Text {
+  var text = ""
+  for at in 0..herd.size {
+    trail = following.trail(herd, at)
+    if following.is_settled(herd, at) and trail.min() == at {
+      text.add("Settled: {arrows(herd, trail + [at])}\n")
+    }
+  }
+
+  text
+}
+
+// Each chain is drawn from a goat that nobody follows, as far as a circle or its leader.
+fn chains(herd: [Goat]) -> Text {
+  leaders = List.filled_by(herd.size, at => following.favorite(herd, at))
+  var text = ""
+  for at in 0..herd.size {
+    if leaders[at] is none or leaders.has(at) { continue }
+    var chain = following.trail(herd, at)
+    if chain.find_where(link => following.is_settled(herd, link)) is some(first_settled) {
+      chain.truncate(first_settled + 1)
+    }
+
+    text.add("Chain: {arrows(herd, chain)}\n")
+  }
+
+  text
+}
+
+fn forecast(garden: Garden, herd: [Goat], firm: FirmName) -> Text {
+  outing = garden.outing(herd, :firm(firm))
+  if outing.leavers.is_empty() { return "Opening the gate would bring out nobody.\n" }
+
+  leavers = words.listing(outing.leavers.map(at => herd[at].name))
+  pay = if outing.fee is some(fee) { words.coins(fee) } else { "nothing" }
+  "Opening the gate would bring out {leavers}, and pay {pay}.\n"
+}

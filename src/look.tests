@@ -1,0 +1,46 @@
+import ./samples { goat, rival, sweethearts, village_with_job }
+
+fn village() -> Village {
+  village_with_job(sweethearts() + [goat(0, [:spots], [:beard], rival)])
+}
+
+test "a garden shows its circles, its chains and what the gate would do" {
+  expect at_garden(village(), :mill, "acme") == """
+    Old Mr Grist's garden at the mill has 30 roses.
+    Wanted: remove Pudding, Cecil and Lavinia, for 60 coins.
+    GOAT     OWNER     HAS    ADMIRES      FOLLOWS
+    Pudding  (parish)  beard  hat > bell   Cecil (2)
+    Cecil    (parish)  bell   hat > beard  Pudding (2)
+    Lavinia  rival     spots  beard        Pudding (3)
+    Settled: Pudding -> Cecil -> Pudding
+    Chain: Lavinia -> Pudding
+    Opening the gate would bring out nobody.
+
+    """
+}
+
+test "a visitor sees the same, without the gate" {
+  expect at_garden(village(), :mill, "acme").starts_with(at_garden(village(), :mill, none))
+  expect at_garden(village(), :forge, none).ends_with("There's not a goat in sight.\n")
+}
+
+test "imagining shows the garden as it would be" {
+  expect with_goats(village(), :mill, "acme", ["rupert"]) == """
+    If you let Rupert into the mill garden:
+    GOAT     OWNER     HAS              ADMIRES      FOLLOWS
+    Rupert   acme      curls hat horns  musk         nobody
+    Pudding  (parish)  beard            hat > bell   Rupert (3)
+    Cecil    (parish)  bell             hat > beard  Rupert (3)
+    Lavinia  rival     spots            beard        Pudding (3)
+    Chain: Cecil -> Rupert
+    Chain: Lavinia -> Pudding -> Rupert
+    Opening the gate would bring out Rupert, Pudding, Cecil and Lavinia, and pay 60 coins.
+
+    """
+}
+
+test "imagining is refused for goats that couldn't be sent" {
+  expect with_goats(village(), :mill, "rival", ["rupert"]) fails :not_yours(_)
+  expect with_goats(village(), :mill, "acme", ["rupert", "rupert"]) fails :named_twice(_)
+  expect with_goats(village(), :forge, "acme", ["rupert"]) fails :no_goats_wanted(_)
+}
