@@ -50,8 +50,19 @@ fn tend(edit village: Village, address: Address, edit rng: Rng) {
         village.add_goat(breeds.common(edit rng), :parish, :garden(address))
       }
     }
-    :removal(_) => {}
+    :removal(job) => if job.bells_left > 1 {
+      garden.phase = :removal(Job { ..job, bells_left: job.bells_left - 1 })
+    } else {
+      village.put_garden(address, garden)
+      return send_champion(edit village, address)
+    }
   }
 
   village.put_garden(address, garden)
+}
+
+// The champion is an ordinary goat, and shifts the herd by the ordinary rules.
+fn send_champion(edit village: Village, address: Address) {
+  village.add_goat(breeds.champion, :parish, :garden(address))
+  _ = village.open_gate(address, :parish)
 }

@@ -1,5 +1,5 @@
 import ./goats { Owner }
-import ./samples { acme, sweethearts, village_with }
+import ./samples { acme, sweethearts, village_with, village_with_job }
 
 fn ring_times(edit village: Village, count: Size) {
   var rng = random.new(1)
@@ -34,6 +34,18 @@ test "a circle eats the roses until there are none" {
   var village = village_with(:blooming, sweethearts())
   ring_times(edit village, 20)
   expect village.garden(:mill).roses == 0
+}
+
+test "at the deadline the champion brings everyone out, and nobody is paid" {
+  var village = village_with_job(sweethearts().map(goat => Goat { ..goat, owner: acme }))
+  ring_times(edit village, 29)
+  expect village.herd_at(:mill).size == 2
+
+  ring_times(edit village, 1)
+  expect village.herd_at(:mill).is_empty()
+  expect village.garden(:mill) == Garden { phase: :blooming, roses: 0 }
+  expect village.goats_of(acme).count(goat => goat.place is :home) == 5
+  expect village.firm("acme").coins == 30
 }
 
 test "a new village opens with work to do" {

@@ -12,7 +12,10 @@ pub const starters: List<Breed> = [
   Breed { charms: [:musk, :spots], tastes: [:curls] },
 ]
 
-// The parish's goats are plain and easily impressed, so they tend to settle.
+// The parish's last resort has every charm and admires nobody.
+pub const champion = Breed { charms: copy Charm.all[..], tastes: [] }
+
+// The parish's other goats are plain and easily impressed, so they tend to settle.
 pub fn common(edit rng: Rng) -> Breed { draw(edit rng, 2, 3) }
 
 fn draw(edit rng: Rng, charm_count: Size, taste_count: Size) -> Breed {

@@ -7,7 +7,7 @@ fn village() -> Village {
 test "a garden shows its circles, its chains and what the gate would do" {
   expect at_garden(village(), :mill, "acme") == """
     Old Mr Grist's garden at the mill has 30 roses.
-    Wanted: remove Pudding, Cecil and Lavinia, for 60 coins.
+    Wanted: remove Pudding, Cecil and Lavinia within 30 bells, for 60 coins.
     GOAT     OWNER     HAS    ADMIRES      FOLLOWS
     Pudding  (parish)  beard  hat > bell   Cecil (2)
     Cecil    (parish)  bell   hat > beard  Pudding (2)

@@ -45,7 +45,8 @@ pub fn need(garden: Garden, caller: Owner) -> Text {
       "clear {left.with_noun("bramble", "brambles")}, for {words.coins(bell.wage)} a goat each bell"
     :removal(job) => {
       named = words.listing(job.named.map(goat => goat.name))
-      "remove {named}, for {words.coins(job.fee(caller, garden.roses))}"
+      time = job.bells_left.with_noun("bell", "bells")
+      "remove {named} within {time}, for {words.coins(job.fee(caller, garden.roses))}"
     }
   }
 }

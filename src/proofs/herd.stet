@@ -23,3 +23,18 @@ proof fn none_in_line(herd: [Goat], caller: Owner, circle: [Size], line: [Size],
 
   if count > 0 { none_in_line(herd, caller, circle, line, count - 1) }
 }
+
+// No herd is stuck for good. The youngest goat leads out all the rest, if it has every charm and no
+// tastes, and each of them admires something.
+pub proof fn champion_empties_the_garden(herd: [Goat], champion: Size) {
+  require champion < herd.size and herd[champion].tastes.is_empty()
+  require every charm: goats.Charm { herd[champion].charms.has(charm) }
+  require every at, goat in herd {
+    at == champion or (goat.id < herd[champion].id and not goat.tastes.is_empty())
+  }
+
+  claim every at in 0..herd.size { procession(herd, herd[champion].owner).has(at) }
+
+  prove favorite(herd, champion) is none
+  prove every at in 0..herd.size { at == champion or favorite(herd, at) == champion }
+}
