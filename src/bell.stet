@@ -10,6 +10,8 @@ import ./village { Village }
 
 pub const wage = 2   // For each goat that's clearing brambles when the bell rings.
 const max_hired = 5  // A householder gives up on the brambles after this many parish goats.
+const market_stalls = 4
+const bells_per_new_stock = 3
 const bells_before_opening = 7
 
 // Gives a new village some history, so that its first player finds work.
@@ -20,6 +22,14 @@ pub fn open_village(edit village: Village, edit rng: Rng) {
 pub fn ring(edit village: Village, edit rng: Rng) {
   village.bells_rung += 1
   for address in Address.all { tend(edit village, address, edit rng) }
+  restock(edit village, edit rng)
+}
+
+fn restock(edit village: Village, edit rng: Rng) {
+  if village.bells_rung % bells_per_new_stock == 0 { village.withdraw_oldest_from_market() }
+  for _ in village.goats_of(:dealer).size..market_stalls {
+    village.add_goat(breeds.for_market(edit rng), :dealer, :home)
+  }
 }
 
 fn tend(edit village: Village, address: Address, edit rng: Rng) {
@@ -42,7 +52,7 @@ fn tend(edit village: Village, address: Address, edit rng: Rng) {
       garden = Garden { phase: :brambles(rng.between(3, 9)) }
     }
     :brambles(left) => {
-      for goat in roaming { village.pay_wage(goat.owner, wage) }
+      for goat in roaming { village.pay(goat.owner, wage) }
       if roaming.size >= left or herd.count(goat => goat.owner is :parish) >= max_hired {
         garden.phase = :removal(Job.naming(herd))
       } else {

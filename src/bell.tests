@@ -56,3 +56,12 @@ test "a new village opens with work to do" {
   open_village(edit village, edit rng)
   expect village.bells_rung == bells_before_opening
 }
+
+test "the market fills up, and its oldest goat makes way every third bell" {
+  var village = Village.new()
+  ring_times(edit village, 2)
+  stock = village.goats_of(:dealer)
+  ring_times(edit village, 1)
+  expect stock.size == 4 and village.goats_of(:dealer).size == 4
+  expect village.goats_of(:dealer)[..3] == stock[1..]
+}

@@ -18,6 +18,12 @@ pub const champion = Breed { charms: copy Charm.all[..], tastes: [] }
 // The parish's other goats are plain and easily impressed, so they tend to settle.
 pub fn common(edit rng: Rng) -> Breed { draw(edit rng, 2, 3) }
 
+pub fn for_market(edit rng: Rng) -> Breed {
+  charm_count = rng.between(2, 4)
+  taste_count = rng.between(1, 2)
+  draw(edit rng, charm_count, taste_count)
+}
+
 fn draw(edit rng: Rng, charm_count: Size, taste_count: Size) -> Breed {
   charms = rng.sample(Charm.all, charm_count).sorted_by(charm => Int(charm))
   Breed { charms, tastes: rng.sample(Charm.all, taste_count) }

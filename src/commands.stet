@@ -10,6 +10,14 @@ pub fn run(edit village: Village, firm: FirmName, command: Command) -> Text {
   match command {
     :send(address, names) => send(edit village, firm, address, names)
     :open(address) => open(edit village, firm, address)
+    :buy(name) => {
+      goat = village.buy_goat(firm, name)
+      "You buy {goat.name} for {words.coins(goat.price())}.\n"
+    }
+    :sell(name) => {
+      goat = village.sell_goat(firm, name)
+      "You sell {goat.name} to a nice farm for {words.coins(goat.resale_price())}.\n"
+    }
   }
 }
 

@@ -1,3 +1,4 @@
+import ./breeds { Breed }
 import ./gardens { Garden }
 import ./refusal { Refusal }
 import ./samples { acme, goat, rival, sweethearts, village_with_job }
@@ -67,4 +68,45 @@ test "a garden only holds so many goats" {
     "rival",
     "send mill {charmer_of(village, "rival")}",
   ) fails Refusal.garden_full
+}
+
+// Puts a goat on sale for 40 coins, and returns its name.
+fn stock(edit village: Village) -> Text {
+  village.add_goat(Breed { charms: [:hat], tastes: [:musk] }, :dealer, :home)
+  village.goats_of(:dealer).last()?.name else panic("it was just added")
+}
+
+test "a goat is bought once, by a firm that can afford it" {
+  var village = village_with_job(sweethearts())
+  name = stock(edit village)
+  expect say(edit village, "acme", "buy {name}") fails Refusal.too_dear(40, 30)
+
+  village.pay(acme, 10)
+  expect say(edit village, "acme", "buy {name}") == "You buy {name} for 40 coins.\n"
+  expect village.firm("acme").coins == 0 and village.goat_named(name)?.owner == acme
+  expect say(edit village, "rival", "buy {name}") fails Refusal.not_for_sale(_)
+}
+
+test "a firm has room for eight goats" {
+  var village = village_with_job(sweethearts())
+  village.pay(acme, 1_000)
+  for _ in 3..8 { _ = say(edit village, "acme", "buy {stock(edit village)}") }
+  expect say(edit village, "acme", "buy {stock(edit village)}") fails Refusal.yard_full
+}
+
+test "a firm can sell its own goats from home, but not its last" {
+  var village = village_with_job(sweethearts())
+  [first, second, third] = village.goats_of(acme).map(goat => goat.name) else panic("three goats")
+  expect say(edit village, "rival", "sell {first}") fails Refusal.not_yours(_)
+  expect say(edit village, "acme", "sell {first}").ends_with("for 30 coins.\n")
+  expect village.firm("acme").coins == 60
+
+  _ = say(edit village, "acme", "sell {second}")
+  expect say(edit village, "acme", "sell {third}") fails Refusal.last_goat
+  _ = say(edit village, "rival", "send mill {charmer_of(village, "rival")}")
+  expect say(
+    edit village,
+    "rival",
+    "sell {charmer_of(village, "rival")}",
+  ) fails Refusal.not_at_home(_)
 }

@@ -46,3 +46,8 @@ pub fn Goat.prefers(self, one: Goat, other: Goat) -> Bool {
   other_hearts = @hearts_for(other)
   one_hearts > other_hearts or (one_hearts == other_hearts and one.id > other.id)
 }
+
+// The dealer charges for charm, and for being hard to charm.
+pub fn Goat.price(self) -> Size { 10 * @charms.size + 15 * (3 - @tastes.size) }
+
+pub fn Goat.resale_price(self) -> Size { @price() / 2 }

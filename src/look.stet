@@ -27,7 +27,7 @@ pub fn at_garden(village: Village, address: Address, firm: FirmName?) -> Text {
 pub fn with_goats(village: Village, address: Address, firm: FirmName, names: [Text]) -> Text {
   var herd = village.herd_at(address), party = List<Text>()
   for name in names {
-    goat = village.own_goat_at_home(firm, name)
+    goat = as_if_bought(village, firm, name)
     if party.has(goat.name) { fail Refusal.named_twice(goat.name) }
     party.push(goat.name)
     herd.push(goat)
@@ -38,6 +38,15 @@ pub fn with_goats(village: Village, address: Address, firm: FirmName, names: [Te
   "If you let {words.listing(party)} into the {address.name} garden:\n"
     + who_follows_whom(herd)
     + forecast(village.garden(address), herd, firm)
+}
+
+// A player may imagine sending a goat from the market, before paying for it.
+fn as_if_bought(village: Village, firm: FirmName, name: Str) -> Goat {
+  if village.goat_named(name) is some(goat) and goat.owner is :dealer {
+    return Goat { ..goat, owner: :firm(firm) }
+  }
+
+  village.own_goat_at_home(firm, name)
 }
 
 fn who_follows_whom(herd: [Goat]) -> Text {

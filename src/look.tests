@@ -1,3 +1,4 @@
+import ./breeds { Breed }
 import ./samples { goat, rival, sweethearts, village_with_job }
 
 fn village() -> Village {
@@ -43,4 +44,11 @@ test "imagining is refused for goats that couldn't be sent" {
   expect with_goats(village(), :mill, "rival", ["rupert"]) fails :not_yours(_)
   expect with_goats(village(), :mill, "acme", ["rupert", "rupert"]) fails :named_twice(_)
   expect with_goats(village(), :forge, "acme", ["rupert"]) fails :no_goats_wanted(_)
+}
+
+test "a goat from the market can be imagined before it's bought" {
+  var stocked = village()
+  stocked.add_goat(Breed { charms: [:hat], tastes: [:musk] }, :dealer, :home)
+  expect with_goats(stocked, :mill, "acme", [stocked.goats_of(:dealer)[0].name])
+    .ends_with("and pay 60 coins.\n")
 }

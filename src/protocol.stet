@@ -11,11 +11,16 @@ pub type Request =
   | enter(name: FirmName, key: Text)
   | yard
   | jobs
+  | market
   | look(Address)
   | imagine(address: Address, goats: List<Text>)
   | command(Command)
 
-pub type Command = send(address: Address, goats: List<Text>) | open(Address)
+pub type Command =
+  | send(address: Address, goats: List<Text>)
+  | open(Address)
+  | buy(goat: Text)
+  | sell(goat: Text)
 
 table Verb | operands: Str    | purpose: Str {
   found    | "NAME"           | "start a firm, and get its key"
@@ -26,6 +31,9 @@ table Verb | operands: Str    | purpose: Str {
   imagine  | "GARDEN GOAT..." | "see who would, if you sent these goats in"
   send     | "GARDEN GOAT..." | "let your goats into a garden"
   open     | "GARDEN"         | "open the gate and call your goats"
+  market   | ""               | "see the goats for sale"
+  buy      | "GOAT"           | "buy one of them"
+  sell     | "GOAT"           | "sell one of yours, for half its price"
   help     | ""               | "show this list"
   quit     | ""               | "leave"
 }
@@ -50,6 +58,9 @@ pub fn parse(line: [u8]) -> Request {
     (:imagine, [garden, _, ..]) => :imagine(parse_address(garden), names(words[2..]))
     (:send, [garden, _, ..]) => :command(:send(parse_address(garden), names(words[2..])))
     (:open, [garden]) => :command(:open(parse_address(garden)))
+    (:market, []) => :market
+    (:buy, [goat]) => :command(:buy(goat))
+    (:sell, [goat]) => :command(:sell(goat))
     (:help, _) => :help
     (:quit, []) => :quit
     else => fail Refusal.usage(verb.form())

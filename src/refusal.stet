@@ -1,5 +1,6 @@
 // The reasons that a command is turned down. A refused command changes nothing.
 import ./addresses { Address }
+import ./words
 
 pub type Refusal =
   | unknown_command
@@ -18,6 +19,10 @@ pub type Refusal =
   | named_twice(goat: Text)
   | no_goats_wanted(Address)
   | garden_full
+  | not_for_sale(goat: Text)
+  | too_dear(price: Size, coins: Size)
+  | yard_full
+  | last_goat
 
 pub fn Refusal.explain(self) -> Text {
   match self {
@@ -37,5 +42,9 @@ pub fn Refusal.explain(self) -> Text {
     :named_twice(goat) => "there's only one {goat}."
     :no_goats_wanted(address) => "{address.householder} has no work for goats just now."
     :garden_full => "that garden has no room for more goats."
+    :not_for_sale(goat) => "{goat} isn't for sale."
+    :too_dear(price, coins) => "that costs {words.coins(price)}, and you have {coins}."
+    :yard_full => "your stalls are all taken. Sell a goat first."
+    :last_goat => "a goat rental firm needs at least one goat."
   }
 }

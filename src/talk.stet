@@ -93,6 +93,7 @@ fn Session.respond(edit self, connection: listener.Connection, line: [u8]) -> Te
     }
     :found(name) => @found(connection, name)
     :enter(name, key) => @enter(connection, name, key)
+    :market => views.market(database.state())
     :jobs => views.jobs(database.state(), @firm)
     :look(address) => look.at_garden(database.state(), address, @firm)
     :imagine(address, names) => look.with_goats(database.state(), address, @require_firm(), names)

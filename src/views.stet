@@ -61,3 +61,15 @@ pub fn jobs(village: Village, firm: FirmName?) -> Text {
 
   table(rows)
 }
+
+pub fn market(village: Village) -> Text {
+  stock = village.goats_of(:dealer)
+  if stock.is_empty() { return "The dealer is sold out until the next bell.\n" }
+
+  var rows: List<List<Text>> = [["GOAT", "HAS", "ADMIRES", "PRICE"]]
+  for goat in stock {
+    rows.push([goat.name, charms(goat), tastes(goat), "{goat.price()}"])
+  }
+
+  table(rows)
+}

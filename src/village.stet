@@ -10,6 +10,7 @@ import ./names
 import ./refusal { Refusal }
 
 const max_firms = 10_000
+const max_goats_per_firm = 8
 const max_herd = 24  // A garden with this many goats takes no more from firms.
 
 data GoatIndexes {
@@ -57,6 +58,14 @@ pub Village is saved_state.Stored {
     })
 
     tx.guard_rule("a goat's age, charms and tastes never change", natures_last)
+
+    owners_last = after.goats.all_changes(before.goats, (_, was, now) => match (was, now) {
+      (some(a), some(b)) => a.owner == b.owner or a.owner is :dealer
+      (some(a), none) => a.owner is not :firm(_) or a.place is :home
+      (none, _) => true
+    })
+
+    tx.guard_rule("a firm's goat stays its own, unless it's sold from the yard", owners_last)
   }
 }
 
@@ -78,7 +87,7 @@ pub fn Village.firm(self, name: FirmName) -> Firm {
 }
 
 // Only firms keep accounts, so the parish's goats work for nothing.
-pub fn Village.pay_wage(edit self, owner: Owner, coins: Size) {
+pub fn Village.pay(edit self, owner: Owner, coins: Size) {
   :firm(name) = owner else return
   var firm = @firm(name)
   firm.coins += coins
@@ -108,6 +117,33 @@ pub fn Village.add_goat(edit self, breed: Breed, owner: Owner, place: Place) {
   id = @last_goat_id
   name = names.pick(id, name => @goat_named(name) is not none)
   @goats.insert(id, Goat { id, name, owner, charms: breed.charms, tastes: breed.tastes, place })
+}
+
+// ## The market
+
+pub fn Village.buy_goat(edit self, name: FirmName, goat_name: Str) -> Goat {
+  goat = @goat_named(goat_name) else fail Refusal.no_such_goat
+  if goat.owner is not :dealer { fail Refusal.not_for_sale(goat.name) }
+  if @goats_of(:firm(name)).size >= max_goats_per_firm { fail Refusal.yard_full }
+
+  firm = @firm(name)
+  coins = Size.of(firm.coins - goat.price()) else fail Refusal.too_dear(goat.price(), firm.coins)
+  @firms.put(name, Firm { ..firm, coins })
+  @goats.put(goat.id, Goat { ..goat, owner: :firm(name) })
+  goat
+}
+
+// A goat that's sold leaves the village. A firm keeps its last, so that it can always earn.
+pub fn Village.sell_goat(edit self, name: FirmName, goat_name: Str) -> Goat {
+  goat = @own_goat_at_home(name, goat_name)
+  if @goats_of(:firm(name)).size == 1 { fail Refusal.last_goat }
+  @goats.remove(goat.id)
+  @pay(goat.owner, goat.resale_price())
+  goat
+}
+
+pub fn Village.withdraw_oldest_from_market(edit self) {
+  if @goats_of(:dealer).first() is some(goat) { @goats.remove(goat.id) }
 }
 
 // ## Gardens

@@ -30,3 +30,14 @@ test "the rules don't let a goat's nature change" {
   expect not is_allowed(village, it => it.alter(1, goat => { goat.charms = [:spots] }))
   expect not is_allowed(village, it => it.alter(1, goat => { goat.id = 9 }))
 }
+
+test "the rules don't let a firm's goat change hands, or vanish from a garden" {
+  var village = village_with(["acme", "rival"])
+  village.alter(1, goat => { goat.place = :garden(:mill) })
+  village.add_goat(breeds.champion, :dealer, :home)
+  expect not is_allowed(village, it => it.alter(1, goat => { goat.owner = :firm("rival") }))
+  expect not is_allowed(village, it => it.alter(2, goat => { goat.owner = :dealer }))
+  expect not is_allowed(village, it => it.goats.remove(1))
+  expect is_allowed(village, it => it.goats.remove(2))
+  expect is_allowed(village, it => it.alter(7, goat => { goat.owner = :firm("rival") }))
+}
