@@ -4,7 +4,7 @@ import server/store
 import ./addresses { Address }
 import ./breeds { Breed }
 import ./firms { Firm, FirmName, KeyHash }
-import ./gardens { Garden, Outing }
+import ./gardens { Garden, Job, Outing }
 import ./goats { Goat, GoatId, Owner, Place }
 import ./names
 import ./refusal { Refusal }
@@ -66,7 +66,26 @@ pub Village is saved_state.Stored {
     })
 
     tx.guard_rule("a firm's goat stays its own, unless it's sold from the yard", owners_last)
+
+    ended = Address.all.filter_map(address => ended_job(before, after, address))
+    are_done = ended.all(((address, job)) => job.named.all(named => {
+      after.goats.get(named.id)?.place != :garden(address)
+    }))
+
+    tx.guard_rule("a job ends only when every goat that it names has left", are_done)
+
+    are_earned = after.firms.all_changes(before.firms, (_, was, now) => {
+      (now?.fees else 0) == (was?.fees else 0) or not ended.is_empty()
+    })
+
+    tx.guard_rule("a fee is paid only as a job ends", are_earned)
   }
+}
+
+fn ended_job(before: Village, after: Village, address: Address) -> (Address, Job)? {
+  :removal(job) = before.garden(address).phase else return none
+  if after.garden(address).phase is :removal(now) and now.named == job.named { return none }
+  (address, job)
 }
 
 // ## Firms

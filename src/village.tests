@@ -41,3 +41,22 @@ test "the rules don't let a firm's goat change hands, or vanish from a garden" {
   expect is_allowed(village, it => it.goats.remove(2))
   expect is_allowed(village, it => it.alter(7, goat => { goat.owner = :firm("rival") }))
 }
+
+test "the rules don't let a job end or pay while a named goat is in the garden" {
+  var village = village_with(["acme"])
+  for id in [1, 2] {
+    village.alter(id, goat => { goat.place = :garden(:mill) })
+  }
+
+  village.put_garden(:mill, Garden { phase: :removal(Job.naming(village.herd_at(:mill))) })
+  expect not is_allowed(village, it => it.pay_fee(:firm("acme"), 5))
+
+  leavers = each(0..=2)
+  is_paid = is_allowed(village, it => {
+    for id in 1..=leavers { it.move_goat(id, :home) }
+    it.put_garden(:mill, Garden {})
+    it.pay_fee(:firm("acme"), 5)
+  })
+
+  expect is_paid == (leavers == 2)
+}

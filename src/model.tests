@@ -1,0 +1,116 @@
+// Plays long random games, and checks each gate against a plain model of the rules. The model
+// shares no code with the game.
+import random { Rng }
+import server/saved_state
+import ./addresses { Address }
+import ./bell
+import ./firms { FirmName }
+import ./goats { Goat }
+import ./look
+import ./village { Village }
+
+const players: List<FirmName> = ["acme", "rival", "third"]
+
+fn model_hearts(admirer: Goat, other: Goat) -> Int {
+  var hearts = 0
+  for rank, charm in admirer.tastes {
+    if other.charms.has(charm) { hearts += [3, 2, 1][rank] }
+  }
+
+  hearts
+}
+
+fn model_favorite(herd: [Goat], goat: Goat) -> Goat? {
+  admired = herd.filter(other => other.id != goat.id and model_hearts(goat, other) > 0)
+  admired.sorted_by(other => (model_hearts(goat, other), other.id)).last()
+}
+
+// A goat leaves if its chain ends at one of the firm's goats. A longer walk than this is a circle.
+fn model_leaves(herd: [Goat], goat: Goat, firm: FirmName) -> Bool {
+  var current = copy goat
+  for _ in 0..herd.size {
+    current = model_favorite(herd, current) else return current.owner == :firm(firm)
+  }
+
+  false
+}
+
+// This finds goats by their owners, and not by the index of gardens that the game uses.
+fn all_goats(village: Village) -> List<Goat> {
+  owned = players.flat_map(name => village.goats_of(:firm(name)))
+  (owned + village.goats_of(:parish) + village.goats_of(:dealer)).sorted_by(goat => goat.id)
+}
+
+// Sends the goats in, opens the gate, and returns the fee.
+fn lure(edit village: Village, firm: FirmName, address: Address, names: [Text]) -> Int {
+  preview = look.with_goats(village, address, firm, names)
+  for name in names { _ = village.send_goat(firm, name, address) }
+
+  before = all_goats(village)
+  herd = before.filter(goat => goat.place == :garden(address))
+  leavers = herd.filter(goat => model_leaves(herd, goat, firm))
+  expected = before
+    .filter(goat => not (leavers.has(goat) and goat.owner is :parish))
+    .map(goat => if leavers.has(goat) { Goat { ..goat, place: :home } } else { goat })
+
+  garden = village.garden(address)
+  var fee = 0, is_done = false
+  if garden.phase is :removal(job) {
+    stayers = expected.filter(goat => goat.place == :garden(address))
+    is_done = job.named.all(named => stayers.all(goat => goat.id != named.id))
+    heads = job.named.count(named => named.owner != :firm(firm))
+    if is_done and heads > 0 { fee = 10 * heads + garden.roses }
+  }
+
+  purses = players.map(name => village.firm(name).coins + if name == firm { fee } else { 0 })
+  _ = village.open_gate(address, :firm(firm))
+  expect all_goats(village) == expected
+  expect players.map(name => village.firm(name).coins) == purses
+  expect village.garden(address).phase == if is_done { :blooming } else { garden.phase }
+
+  forecast = preview.lines().last() else panic("a preview ends with its forecast")
+  promised = forecast.replace(",", "").words().map(word => copy word)
+  expect herd.filter(goat => promised.has(goat.name)) == leavers
+  expect promised.has("{fee}") == is_done
+  fee
+}
+
+// Makes one random move, and returns the fee that it earned. It may be refused.
+fn take_turn(edit village: Village, edit rng: Rng) -> Int {
+  firm = players[rng.below(players.size)]
+  at_home = village.goats_of(:firm(firm)).filter(goat => goat.place is :home).map(goat => goat.name)
+  for_sale = village.goats_of(:dealer).map(goat => goat.name)
+  match rng.below(16) {
+    0..=5 => bell.ring(edit village, edit rng)
+    6 | 7 => for name in rng.sample(for_sale, 1) { _ = village.buy_goat(firm, name) }
+    8 => for name in rng.sample(at_home, 1) { _ = village.sell_goat(firm, name) }
+    else => {
+      party_size = rng.below(3)
+      party = rng.sample(at_home, party_size)
+      return lure(edit village, firm, Address.all[rng.below(Address.all.size)], party)
+    }
+  }
+
+  0
+}
+
+test "random games agree with the model, and no fair move breaks a saved rule" {
+  var village = Village.new(), rng = random.new(each(0..12)), fees = 0
+  for name in players { village.found_firm(name, [0; 32]) }
+  for _ in 0..600 {
+    var draft = copy village, tx = saved_state.fake_tx("", Moment.epoch())
+    fees += take_turn(edit draft, edit rng) catch _ { continue }
+    saved_state.run_rules(village, draft, edit tx)
+    expect tx.broken_rule is none
+    village = draft
+
+    // A job never outlasts its goats, even when the champion has been.
+    for address in Address.all {
+      if village.garden(address).phase is :removal(job) {
+        expect village.herd_at(address).any(goat => job.names(goat))
+      }
+    }
+  }
+
+  expect fees > 0 and fees == players.sum(name => village.firm(name).fees)
+}
