@@ -3,10 +3,11 @@
 import random { Rng }
 import ./addresses { Address }
 import ./breeds
-import ./gardens { Garden, Job }
+import ./gardens { Garden, Job, Phase }
 import ./goats { Goat }
 import ./herd as following
 import ./village { Village }
+import ./words
 
 pub const wage = 2   // For each goat that's clearing brambles when the bell rings.
 const max_hired = 5  // A householder gives up on the brambles after this many parish goats.
@@ -47,14 +48,15 @@ fn tend(edit village: Village, address: Address, edit rng: Rng) {
   match garden.phase {
     :blooming => if not herd.is_empty() {
       // These came to remove the last lot, and stayed.
-      garden.phase = :removal(Job.naming(herd))
+      garden.phase = post_job(edit village, address, herd)
     } else if rng.below(3) == 0 {
       garden = Garden { phase: :brambles(rng.between(3, 9)) }
+      village.news.announce("Brambles at the {address.name}! {address.householder} wants goats.")
     }
     :brambles(left) => {
       for goat in roaming { village.pay(goat.owner, wage) }
       if roaming.size >= left or herd.count(goat => goat.owner is :parish) >= max_hired {
-        garden.phase = :removal(Job.naming(herd))
+        garden.phase = post_job(edit village, address, herd)
       } else {
         garden.phase = :brambles(left - roaming.size)
         village.add_goat(breeds.common(edit rng), :parish, :garden(address))
@@ -71,8 +73,15 @@ fn tend(edit village: Village, address: Address, edit rng: Rng) {
   village.put_garden(address, garden)
 }
 
+fn post_job(edit village: Village, address: Address, herd: [Goat]) -> Phase {
+  names = words.listing(herd.map(goat => goat.name))
+  village.news.announce("{address.householder} wants {names} out of the {address.name} garden.")
+  :removal(Job.naming(herd))
+}
+
 // The champion is an ordinary goat, and shifts the herd by the ordinary rules.
 fn send_champion(edit village: Village, address: Address) {
   village.add_goat(breeds.champion, :parish, :garden(address))
   _ = village.open_gate(address, :parish)
+  village.news.announce("Time's up at the {address.name}. The parish champion leads them all away.")
 }

@@ -22,8 +22,9 @@ pub fn run(edit village: Village, firm: FirmName, command: Command) -> Text {
 }
 
 fn send(edit village: Village, firm: FirmName, address: Address, names: [Text]) -> Text {
-  sent = names.map(name => village.send_goat(firm, name, address).name)
-  "You let {words.listing(sent)} into the {address.name} garden.\n"
+  sent = words.listing(names.map(name => village.send_goat(firm, name, address).name))
+  village.news.announce("{firm} lets {sent} into the {address.name} garden.", firm)
+  "You let {sent} into the {address.name} garden.\n"
 }
 
 fn open(edit village: Village, firm: FirmName, address: Address) -> Text {
@@ -32,6 +33,11 @@ fn open(edit village: Village, firm: FirmName, address: Address) -> Text {
   if outing.leavers.is_empty() { return "You open the gate and call. Nobody stirs.\n" }
 
   leavers = words.listing(outing.leavers.map(at => herd[at].name))
+  village.news.announce("{firm} leads {leavers} out of the {address.name} garden.", firm)
+  if outing.fee is some(fee) and fee > 0 {
+    village.news.announce("{address.householder} pays {firm} {words.coins(fee)}.", firm)
+  }
+
   verb = if outing.leavers.size == 1 { "trots" } else { "trot" }
   payment = match outing.fee {
     some(0) => "The job is done, but {address.householder} won't pay you for your own goats.\n"

@@ -94,3 +94,42 @@ test "the village keeps issuing jobs, and remembers them" {
     expect send("after", "jobs") == later
   })
 }
+
+fn receive(connection: Str) -> Text { write_bytes(connection, "", 1s).bytes().utf8_lossy() }
+
+// The first words of the rows of a table, such as the names of goats.
+fn first_column(table: Str) -> List<Text> {
+  table.lines().filter_map(line => line.words().first().map(word => copy word))
+}
+
+fn goats_of(firm: Str) -> List<Text> { copy first_column(send(firm, "yard"))[2..] }
+
+// Returns a garden, and one of the firm's goats that would finish its job.
+fn find_work(firm: Str) -> (Text, Text) {
+  for garden in first_column(send(firm, "jobs"))[1..] {
+    for goat in goats_of(firm) {
+      if send(firm, "imagine {garden} {goat}").ends_with("coins.\n\n") { return (garden, goat) }
+    }
+  }
+
+  panic("the tests need a seed that gives an easy job")
+}
+
+test "players hear of their rivals' doings and of new jobs, and visitors don't" {
+  with_server(() => {
+    _ = found("acme")
+    _ = found("rival")
+    _ = send("visitor", "")
+    (garden, goat) = find_work("acme")
+    expect send("acme", "send {garden} {goat}") == "You let {goat} into the {garden} garden.\n\n"
+    expect receive("rival") == "* acme lets {goat} into the {garden} garden.\n"
+
+    expect send("acme", "open {garden}").contains("The job is done!")
+    expect receive("rival").contains("pays acme")
+
+    for _ in 0..4 { wait(10m) }
+    news = receive("rival")
+    expect news.contains(" wants ") and receive("acme") == news
+    expect receive("visitor") == ""
+  })
+}

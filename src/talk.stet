@@ -32,14 +32,17 @@ pub const options: listener.Options = listener.Options {
   files_per_connection: 0,
 }
 
-type Session { firm: FirmName? = none, is_over: Bool = false }
+type Session {
+  firm: FirmName? = none,
+  last_heard: Size = 0,  // The number of the latest news item that the player has been sent.
+  is_over: Bool = false,
+}
 
 pub fn handle_connection(edit connection: listener.Connection) {
   var session = Session {}
   connection.send("{greeting}\n")
   while not session.is_over {
-    connection.mark_idle()
-    line = connection.read_line(max_line_size)
+    line = session.next_line(edit connection) else continue
     reply = session.respond(connection, line) catch e {
       match e {
         Refusal(reason) => {
@@ -52,6 +55,29 @@ pub fn handle_connection(edit connection: listener.Connection) {
 
     connection.send("{reply}\n")
   }
+}
+
+// Passes on any news, and waits for a line. Returns none if more news comes first.
+fn Session.next_line(edit self, edit connection: listener.Connection) -> List<u8>? {
+  firm = @firm else {
+    connection.mark_idle()
+    return connection.read_line(max_line_size)
+  }
+
+  connection.send(@take_news(firm))
+  heard = @last_heard
+  more = database.watch(village => village.news.latest > heard) catch _ {
+    fail listener.EndReason.aborted
+  }
+
+  connection.mark_idle()
+  connection.read_line_or(max_line_size, more.key, () => more.is_due())
+}
+
+fn Session.take_news(edit self, firm: FirmName) -> Text {
+  village = database.state()
+  heard = replace(edit @last_heard, village.news.latest)
+  village.news.since(heard, firm)
 }
 
 pub fn send_goodbye(socket: net.Conn, reason: listener.EndReason) {
@@ -79,6 +105,11 @@ fn explain_failed_save(failure: error.Error) -> Text {
 // entered a firm is forgiven a typing mistake.
 fn Session.ends_after(self, reason: Refusal) -> Bool {
   reason is :wrong_key or (reason is :unknown_command and @firm is none)
+}
+
+fn Session.act_for(edit self, firm: FirmName) {
+  @firm = firm
+  @last_heard = database.state().news.latest
 }
 
 fn Session.require_firm(self) -> FirmName { @firm else fail Refusal.no_firm }
@@ -109,7 +140,7 @@ fn Session.found(edit self, connection: listener.Connection, name: FirmName) -> 
   if not rate.spend(foundings, "{connection.source()}", 1) { fail Refusal.founding_too_fast }
   key = codec.hex(Random.bytes(16))
   database.change(rules.no_caller(), (village, _) => village.found_firm(name, firms.hash_key(key)))
-  @firm = name
+  @act_for(name)
   "{name} is open for business. Keep this line, which gets you back in:\nenter {name} {key}\n"
     + views.yard(database.state(), name)
 }
@@ -121,7 +152,7 @@ fn Session.enter(edit self, connection: listener.Connection, name: FirmName, key
   })
 
   match outcome {
-    :valid(firm) => @firm = firm
+    :valid(firm) => @act_for(firm)
     :invalid => fail Refusal.wrong_key
     :try_later => fail Refusal.try_later
   }

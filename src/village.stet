@@ -7,6 +7,7 @@ import ./firms { Firm, FirmName, KeyHash }
 import ./gardens { Garden, Job, Outing }
 import ./goats { Goat, GoatId, Owner, Place }
 import ./names
+import ./news { News }
 import ./refusal { Refusal }
 
 const max_firms = 10_000
@@ -39,6 +40,7 @@ pub type Village {
   pub readonly firms: store.Table<FirmName, Firm> = store.Table(),
   goats: store.Table<GoatId, Goat, store.InMemory, GoatIndexes> = store.Table(),
   gardens: store.Table<Text, Garden> = store.Table(),
+  pub news: News = News.new(),
   last_goat_id: GoatId = 0,
   pub bells_rung: Size = 0,
 }
