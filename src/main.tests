@@ -133,3 +133,22 @@ test "players hear of their rivals' doings and of new jobs, and visitors don't" 
     expect receive("visitor") == ""
   })
 }
+
+test "the league puts the best paid firm first" {
+  with_server(() => {
+    for firm in ["rival", "acme", "zenith"] { _ = found(firm) }
+    (garden, goat) = find_work("zenith")
+    _ = send("zenith", "send {garden} {goat}\nopen {garden}")
+    expect first_column(send("zenith", "league")) == ["FIRM", "zenith", "acme", "rival"]
+  })
+}
+
+test "a visitor can read everything that isn't about a firm of their own" {
+  with_server(() => {
+    _ = send("visitor", "")
+    for line in ["help", "rules", "jobs", "look mill", "market", "league", "quit"] {
+      reply = send("visitor", line)
+      expect not reply.starts_with("No:") and reply.count("\n\n") == 1 and reply.ends_with("\n\n")
+    }
+  })
+}

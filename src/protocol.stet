@@ -12,6 +12,8 @@ pub type Request =
   | yard
   | jobs
   | market
+  | league
+  | rules
   | look(Address)
   | imagine(address: Address, goats: List<Text>)
   | command(Command)
@@ -34,6 +36,8 @@ table Verb | operands: Str    | purpose: Str {
   market   | ""               | "see the goats for sale"
   buy      | "GOAT"           | "buy one of them"
   sell     | "GOAT"           | "sell one of yours, for half its price"
+  league   | ""               | "see which firms have earned the most"
+  rules    | ""               | "learn how goats behave"
   help     | ""               | "show this list"
   quit     | ""               | "leave"
 }
@@ -41,7 +45,7 @@ table Verb | operands: Str    | purpose: Str {
 fn Verb.form(self) -> Text { "{@name} {@operands}".trim_end() }
 
 pub fn help() -> Text {
-  Verb.all.map(verb => "{verb.form().pad_end(22)}{verb.purpose}\n").join("")
+  Verb.all.map(verb => "{verb.form().pad_end(24)}{verb.purpose}\n").join("")
 }
 
 pub fn parse(line: [u8]) -> Request {
@@ -61,6 +65,8 @@ pub fn parse(line: [u8]) -> Request {
     (:market, []) => :market
     (:buy, [goat]) => :command(:buy(goat))
     (:sell, [goat]) => :command(:sell(goat))
+    (:league, []) => :league
+    (:rules, []) => :rules
     (:help, _) => :help
     (:quit, []) => :quit
     else => fail Refusal.usage(verb.form())

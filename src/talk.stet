@@ -20,6 +20,8 @@ const foundings = rate.Rate { name: "foundings", n: 60, per: 1h }  // For each a
 
 const greeting = """
   GOATS TO REMOVE GOATS
+  The village hired goats to eat its brambles, and now the goats won't leave.
+  Luckily, you rent out goats. Type rules to learn the trade, or help for commands.
   Start a firm with: found NAME
   Come back to one with: enter NAME KEY
 
@@ -125,6 +127,8 @@ fn Session.respond(edit self, connection: listener.Connection, line: [u8]) -> Te
     :found(name) => @found(connection, name)
     :enter(name, key) => @enter(connection, name, key)
     :market => views.market(database.state())
+    :league => views.league(database.state())
+    :rules => views.rules()
     :jobs => views.jobs(database.state(), @firm)
     :look(address) => look.at_garden(database.state(), address, @firm)
     :imagine(address, names) => look.with_goats(database.state(), address, @require_firm(), names)

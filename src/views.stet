@@ -73,3 +73,32 @@ pub fn market(village: Village) -> Text {
 
   table(rows)
 }
+
+pub fn league(village: Village) -> Text {
+  var rows: List<List<Text>> = [["FIRM", "REMOVAL FEES", "GOATS"]]
+  for (name, firm) in village.top_firms(10) {
+    rows.push([name, "{firm.fees}", "{village.goats_of(:firm(name)).size}"])
+  }
+
+  table(rows)
+}
+
+pub fn rules() -> Text {
+  """
+    FOLLOWING  Every goat has some charms, and admires others. It gives another goat
+               3 hearts for having its first taste, 2 for its second and 1 for its
+               third, and follows the one in its garden that gets the most. Ties go
+               to the younger. If none gets a heart, it follows nobody.
+    SETTLING   Goats that follow each other in a circle settle down and eat roses.
+               Only a goat that one of them likes better can break the circle.
+    THE GATE   When you open it, those of your goats that follow nobody come out,
+               each with its chain of followers. All go home to their own owners.
+               A goat that's following another won't come, even if it's yours.
+    REMOVALS   Whoever leads out the last goat named in a job gets {gardens.fee_per_goat} coins for each
+               named goat but their own, and 1 for each rose that's left. After {gardens.bells_per_job}
+               bells the parish champion clears the garden, and nobody is paid.
+    BRAMBLES   A goat that clears them earns {bell.wage} coins each bell, unless it settles.
+               But the householder keeps hiring more goats, and yours may like them.
+
+    """
+}

@@ -14,6 +14,12 @@ const max_firms = 10_000
 const max_goats_per_firm = 8
 const max_herd = 24  // A garden with this many goats takes no more from firms.
 
+data FirmIndexes { rank: store.Index<(Int, Text)> }
+
+FirmIndexes is store.Indexes<FirmName, Firm> {
+  fn add_keys(edit self, name: FirmName, firm: Firm) { @rank.add((-firm.fees, name)) }
+}
+
 data GoatIndexes {
   name: store.Index<Text>,
   owner: store.Index<(Text, Text)>,
@@ -37,7 +43,7 @@ fn owner_key(owner: Owner) -> (Text, Text) {
 }
 
 pub type Village {
-  pub readonly firms: store.Table<FirmName, Firm> = store.Table(),
+  pub readonly firms: store.Table<FirmName, Firm, store.InMemory, FirmIndexes> = store.Table(),
   goats: store.Table<GoatId, Goat, store.InMemory, GoatIndexes> = store.Table(),
   gardens: store.Table<Text, Garden> = store.Table(),
   pub news: News = News.new(),
@@ -105,6 +111,11 @@ pub fn Village.is_key_of(self, name: FirmName, key_hash: KeyHash) -> Bool {
 
 pub fn Village.firm(self, name: FirmName) -> Firm {
   @firms.get(name) else panic("a firm is never removed")
+}
+
+// Returns the firms that have earned the most from removals, with ties in the order of their names.
+pub fn Village.top_firms(self, count: Size) -> List<(FirmName, Firm)> {
+  @firms.all_by(it => it.rank).limit(count).to_list()
 }
 
 // Only firms keep accounts, so the parish's goats work for nothing.
