@@ -15,9 +15,16 @@ const market_stalls = 4
 const bells_per_new_stock = 3
 const bells_before_opening = 7
 
-// Gives a new village some history, so that its first player finds work.
+// Gives a new village some history, so that its first player finds a removal to do.
 pub fn open_village(edit village: Village, edit rng: Rng) {
-  while village.bells_rung < bells_before_opening { ring(edit village, edit rng) }
+  if village.bells_rung > 0 { return }
+  while village.bells_rung < bells_before_opening or not has_removal(village) {
+    ring(edit village, edit rng)
+  }
+}
+
+fn has_removal(village: Village) -> Bool {
+  Address.all.any(address => village.garden(address).phase is :removal(_))
 }
 
 pub fn ring(edit village: Village, edit rng: Rng) {

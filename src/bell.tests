@@ -48,13 +48,14 @@ test "at the deadline the champion brings everyone out, and nobody is paid" {
   expect village.firm("acme").coins == 30
 }
 
-test "a new village opens with work to do" {
-  var village = Village.new(), rng = random.new(each(0..50))
+test "a new village opens with a removal job, and only once" {
+  var village = Village.new(), rng = random.new(each(0..200))
   open_village(edit village, edit rng)
-  expect Address.all.any(address => village.garden(address).phase is not :blooming)
+  expect Address.all.any(address => village.garden(address).phase is :removal(_))
 
+  bells = village.bells_rung
   open_village(edit village, edit rng)
-  expect village.bells_rung == bells_before_opening
+  expect village.bells_rung == bells
 }
 
 test "the market fills up, and its oldest goat makes way every third bell" {

@@ -2,6 +2,7 @@
 // refused, and returns its reply.
 import ./addresses { Address }
 import ./firms { FirmName }
+import ./look
 import ./protocol { Command }
 import ./village { Village }
 import ./words
@@ -25,6 +26,7 @@ fn send(edit village: Village, firm: FirmName, address: Address, names: [Text]) 
   sent = words.listing(names.map(name => village.send_goat(firm, name, address).name))
   village.news.announce("{firm} lets {sent} into the {address.name} garden.", firm)
   "You let {sent} into the {address.name} garden.\n"
+    + look.forecast(village.garden(address), village.herd_at(address), firm)
 }
 
 fn open(edit village: Village, firm: FirmName, address: Address) -> Text {

@@ -23,8 +23,11 @@ test "a lured herd pays once, and every goat goes to its own home" {
   charmer = charmer_of(village, "acme")
 
   expect say(edit village, "acme", "open mill") == "You open the gate and call. Nobody stirs.\n"
-  expect say(edit village, "acme", "send mill {charmer}")
-    == "You let {charmer} into the mill garden.\n"
+  expect say(edit village, "acme", "send mill {charmer}") == """
+    You let {charmer} into the mill garden.
+    Opening the gate would bring out {charmer}, {lured} and {stray}, and pay 50 coins.
+
+    """
   expect say(edit village, "acme", "open mill") == """
     You open the gate and call. Out trot {charmer}, {lured} and {stray}.
     The job is done! Old Mr Grist pays you 50 coins.

@@ -104,7 +104,7 @@ fn chains(herd: [Goat]) -> Text {
   text
 }
 
-fn forecast(garden: Garden, herd: [Goat], firm: FirmName) -> Text {
+pub fn forecast(garden: Garden, herd: [Goat], firm: FirmName) -> Text {
   outing = garden.outing(herd, :firm(firm))
   if outing.leavers.is_empty() { return "Opening the gate would bring out nobody.\n" }
 

@@ -121,7 +121,7 @@ test "players hear of their rivals' doings and of new jobs, and visitors don't" 
     _ = found("rival")
     _ = send("visitor", "")
     (garden, goat) = find_work("acme")
-    expect send("acme", "send {garden} {goat}") == "You let {goat} into the {garden} garden.\n\n"
+    expect send("acme", "send {garden} {goat}").starts_with("You let {goat} into the {garden}")
     expect receive("rival") == "* acme lets {goat} into the {garden} garden.\n"
 
     expect send("acme", "open {garden}").contains("The job is done!")
