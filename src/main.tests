@@ -1,7 +1,8 @@
 // These tests run the real main on a simulated network, disk and clock.
 import tasks
 import server/scenarios {
-  count_writes_containing, power_loss, start, wait, write_bytes, write_bytes_until,
+  checkpoint, count_writes_containing, power_loss, send_sigterm, set_disk_fault, start, wait,
+  write_bytes, write_bytes_until,
 }
 
 with scenarios
@@ -150,5 +151,108 @@ test "a visitor can read everything that isn't about a firm of their own" {
       reply = send("visitor", line)
       expect not reply.starts_with("No:") and reply.count("\n\n") == 1 and reply.ends_with("\n\n")
     }
+  })
+}
+
+fn coins_of(connection: Str) -> Int {
+  line = send(connection, "yard").lines().first_where(line => line.ends_with(" coins."))
+  line?.words().get(2)?.to_int() else panic("the yard has no coins")
+}
+
+// Gets one of acme's goats ready to finish a job. Returns the garden and the fee.
+fn ready_to_open() -> (Text, Int) {
+  (garden, goat) = find_work("acme")
+  words = send("acme", "send {garden} {goat}").words().map(word => copy word)
+  (garden, words[words.size - 2].to_int() else panic("no fee was promised"))
+}
+
+test "when a firm opens a gate from three connections at once, it's paid once" {
+  with_server(() => {
+    key = found("acme")
+    (garden, fee) = ready_to_open()
+    for i in 0..3 { _ = send("twin-{i}", "enter acme {key}") }
+    replies = simulate(only: [], () => tasks.map_index(3, i => send("twin-{i}", "open {garden}")))
+    expect replies.count(reply => reply.contains("The job is done!")) == 1
+    expect coins_of("acme") == 30 + fee
+  })
+}
+
+test "when rivals race for a job, one is paid, and each keeps its goats" {
+  with_server(() => {
+    rivals = ["acme", "rival"]
+    for firm in rivals { _ = found(firm) }
+    plans = rivals.map(firm => find_work(firm))
+    herds = rivals.map(firm => goats_of(firm))
+    _ = simulate(only: [], () => tasks.map_index(2, i => {
+      (garden, goat) = plans[i]
+      send(rivals[i], "send {garden} {goat}\nopen {garden}")
+    }))
+
+    expect rivals.count(firm => coins_of(firm) > 30) == 1
+    expect rivals.map(firm => goats_of(firm)) == herds
+  })
+}
+
+test "when rivals bid for a goat at once, one gets it and only that one pays" {
+  with_server(() => {
+    rivals = ["acme", "rival"]
+    for firm in rivals {
+      _ = found(firm)
+      for goat in goats_of(firm)[1..] { _ = send(firm, "sell {goat}") }
+    }
+
+    goat = first_column(send("acme", "market"))[1]
+    _ = simulate(only: [], () => tasks.map(rivals, firm => send(firm, "buy {goat}")))
+    outcomes = rivals.map(firm => (goats_of(firm).has(goat), coins_of(firm) < 85))
+    expect outcomes.sorted() == [(false, false), (true, true)]
+  })
+}
+
+test "whatever fails, a removal happens whole or not at all, and a confirmed one is kept" {
+  with_server(() => {
+    key = found("acme")
+    (garden, fee) = ready_to_open()
+    reply = simulate(() => send("acme", "open {garden}"))
+
+    _ = send("back", "enter acme {key}")
+    view = send("back", "look {garden}")
+    was_saved = coins_of("back") == 30 + fee and view.contains("not a goat in sight")
+    was_dropped = coins_of("back") == 30 and view.contains("and pay {fee} coins")
+    expect was_saved or was_dropped
+    if reply.contains("The job is done!") { expect was_saved }
+    if reply.starts_with("No:") { expect was_dropped }
+  })
+}
+
+test "while the disk is full the village waits, and afterward it carries on" {
+  with_server(() => {
+    _ = found("acme")
+    jobs = send("acme", "jobs")
+    set_disk_fault(:full)
+    wait(10m)
+    expect send("acme", "sell {goats_of("acme")[0]}").starts_with("No: that couldn't be saved")
+    expect send("acme", "jobs") == jobs and coins_of("acme") == 30
+
+    set_disk_fault(:ok)
+    wait(10m)
+    _ = receive("acme")
+    expect send("acme", "jobs") != jobs
+  })
+}
+
+test "a shutdown says goodbye to an idle player, and doesn't wait" {
+  with_server(() => {
+    _ = found("acme")
+    since = checkpoint()
+    send_sigterm()
+    expect since.exit_codes() == [0] and checkpoint().at - since.at < 3_000
+    expect receive("acme") == "The village is closing for now. Your firm is saved.\n\n"
+  })
+}
+
+test "a line that's too long ends the connection" {
+  with_server(() => {
+    _ = found("acme")
+    expect send("acme", "look {"x".repeat(300)}") == "That line is too long. Goodbye.\n\n"
   })
 }
