@@ -1,0 +1,16 @@
+test "case and spacing don't matter" {
+  expect parse("  SEND  Mill\tHazel fig ") == :command(:send(:mill, ["hazel", "fig"]))
+  expect parse(" ") == :blank
+}
+
+test "a mistake is explained" {
+  expect parse("send mill") fails :usage("send GARDEN GOAT...")
+  expect parse("look moon") fails :no_such_garden
+  expect parse("found {each("a", "(parish)", "göats", "seventeen-letters")}") fails :bad_firm_name
+}
+
+test "a refusal never repeats a player's control characters" (verb: Verb, rest: List<u8>) {
+  _ = parse(concat(["{verb.name} ", rest])) catch reason {
+    expect reason.explain().bytes.all(c => c is ' '..='~')
+  }
+}

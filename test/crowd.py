@@ -1,0 +1,104 @@
+#!/usr/bin/env python3
+# Runs the built server at its limits: every firm that fits, hundreds of players at once, a full
+# garden, and then a kill. The test runner sets PROGRAM and PORT.
+import asyncio
+import os
+import re
+import subprocess
+import time
+
+PORT = int(os.environ["PORT"])
+MAX_FIRMS = 10_000
+PLAYERS = 200  # Each has an address of its own, and founds fewer firms than one address may.
+MAX_HERD = 24
+
+
+def start_server(bell):
+    command = [os.environ["PROGRAM"], "--listen", f"127.0.0.1:{PORT}", "--seed", "1", "--bell", bell]
+    server = subprocess.Popen(command, stdout=subprocess.PIPE, env={**os.environ, "DATA": "data"})
+    assert server.stdout.readline().startswith(b"listening"), "the server didn't start"
+    return server
+
+
+class Player:
+    async def connect(self, number):
+        address = (f"127.0.1.{number + 1}", 0)
+        self.reader, self.writer = await asyncio.open_connection("127.0.0.1", PORT, local_addr=address)
+        self.news = []
+        await self.reply()
+        return self
+
+    async def reply(self):
+        lines = []
+        while (line := await self.reader.readline()) != b"\n":
+            assert line, "the server closed the connection"
+            (self.news if line.startswith(b"* ") else lines).append(line.decode())
+        return "".join(lines)
+
+    async def say(self, line):
+        self.writer.write(f"{line}\n".encode())
+        return await self.reply()
+
+    async def found_firms(self, number):
+        for firm in range(MAX_FIRMS // PLAYERS):
+            reply = await self.say(f"found firm-{number}-{firm}")
+            assert "open for business" in reply, reply
+        self.enter_line = reply.splitlines()[1]
+        self.goats = [row.split()[0] for row in reply.splitlines()[4:]]
+
+
+async def everyone(players, action):
+    return await asyncio.gather(*(action(number, player) for number, player in enumerate(players)))
+
+
+async def connect_all():
+    return await asyncio.gather(*(Player().connect(number) for number in range(PLAYERS)))
+
+
+async def fill_the_village():
+    players = await connect_all()
+    await everyone(players, lambda number, player: player.found_firms(number))
+    assert "no room for another firm" in await players[0].say("found one-more")
+
+    await everyone(players, lambda _, player: player.say(f"send mill {player.goats[0]}"))
+    views = await everyone(players, lambda _, player: player.say("look mill"))
+    assert all(len(re.findall(r"(\(\d\)|nobody)\n", view)) == MAX_HERD for view in views), views[0]
+
+    await everyone(players, lambda _, player: player.say("league"))
+    await everyone(players, lambda _, player: player.say("open mill"))
+    yards = await everyone(players, lambda _, player: player.say("yard"))
+    return [player.enter_line for player in players], yards
+
+
+async def come_back(enter_lines):
+    players = await connect_all()
+    replies = await everyone(players, lambda number, player: player.say(enter_lines[number]))
+    return players, [reply.removeprefix("Welcome back.\n") for reply in replies]
+
+
+async def check_yards(enter_lines, yards):
+    _, now = await come_back(enter_lines)
+    assert now == yards, "a confirmed change was lost"
+
+
+async def wait_for_champion(enter_lines):
+    players, _ = await come_back(enter_lines)
+    for player in players:
+        while not any("champion" in item for item in player.news):
+            await player.say("jobs")
+
+
+def run(bell, phase):
+    began = time.monotonic()
+    server = start_server(bell)
+    try:
+        return asyncio.run(asyncio.wait_for(phase, 120))
+    finally:
+        server.kill()
+        server.wait()
+        print(f"{phase.__name__}: {time.monotonic() - began:.1f} s")
+
+
+enter_lines, yards = run("1h", fill_the_village())
+run("1h", check_yards(enter_lines, yards))
+run("20ms", wait_for_champion(enter_lines))
