@@ -224,6 +224,18 @@ test "whatever fails, a removal happens whole or not at all, and a confirmed one
   })
 }
 
+test "whatever fails, a founder who gets a reply is given the key, or the name is still free" {
+  with_server(() => {
+    _ = send("acme", "")
+    reply = simulate(() => send("acme", "found acme"))
+    is_taken = send("other", "found acme").contains("already a firm")
+    if is_taken and not reply.is_empty() {
+      enter_line = reply.lines().first_where(line => line.starts_with("enter "))
+      expect enter_line is some(line) and send("back", line).contains("Welcome back")
+    }
+  })
+}
+
 test "while the disk is full the village waits, and afterward it carries on" {
   with_server(() => {
     _ = found("acme")

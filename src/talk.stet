@@ -143,7 +143,15 @@ fn Session.respond(edit self, connection: listener.Connection, line: [u8]) -> Te
 fn Session.found(edit self, connection: listener.Connection, name: FirmName) -> Text {
   if not rate.spend(foundings, "{connection.source()}", 1) { fail Refusal.founding_too_fast }
   key = codec.hex(Random.bytes(16))
-  database.change(rules.no_caller(), (village, _) => village.found_firm(name, firms.hash_key(key)))
+  database.change(rules.no_caller(), (village, _) => {
+    village.found_firm(name, firms.hash_key(key))
+  }) catch error.Error(failure) {
+    if failure.had_no_effect() { fail failure }
+
+    // Without the key, a firm that was saved after all would be lost along with its name.
+    return "{explain_failed_save(failure)}If it was, this gets you in:\nenter {name} {key}\n"
+  }
+
   @act_for(name)
   "{name} is open for business. Keep this line, which gets you back in:\nenter {name} {key}\n"
     + views.yard(database.state(), name)
