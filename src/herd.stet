@@ -19,6 +19,13 @@ pub fn favorite(herd: [Goat], at: Size) -> Size? {
     }
   }
 
+  // The same in hearts, so that a slip in `prefers` can't hide.
+  claim every other in 0..herd.size {
+    if other != at and result is some(leader) {
+      herd[at].hearts_for(herd[other]) <= herd[at].hearts_for(herd[leader])
+    }
+  }
+
   goat = herd[at]
   var best: Size? = none
   for candidate in 0..herd.size {

@@ -206,15 +206,31 @@ pub fn Village.send_goat(edit self, firm: FirmName, name: Str, address: Address)
   goat
 }
 
-// This is the only way out of a garden. A firm's goat goes back to its own yard, whoever it
-// followed, and the parish's wander off to the common.
+// Each firm owns just the goats that it did before.
+spec fn Village.has_same_owners(self, before: Village) -> Bool {
+  every id: GoatId { @firm_that_owns(id) == before.firm_that_owns(id) }
+}
+
+spec fn Village.firm_that_owns(self, id: GoatId) -> FirmName? {
+  if @goats.row(id)?.owner is some(:firm(name)) { name } else { none }
+}
+
+// This is the only way out of a garden.
 pub fn Village.open_gate(edit self, address: Address, caller: Owner) -> Outing {
+  // Following a rival's goat never changes who owns an animal.
+  claim @has_same_owners(old self)
+
+  // It returns what the preview worked out, and pays nobody unless that has a fee.
+  claim result == (old self).garden(address).outing((old self).herd_at(address), caller)
+  claim if result.fee is none { identical(@firms, old @firms) }
+
   garden = @garden(address)
   herd = @herd_at(address)
   outing = garden.outing(herd, caller)
   for at in outing.leavers {
-    goat = herd[at]
-    if goat.owner is :parish { @goats.remove(goat.id) } else { @move_goat(goat.id, :home) }
+    invariant @has_same_owners(old self)
+
+    @send_home(herd[at].id)
   }
 
   if outing.fee is some(fee) {
@@ -223,6 +239,11 @@ pub fn Village.open_gate(edit self, address: Address, caller: Owner) -> Outing {
   }
 
   outing
+}
+
+// A firm's goat goes to its own yard, whoever it followed. The parish's wander off to the common.
+fn Village.send_home(edit self, id: GoatId) {
+  if @goats.get(id)?.owner == :parish { @goats.remove(id) } else { @move_goat(id, :home) }
 }
 
 fn Village.move_goat(edit self, id: GoatId, place: Place) {
