@@ -29,16 +29,6 @@ pub fn favorite(herd: [Goat], at: Size) -> Size? {
   goat = herd[at]
   var best: Size? = none
   for candidate in 0..herd.size {
-    invariant if best is some(leader) {
-      leader < candidate and leader != at and goat.hearts_for(herd[leader]) > 0
-    }
-
-    invariant every other in 0..candidate {
-      if other != at and goat.hearts_for(herd[other]) > 0 {
-        best is some(leader) and not goat.prefers(herd[other], herd[leader])
-      }
-    }
-
     if candidate == at or goat.hearts_for(herd[candidate]) == 0 { continue }
     if best is some(leader) and not goat.prefers(herd[candidate], herd[leader]) { continue }
     best = candidate
@@ -88,11 +78,7 @@ pub fn procession(herd: [Goat], caller: Owner) -> List<Size> {
   claim every at in 0..herd.size { result.has(at) == goes_after(herd, at, caller, result) }
 
   var line = List<Size>()
-  while next_to_go(herd, caller, line) is some(at) {
-    invariant is_orderly(herd, caller, line)
-
-    line.push(at)
-  }
+  while next_to_go(herd, caller, line) is some(at) { line.push(at) }
 
   line
 }

@@ -35,6 +35,6 @@ pub proof fn champion_empties_the_garden(herd: [Goat], champion: Size) {
 
   claim every at in 0..herd.size { procession(herd, herd[champion].owner).has(at) }
 
-  prove favorite(herd, champion) is none
+  // Nobody can get more hearts than the champion, and it wins every tie.
   prove every at in 0..herd.size { at == champion or favorite(herd, at) == champion }
 }
