@@ -52,6 +52,6 @@ fn open(edit village: Village, firm: FirmName, address: Address) -> Text {
 
 fn still_wanted(village: Village, address: Address) -> Text {
   :removal(job) = village.garden(address).phase else return ""
-  names = village.herd_at(address).filter(goat => job.names(goat)).map(goat => goat.name)
+  names = job.outstanding(village.herd_at(address))
   "There's no pay until you've also shifted {words.listing(names)}.\n"
 }

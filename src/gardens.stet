@@ -9,7 +9,7 @@ pub const bells_per_job = 30
 pub type Roses = Int where 0 <= it <= full_bloom
 
 // The job keeps its own record of each goat, since one that has left may be gone for good.
-pub data NamedGoat { id: GoatId, name: Text, owner: Owner }
+pub data NamedGoat { id: GoatId, owner: Owner }
 
 pub data Job { named: List<NamedGoat>, bells_left: Size = bells_per_job }
 
@@ -18,10 +18,15 @@ pub type Phase = blooming | brambles(left: Size) | removal(Job)
 pub data Garden { phase: Phase = :blooming, roses: Roses = full_bloom }
 
 pub fn Job.naming(herd: [Goat]) -> Job {
-  Job { named: herd.map(goat => NamedGoat { id: goat.id, name: goat.name, owner: goat.owner }) }
+  Job { named: herd.map(goat => NamedGoat { id: goat.id, owner: goat.owner }) }
 }
 
 pub fn Job.names(self, goat: Goat) -> Bool { @named.any(named => named.id == goat.id) }
+
+// Returns the names of the goats that have yet to be removed from this herd.
+pub fn Job.outstanding(self, herd: [Goat]) -> List<Text> {
+  herd.filter(goat => @names(goat)).map(goat => goat.name)
+}
 
 // The fee for each named goat that isn't the caller's own, and a coin for each rose that's left.
 pub fn Job.fee(self, caller: Owner, roses: Roses) -> Size {

@@ -52,3 +52,12 @@ test "a goat from the market can be imagined before it's bought" {
   expect with_goats(stocked, :mill, "acme", [stocked.goats_of(:dealer)[0].name])
     .ends_with("and pay 60 coins.\n")
 }
+
+test "a half-done job lists just the goats that are left, at the whole fee" {
+  var half_done = village_with_job(sweethearts() + [goat(0, [], [:spots])])
+  _ = half_done.send_goat("acme", "rupert", :mill)
+  _ = half_done.open_gate(:mill, :firm("acme"))
+  wanted = "remove Lavinia within 30 bells, for 60 coins"
+  expect at_garden(half_done, :mill, "rival").contains(wanted)
+  expect views.jobs(half_done, none).contains(wanted)
+}

@@ -38,13 +38,13 @@ pub fn viewer(firm: FirmName?) -> Owner {
   if firm is some(name) { :firm(name) } else { :dealer }
 }
 
-pub fn need(garden: Garden, caller: Owner) -> Text {
+pub fn need(garden: Garden, herd: [Goat], caller: Owner) -> Text {
   match garden.phase {
     :blooming => "nothing, thank you"
     :brambles(left) =>
       "clear {left.with_noun("bramble", "brambles")}, for {words.coins(bell.wage)} a goat each bell"
     :removal(job) => {
-      named = words.listing(job.named.map(goat => goat.name))
+      named = words.listing(job.outstanding(herd))
       time = job.bells_left.with_noun("bell", "bells")
       "remove {named} within {time}, for {words.coins(job.fee(caller, garden.roses))}"
     }
@@ -56,7 +56,7 @@ pub fn jobs(village: Village, firm: FirmName?) -> Text {
   for address in Address.all {
     garden = village.garden(address)
     herd = village.herd_at(address)
-    rows.push([address.name, "{herd.size}", "{garden.roses}", need(garden, viewer(firm))])
+    rows.push([address.name, "{herd.size}", "{garden.roses}", need(garden, herd, viewer(firm))])
   }
 
   table(rows)
