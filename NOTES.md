@@ -18,3 +18,39 @@
 5. My goat stays mine, whoever it follows, and only I can send it out or sell it.
 6. What I'm shown before I open a gate is what happens, unless the garden changes first.
 7. What the server has confirmed is still there after a crash.
+
+## Other rules
+**Hearts and the gate**
+- A goat gives 3, 2 and 1 hearts for its first, second and third taste, and they add up. A tie goes
+  to the goat that came to the village later.
+- A goat sees just the goats in its own garden, and nobody while it's at home.
+- Any firm may open any gate. Goats that leave go to their own owner's yard, and the parish's leave
+  the village.
+
+**Gardens**
+- At each bell, an empty garden with no work has one chance in three of growing 3 to 9 brambles, and
+  is then back to 30 roses.
+- At each bell, a goat in a circle eats a rose. Any other clears a bramble, if there are any, and
+  earns its firm 2 coins. While brambles remain, the householder hires one more parish goat.
+- When the brambles are gone, or a sixth parish goat would be needed, a job names every goat there.
+- Goats that stay behind after a job get a job of their own at the next bell.
+- A job pays 10 coins for each named goat that isn't the remover's own, and 1 for each rose left. It
+  lasts 30 bells.
+- Goats can't be sent to a garden with no work, or so as to make more than 24 there. If one goat in
+  a `send` is refused, none goes.
+- The bell rings only while the server runs, whether or not anyone is connected. A new village
+  starts with at least one removal job.
+
+**Firms**
+- A firm starts with 30 coins and the same three kinds of goat, and owns from 1 to 8 goats.
+- The dealer has 4 goats, refills at each bell, and replaces the oldest at every third. A goat costs
+  10 coins a charm, and 15 for each taste fewer than three. It sells for half, from home only, and
+  then leaves the village.
+- The league shows the ten firms with the most removal fees. Wages and sales don't count.
+- There's room for 10,000 firms, which never close. One address may try to found 60 an hour.
+
+**Connections**
+- A wrong key, a line over 256 bytes or an hour's silence closes the connection. So does an unknown
+  command, until the player has founded or entered a firm.
+- Visitors may look at anything but get no news. Players don't get news of their own firm's doings.
+- A preview holds nothing in place, so a rival or the bell may change the garden before the gate opens.
