@@ -60,7 +60,8 @@ and so are the number of hearts and who wins a tie.
   exactly when no other has a charm that it admires.
 - When a gate opens, a goat is listed to leave exactly when the one that it follows is, or when it
   follows nobody and its owner is calling. No goat in a circle is ever listed.
-- A goat like the parish champion leads out every older goat that admires anything.
+- A goat with every charm and no tastes leads out the whole herd, if all the others are older and
+  admire something. That the parish champion always arrives on those terms is only tested.
 - Opening a gate earns a fee exactly when there's a job and none of its goats stays behind. Without
   a fee, no firm's coins change. A job that names only your own goats pays you nothing.
 - Opening a gate never changes which goats a firm owns.
