@@ -32,6 +32,7 @@ pub fn Job.outstanding(self, herd: [Goat]) -> List<Text> {
 pub fn Job.fee(self, caller: Owner, roses: Roses) -> Size {
   // Nobody earns anything by planting their own goats and fetching them back.
   claim (result == 0) == every named in @named { named.owner == caller }
+  claim result == 0 or result == 10 * @named.count(named => named.owner != caller) + roses
 
   heads = @named.count(named => named.owner != caller)
   if heads == 0 { 0 } else { heads * fee_per_goat + roses }
@@ -52,6 +53,8 @@ pub fn Garden.outing(self, herd: [Goat], caller: Owner) -> Outing {
         if named.id == goat.id { result.leavers.has(at) }
       }
     })
+
+  claim if result.fee is some(fee) { @phase is :removal(job) and fee == job.fee(caller, @roses) }
 
   leavers = following.procession(herd, caller)
   :removal(job) = @phase else return Outing { leavers, fee: none }

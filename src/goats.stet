@@ -32,7 +32,16 @@ pub fn Goat.hearts_for(self, other: Goat) -> Hearts {
   // A goat is indifferent to exactly those that have nothing it admires.
   claim (result == 0) == every charm in @tastes { not other.charms.has(charm) }
 
+  claim result
+    == (if @finds_taste(0, other) { 3 } else { 0 })
+      + (if @finds_taste(1, other) { 2 } else { 0 })
+      + (if @finds_taste(2, other) { 1 } else { 0 })
+
   @hearts_at(0, other) + @hearts_at(1, other) + @hearts_at(2, other)
+}
+
+spec fn Goat.finds_taste(self, rank: Int, other: Goat) -> Bool {
+  @tastes.get(rank) is some(charm) and other.charms.has(charm)
 }
 
 fn Goat.hearts_at(self, rank: Size, other: Goat) -> Int {

@@ -19,10 +19,12 @@ pub fn favorite(herd: [Goat], at: Size) -> Size? {
     }
   }
 
-  // The same in hearts, so that a slip in `prefers` can't hide.
+  // The same in hearts and ages, so that a slip in `prefers` can't hide. A tie goes to the younger.
   claim every other in 0..herd.size {
     if other != at and result is some(leader) {
-      herd[at].hearts_for(herd[other]) <= herd[at].hearts_for(herd[leader])
+      hearts = herd[at].hearts_for(herd[other])
+      most = herd[at].hearts_for(herd[leader])
+      hearts < most or (hearts == most and herd[other].id <= herd[leader].id)
     }
   }
 
