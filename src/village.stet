@@ -128,6 +128,15 @@ pub fn Village.pay(edit self, owner: Owner, coins: Size) {
 
 // ## Goats
 
+pub spec fn Village.goat_with(self, id: GoatId) -> Goat? { @goats.row(id) }
+
+// Each goat is saved under its own id, and no id that's in use will be handed out again.
+pub spec fn Village.has_sound_ids(self) -> Bool {
+  every id: GoatId {
+    if @goat_with(id) is some(goat) { goat.id == id and id <= @last_goat_id }
+  }
+}
+
 pub fn Village.goat_named(self, name: Str) -> Goat? {
   (_, goat) = try @goats.find(it => it.name, name.lower_ascii())
   goat
@@ -191,7 +200,25 @@ pub fn Village.put_garden(edit self, address: Address, garden: Garden) {
 
 // Returns the goats in a garden, from oldest to youngest. They can all see one another.
 pub fn Village.herd_at(self, address: Address) -> List<Goat> {
-  @goats.all_with_key(it => it.garden, address.name).values()
+  // It has all the goats in that garden and no others, once each.
+  claim every id: GoatId {
+    if @goat_with(id) is some(goat) and goat.place == :garden(address) { result.has(goat) }
+  }
+
+  claim if @has_sound_ids() {
+    every goat in result {
+      goat.place == :garden(address) and @goat_with(goat.id) == goat
+    }
+  }
+
+  claim if @has_sound_ids() {
+    every later in 0..result.size {
+      every earlier in 0..later { result[earlier].id < result[later].id }
+    }
+  }
+
+  // A proof knows the order of `to_list`, but not of `values`.
+  @goats.all_with_key(it => it.garden, address.name).to_list().map(((_, goat)) => goat)
 }
 
 pub fn Village.check_room(self, address: Address, newcomers: Size) {
@@ -215,6 +242,21 @@ spec fn Village.firm_that_owns(self, id: GoatId) -> FirmName? {
   if @goats.row(id)?.owner is some(:firm(name)) { name } else { none }
 }
 
+// What becomes of a goat that leaves a garden.
+pub spec fn gone_home(goat: Goat) -> Goat? {
+  if goat.owner is :parish { none } else { Goat { ..goat, place: :home } }
+}
+
+// The goats at the positions `leavers` in `herd` have gone home, and no other goat has changed.
+pub spec fn Village.has_let_out(self, before: Village, herd: [Goat], leavers: [Size]) -> Bool {
+  (every at, goat in herd {
+    @goat_with(goat.id) == if leavers.has(at) { gone_home(goat) } else { some(goat) }
+  })
+    and every id: GoatId {
+      @goat_with(id) == before.goat_with(id) or any goat in herd { goat.id == id }
+    }
+}
+
 // This is the only way out of a garden.
 pub fn Village.open_gate(edit self, address: Address, caller: Owner) -> Outing {
   // Following a rival's goat never changes who owns an animal.
@@ -224,11 +266,45 @@ pub fn Village.open_gate(edit self, address: Address, caller: Owner) -> Outing {
   claim result == (old self).garden(address).outing((old self).herd_at(address), caller)
   claim if result.fee is none { identical(@firms, old @firms) }
 
+  // The listed goats are out of the garden, and every other goat is as it was.
+  claim if (old self).has_sound_ids() {
+    @has_let_out(old self, (old self).herd_at(address), result.leavers)
+  }
+
+  // In the village itself, it pays exactly when there was a job and none of its goats is left
+  // there.
+  claim if (old self).has_sound_ids() {
+    (result.fee is not none)
+      == ((old self).garden(address).phase is :removal(job)
+        and every named in job.named { @goat_with(named.id)?.place != :garden(address) })
+  }
+
+  // A fee ends the job, so it can't be paid again. No other garden changes.
+  claim every other: Address {
+    garden = (old self).garden(other)
+    is_done = other == address and result.fee is not none
+    @garden(other) == if is_done { Garden { ..garden, phase: :blooming } } else { garden }
+  }
+
+  // The caller gets the whole fee, and nobody else gets anything.
+  claim every name: FirmName {
+    if caller == :firm(name) and result.fee is some(fee) {
+      (old @firms).row(name) is some(was)
+        and @firms.row(name) is some(now)
+        and now.coins == was.coins + fee
+        and now.fees == was.fees + fee
+        and now.key_hash == was.key_hash
+    } else {
+      @firms.row(name) == (old @firms).row(name)
+    }
+  }
+
   garden = @garden(address)
   herd = @herd_at(address)
   outing = garden.outing(herd, caller)
-  for at in outing.leavers {
+  for done, at in outing.leavers {
     invariant @has_same_owners(old self)
+    invariant if (old self).has_sound_ids() { @has_let_out(old self, herd, outing.leavers[..done]) }
 
     @send_home(herd[at].id)
   }
