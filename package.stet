@@ -5,3 +5,6 @@ limits src/main.stet
   may listen on $--listen
   may read $BACKUP_SENT
   may edit $DATA, data
+
+  // The village's rules trust the name that a change is made in, so only a session may give one.
+  only src/talk may use auth.any_sign_in_as

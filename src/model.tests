@@ -41,10 +41,22 @@ fn all_goats(village: Village) -> List<Goat> {
   (owned + village.goats_of(:parish) + village.goats_of(:dealer)).sorted_by(goat => goat.id)
 }
 
+// Makes one change as the server would, for a firm or else for the parish. It may be refused, but
+// no fair move breaks a saved rule.
+fn change<E>(edit village: Village, firm: FirmName?, make_edit: fn(edit Village) fails E) {
+  var draft = copy village, tx = saved_state.fake_tx(firm else "", Moment.epoch())
+  make_edit(edit draft)
+  saved_state.run_rules(village, draft, edit tx)
+  expect tx.broken_rule is none
+  village = draft
+}
+
 // Sends the goats in, opens the gate, and returns the fee.
 fn lure(edit village: Village, firm: FirmName, address: Address, names: [Text]) -> Int {
   preview = look.with_goats(village, address, firm, names)
-  for name in names { _ = village.send_goat(firm, name, address) }
+  change(edit village, firm, it => {
+    for name in names { _ = it.send_goat(firm, name, address) }
+  })
 
   before = all_goats(village)
   herd = before.filter(goat => goat.place == :garden(address))
@@ -63,7 +75,7 @@ fn lure(edit village: Village, firm: FirmName, address: Address, names: [Text]) 
   }
 
   purses = players.map(name => village.firm(name).coins + if name == firm { fee } else { 0 })
-  _ = village.open_gate(address, :firm(firm))
+  change(edit village, firm, it => { _ = it.open_gate(address, :firm(firm)) })
   expect all_goats(village) == expected
   expect players.map(name => village.firm(name).coins) == purses
   expect village.garden(address).phase == if is_done { :blooming } else { garden.phase }
@@ -81,9 +93,13 @@ fn take_turn(edit village: Village, edit rng: Rng) -> Int {
   at_home = village.goats_of(:firm(firm)).filter(goat => goat.place is :home).map(goat => goat.name)
   for_sale = village.goats_of(:dealer).map(goat => goat.name)
   match rng.below(16) {
-    0..=5 => bell.ring(edit village, edit rng)
-    6 | 7 => for name in rng.sample(for_sale, 1) { _ = village.buy_goat(firm, name) }
-    8 => for name in rng.sample(at_home, 1) { _ = village.sell_goat(firm, name) }
+    0..=5 => change(edit village, none, it => bell.ring(edit it, edit rng))
+    6 | 7 => for name in rng.sample(for_sale, 1) {
+      change(edit village, firm, it => { _ = it.buy_goat(firm, name) })
+    }
+    8 => for name in rng.sample(at_home, 1) {
+      change(edit village, firm, it => { _ = it.sell_goat(firm, name) })
+    }
     else => {
       party_size = rng.below(3)
       party = rng.sample(at_home, party_size)
@@ -96,13 +112,12 @@ fn take_turn(edit village: Village, edit rng: Rng) -> Int {
 
 test "random games agree with the model, and no fair move breaks a saved rule" {
   var village = Village.new(), rng = random.new(each(0..12)), fees = 0
-  for name in players { village.found_firm(name, [0; 32]) }
+  for name in players {
+    change(edit village, none, it => it.found_firm(name, [0; 32]))
+  }
+
   for _ in 0..600 {
-    var draft = copy village, tx = saved_state.fake_tx("", Moment.epoch())
-    fees += take_turn(edit draft, edit rng) catch _ { continue }
-    saved_state.run_rules(village, draft, edit tx)
-    expect tx.broken_rule is none
-    village = draft
+    fees += take_turn(edit village, edit rng) catch _ { continue }
 
     // A job never outlasts its goats, even when the champion has been.
     for address in Address.all {

@@ -3,6 +3,7 @@
 import codec
 import error
 import net
+import server/auth
 import server/auth_throttle
 import server/listener
 import server/rate
@@ -13,7 +14,7 @@ import ./look
 import ./protocol
 import ./refusal { Refusal }
 import ./views
-import ./village { database }
+import ./village { actor_of, database }
 
 const max_line_size = 256
 const foundings = rate.Rate { name: "foundings", n: 60, per: 1h }  // For each address.
@@ -132,12 +133,19 @@ fn Session.respond(edit self, connection: listener.Connection, line: [u8]) -> Te
     :jobs => views.jobs(database.state(), @firm)
     :look(address) => look.at_garden(database.state(), address, @firm)
     :imagine(address, names) => look.with_goats(database.state(), address, @require_firm(), names)
-    :command(command) => {
-      firm = @require_firm()
-      database.change(rules.no_caller(), (village, _) => commands.run(edit village, firm, command))
-    }
+    :command(command) => run_as(@require_firm(), command)
     :yard => views.yard(database.state(), @require_firm())
   }
+}
+
+// Makes the change in the firm's name, so that the village's rules know who is acting. The session
+// has already checked the firm's key.
+fn run_as(firm: FirmName, command: protocol.Command) -> Text {
+  proof_of_name = auth.any_sign_in_as(firm) else panic("a firm's name is a valid user's")
+  database.change(rules.verified_user(proof_of_name.with_stamp("")), (village, tx) => {
+    :firm(actor) = actor_of(tx) else panic("the change is made for a firm")
+    commands.run(edit village, actor, command)
+  })
 }
 
 fn Session.found(edit self, connection: listener.Connection, name: FirmName) -> Text {

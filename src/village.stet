@@ -1,4 +1,6 @@
-// The saved state, and the rules that every change to it has to follow.
+// The saved state, and the changes that can be made to it.
+part village_rules
+
 import server/saved_state
 import server/store
 import ./addresses { Address }
@@ -56,45 +58,6 @@ pub Village is store.Tables
 pub const database = saved_state.Database<Village>.new()
 
 pub fn Village.new() -> Village { Village {} }
-
-pub Village is saved_state.Stored {
-  // This runs after every change, and nothing is saved if a rule is broken.
-  fn rules(before: Village, after: Village, edit tx: saved_state.Tx) {
-    natures_last = after.goats.all_changes(before.goats, (_, was, now) => match (was, now) {
-      (some(a), some(b)) => a.id == b.id and a.charms == b.charms and a.tastes == b.tastes
-      else => true
-    })
-
-    tx.guard_rule("a goat's age, charms and tastes never change", natures_last)
-
-    owners_last = after.goats.all_changes(before.goats, (_, was, now) => match (was, now) {
-      (some(a), some(b)) => a.owner == b.owner or a.owner is :dealer
-      (some(a), none) => a.owner is not :firm(_) or a.place is :home
-      (none, _) => true
-    })
-
-    tx.guard_rule("a firm's goat stays its own, unless it's sold from the yard", owners_last)
-
-    ended = Address.all.filter_map(address => ended_job(before, after, address))
-    are_done = ended.all(((address, job)) => job.named.all(named => {
-      after.goats.get(named.id)?.place != :garden(address)
-    }))
-
-    tx.guard_rule("a job ends only when every goat that it names has left", are_done)
-
-    are_earned = after.firms.all_changes(before.firms, (_, was, now) => {
-      (now?.fees else 0) == (was?.fees else 0) or not ended.is_empty()
-    })
-
-    tx.guard_rule("a fee is paid only as a job ends", are_earned)
-  }
-}
-
-fn ended_job(before: Village, after: Village, address: Address) -> (Address, Job)? {
-  :removal(job) = before.garden(address).phase else return none
-  if after.garden(address).phase is :removal(now) and now.named == job.named { return none }
-  (address, job)
-}
 
 // ## Firms
 
