@@ -38,6 +38,9 @@ pub fn Job.fee(self, caller: Owner, roses: Roses) -> Size {
   if heads == 0 { 0 } else { heads * fee_per_goat + roses }
 }
 
+// Whether the next bell is the last of this garden's job.
+pub fn Garden.is_out_of_time(self) -> Bool { @phase is :removal(job) and job.bells_left <= 1 }
+
 // What comes of opening a gate. `leavers` are positions in the herd, in the order that they go.
 // There's a `fee` if that finishes a job.
 pub data Outing { leavers: List<Size>, fee: Size? }

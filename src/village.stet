@@ -8,6 +8,7 @@ import ./breeds { Breed }
 import ./firms { Firm, FirmName, KeyHash }
 import ./gardens { Garden, Job, Outing }
 import ./goats { Goat, GoatId, Owner, Place }
+import ./herd as following
 import ./names
 import ./news { News }
 import ./refusal { Refusal }

@@ -10,6 +10,7 @@ const nature_rule = "a goat's age, charms and tastes never change"
 const owner_rule = "a firm's goat stays its own, unless that firm sells it from home"
 const send_rule = "only its owner sends a goat out, and only from home"
 const job_rule = "a job ends only when every goat that it names has left"
+const leave_rule = "a goat leaves only behind its favorite, or at its owner's call"
 const fee_rule = "a fee is paid only as a job ends"
 
 // Returns the first rule that `actor` would break by this edit. The tests break each on purpose,
@@ -81,6 +82,49 @@ test "the rules let only its owner send a goat out, and not from one garden to a
   broken = village.broken_by(actor, it => it.move_goat(2, :garden(:mill)))
   expect broken == if actor == "acme" { none } else { some(send_rule) }
   expect village.broken_by(actor, it => it.move_goat(1, :garden(:mill))) == send_rule
+}
+
+// Puts these goats in the mill garden. Goat 1 follows 2, and 2 and 3 follow each other. They're
+// acme's, and 4 to 6 are rival's and are alike.
+fn village_with_herd(ids: [GoatId]) -> Village {
+  var village = village_with(["acme", "rival"])
+  for id in ids { village.move_goat(id, :garden(:mill)) }
+  village
+}
+
+fn Village.fetch(edit self, ids: [GoatId]) {
+  for id in ids { @move_goat(id, :home) }
+}
+
+test "the rules let a chain leave only whole, and at the call of its leader's owner" {
+  village = village_with_herd([2, 4])
+  expect village.broken_by("acme", it => it.fetch([2, 4])) is none
+  expect village.broken_by("acme", it => it.fetch([each(2, 4)])) == leave_rule
+  expect village.broken_by(each("rival", parish), it => it.fetch([2, 4])) == leave_rule
+}
+
+test "the rules don't let a circle leave, even together" {
+  village = village_with_herd([2, 3])
+  actor = each("acme", parish)
+  expect village.broken_by(actor, it => it.fetch([2])) == leave_rule
+  expect village.broken_by(actor, it => it.fetch([2, 3])) == leave_rule
+}
+
+test "the rules don't let a parish goat wander off" {
+  var village = village_with_herd([])
+  village.add_goat(breeds.starters[0], :parish, :garden(:mill))
+  expect village.broken_by(each("acme", parish), it => it.goats.remove(7)) == leave_rule
+}
+
+test "the rules let the parish clear a garden only at the deadline, and then wholly" {
+  var village = village_with_herd([2, 3])
+  bells_left = each(1, 2)
+  job = Job { ..Job.naming(village.herd_at(:mill)), bells_left }
+  village.put_garden(:mill, Garden { phase: :removal(job) })
+  broken = village.broken_by(parish, it => it.fetch([2, 3]))
+  expect broken == if bells_left == 1 { none } else { some(leave_rule) }
+  expect village.broken_by(parish, it => it.fetch([2])) == leave_rule
+  expect village.broken_by("acme", it => it.fetch([2, 3])) == leave_rule
 }
 
 test "the rules don't let a job end or pay while a named goat is in the garden" {
