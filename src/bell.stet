@@ -9,7 +9,6 @@ import ./herd as following
 import ./village { Village }
 import ./words
 
-pub const wage = 2   // For each goat that's clearing brambles when the bell rings.
 const max_hired = 5  // A householder gives up on the brambles after this many parish goats.
 const market_stalls = 4
 const bells_per_new_stock = 3
@@ -28,6 +27,7 @@ fn has_removal(village: Village) -> Bool {
 }
 
 pub fn ring(edit village: Village, edit rng: Rng) {
+  village.pay_wages()
   village.bells_rung += 1
   for address in Address.all { tend(edit village, address, edit rng) }
   restock(edit village, edit rng)
@@ -43,14 +43,8 @@ fn restock(edit village: Village, edit rng: Rng) {
 fn tend(edit village: Village, address: Address, edit rng: Rng) {
   var garden = village.garden(address)
   herd = village.herd_at(address)
-  var roaming = List<Goat>()
-  for at, goat in herd {
-    if not following.is_settled(herd, at) {
-      roaming.push(goat)
-    } else if garden.roses > 0 {
-      garden.roses -= 1
-    }
-  }
+  roaming = following.roaming(herd).size
+  garden.roses = max(garden.roses - (herd.size - roaming), 0)
 
   match garden.phase {
     :blooming => if not herd.is_empty() {
@@ -61,11 +55,10 @@ fn tend(edit village: Village, address: Address, edit rng: Rng) {
       village.news.announce("Brambles at the {address.name}! {address.householder} wants goats.")
     }
     :brambles(left) => {
-      for goat in roaming { village.pay(goat.owner, wage) }
-      if roaming.size >= left or herd.count(goat => goat.owner is :parish) >= max_hired {
+      if roaming >= left or herd.count(goat => goat.owner is :parish) >= max_hired {
         garden.phase = post_job(edit village, address, herd)
       } else {
-        garden.phase = :brambles(left - roaming.size)
+        garden.phase = :brambles(left - roaming)
         village.add_goat(breeds.common(edit rng), :parish, :garden(address))
       }
     }

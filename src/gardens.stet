@@ -3,6 +3,7 @@ import ./goats { Goat, GoatId, Owner }
 import ./herd as following
 
 pub const full_bloom = 30  // The roses in a garden that no goat has settled in.
+pub const wage = 2         // For each goat that's clearing brambles when the bell rings.
 pub const fee_per_goat = 10
 pub const bells_per_job = 30
 

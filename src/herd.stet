@@ -57,6 +57,16 @@ pub fn is_settled(herd: [Goat], at: Size) -> Bool {
   favorite(herd, last) == at
 }
 
+// Returns the goats that aren't settled.
+pub fn roaming(herd: [Goat]) -> List<Goat> {
+  var found = List<Goat>()
+  for at, goat in herd {
+    if not is_settled(herd, at) { found.push(goat) }
+  }
+
+  found
+}
+
 // ## Opening the gate
 
 // Whether a goat goes through the gate once those in `gone` have. One that follows another goes

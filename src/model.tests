@@ -1,5 +1,5 @@
-// Plays long random games, and checks each gate against a plain model of the rules. The model
-// shares no code with the game.
+// Plays long random games, and checks each gate and bell against a plain model of the rules. The
+// model shares no code with the game.
 import random { Rng }
 import server/saved_state
 import ./addresses { Address }
@@ -30,6 +30,16 @@ fn model_leaves(herd: [Goat], goat: Goat, firm: FirmName) -> Bool {
   var current = copy goat
   for _ in 0..herd.size {
     current = model_favorite(herd, current) else return current.owner == :firm(firm)
+  }
+
+  false
+}
+
+fn model_is_settled(herd: [Goat], goat: Goat) -> Bool {
+  var current = copy goat
+  for _ in 0..herd.size {
+    current = model_favorite(herd, current) else return false
+    if current == goat { return true }
   }
 
   false
@@ -87,13 +97,43 @@ fn lure(edit village: Village, firm: FirmName, address: Address, names: [Text]) 
   fee
 }
 
+// Rings the bell, and checks the wages, the roses, and that only a deadline moves a firm's goat.
+fn ring(edit village: Village, edit rng: Rng) {
+  before = copy village
+  change(edit village, none, it => bell.ring(edit it, edit rng))
+
+  var purses = players.map(name => before.firm(name).coins)
+  for address in Address.all {
+    garden = before.garden(address)
+    herd = all_goats(before).filter(goat => goat.place == :garden(address))
+    workers = herd.filter(goat => not model_is_settled(herd, goat))
+    for at, name in players {
+      if garden.phase is :brambles(_) {
+        purses[at] += 2 * workers.count(goat => goat.owner == :firm(name))
+      }
+    }
+
+    if herd.is_empty() { continue }
+    expect village.garden(address).roses == max(garden.roses - (herd.size - workers.size), 0)
+
+    stayers = all_goats(village).filter(goat => goat.place == :garden(address))
+    if garden.phase is :removal(job) and job.bells_left == 1 {
+      expect stayers.is_empty()
+    } else {
+      expect stayers[..herd.size] == herd
+    }
+  }
+
+  expect players.map(name => village.firm(name).coins) == purses
+}
+
 // Makes one random move, and returns the fee that it earned. It may be refused.
 fn take_turn(edit village: Village, edit rng: Rng) -> Int {
   firm = players[rng.below(players.size)]
   at_home = village.goats_of(:firm(firm)).filter(goat => goat.place is :home).map(goat => goat.name)
   for_sale = village.goats_of(:dealer).map(goat => goat.name)
   match rng.below(16) {
-    0..=5 => change(edit village, none, it => bell.ring(edit it, edit rng))
+    0..=5 => ring(edit village, edit rng)
     6 | 7 => for name in rng.sample(for_sale, 1) {
       change(edit village, firm, it => { _ = it.buy_goat(firm, name) })
     }

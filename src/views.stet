@@ -1,7 +1,6 @@
 // What players are shown. Each function returns whole lines.
 import unicode
 import ./addresses { Address }
-import ./bell
 import ./firms { FirmName }
 import ./gardens { Garden }
 import ./goats { Goat, Owner }
@@ -41,8 +40,7 @@ pub fn viewer(firm: FirmName?) -> Owner {
 pub fn need(garden: Garden, herd: [Goat], caller: Owner) -> Text {
   match garden.phase {
     :blooming => "nothing, thank you"
-    :brambles(left) =>
-      "clear {left.with_noun("bramble", "brambles")}, for {words.coins(bell.wage)} a goat each bell"
+    :brambles(left) => "clear {left.with_noun("bramble", "brambles")}, for {words.coins(gardens.wage)} a goat each bell"
     :removal(job) => {
       named = words.listing(job.outstanding(herd))
       time = job.bells_left.with_noun("bell", "bells")
@@ -97,7 +95,7 @@ pub fn rules() -> Text {
     REMOVALS   Whoever leads out the last goat named in a job gets {gardens.fee_per_goat} coins for each
                named goat but their own, and 1 for each rose that's left. After {gardens.bells_per_job}
                bells the parish champion clears the garden, and nobody is paid.
-    BRAMBLES   A goat that clears them earns {bell.wage} coins each bell, unless it settles.
+    BRAMBLES   A goat that clears them earns {gardens.wage} coins each bell, unless it settles.
                But the householder keeps hiring more goats, and yours may like them.
 
     """

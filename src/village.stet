@@ -90,6 +90,20 @@ pub fn Village.pay(edit self, owner: Owner, coins: Size) {
   @firms.put(name, firm)
 }
 
+pub fn Village.pay_wages(edit self) {
+  for goat in @workers() { @pay(goat.owner, gardens.wage) }
+}
+
+// Returns the goats that are clearing brambles.
+pub fn Village.workers(self) -> List<Goat> {
+  var found = List<Goat>()
+  for address in Address.all {
+    if @garden(address).phase is :brambles(_) { found.append(following.roaming(@herd_at(address))) }
+  }
+
+  found
+}
+
 // ## Goats
 
 pub spec fn Village.goat_with(self, id: GoatId) -> Goat? { @goats.row(id) }
