@@ -11,11 +11,13 @@ const owner_rule = "a firm's goat stays its own, unless that firm sells it from 
 const send_rule = "only its owner sends a goat out, and only from home"
 const job_rule = "a job ends only when every goat that it names has left"
 const leave_rule = "a goat leaves only behind its favorite, or at its owner's call"
-const fee_rule = "a fee is paid only as a job ends"
+const posting_rule = "only the parish posts a job, for goats that are in the garden"
+const firm_rule = "every firm starts alike, never closes, and keeps its key"
+const pay_rule = "a firm's coins and score change by just what's due"
 
 // Returns the first rule that `actor` would break by this edit. The tests break each on purpose,
 // which the commands never do.
-fn Village.broken_by(self, actor: Str, make_edit: fn(edit Village)) -> Text? {
+fn Village.broken_by<E>(self, actor: Str, make_edit: fn(edit Village) fails E) -> Text? {
   var after = copy self, tx = saved_state.fake_tx(actor, Moment.epoch())
   make_edit(edit after)
   saved_state.run_rules(self, after, edit tx)
@@ -84,8 +86,8 @@ test "the rules let only its owner send a goat out, and not from one garden to a
   expect village.broken_by(actor, it => it.move_goat(1, :garden(:mill))) == send_rule
 }
 
-// Puts these goats in the mill garden. Goat 1 follows 2, and 2 and 3 follow each other. They're
-// acme's, and 4 to 6 are rival's and are alike.
+// Puts these goats in the mill garden. Goats 1 to 3 are acme's: 1 admires 2, and 2 and 3 admire
+// each other. Goats 4 to 6 are rival's, and are just like them.
 fn village_with_herd(ids: [GoatId]) -> Village {
   var village = village_with(["acme", "rival"])
   for id in ids { village.move_goat(id, :garden(:mill)) }
@@ -127,18 +129,109 @@ test "the rules let the parish clear a garden only at the deadline, and then who
   expect village.broken_by("acme", it => it.fetch([2, 3])) == leave_rule
 }
 
-test "the rules don't let a job end or pay while a named goat is in the garden" {
-  var village = village_with(["acme"])
-  for id in [1, 2] { village.move_goat(id, :garden(:mill)) }
-  village.put_garden(:mill, Garden { phase: :removal(Job.naming(village.herd_at(:mill))) })
-  expect village.broken_by("acme", it => it.pay_fee(:firm("acme"), 5)) == fee_rule
+// Acme's goat 2 can lead rival's goat 4 out of the mill, for a fee of 40.
+fn village_with_job(bells_left: Size = 30) -> Village {
+  var village = village_with_herd([2, 4])
+  job = Job { ..Job.naming(village.herd_at(:mill)), bells_left }
+  village.put_garden(:mill, Garden { phase: :removal(job) })
+  village
+}
 
-  leavers = each(0..=2)
+fn Village.end_job(edit self) {
+  @fetch([2, 4])
+  @put_garden(:mill, Garden {})
+}
+
+test "the rules don't let a job end or pay while a named goat is in the garden" {
+  village = village_with_job()
+  expect village.broken_by("acme", it => it.pay_fee(:firm("acme"), 40)) == pay_rule
+  expect village.broken_by("acme", it => it.pay(:firm("acme"), 40)) == pay_rule
+
+  leavers: List<GoatId> = each([], [2], [2, 4])
   broken = village.broken_by("acme", it => {
-    for id in 1..=leavers { it.move_goat(id, :home) }
+    it.fetch(leavers)
     it.put_garden(:mill, Garden {})
-    it.pay_fee(:firm("acme"), 5)
+    it.pay_fee(:firm("acme"), 40)
   })
 
-  expect broken == if leavers == 2 { none } else { some(job_rule) }
+  expect broken == if leavers.size == 2 { none } else { some(job_rule) }
+}
+
+test "the rules want a job to pay its exact fee, in coins and score, to the remover alone" {
+  fee = each(0, 39, 40, 41)
+  (tipped, tip) = each(("acme", 0), ("acme", 1), ("rival", 40))
+  broken = village_with_job().broken_by("acme", it => {
+    it.end_job()
+    it.pay_fee(:firm("acme"), fee)
+    it.pay(:firm(FirmName(tipped)), tip)
+  })
+
+  expect broken == if fee == 40 and tip == 0 { none } else { some(pay_rule) }
+}
+
+test "the rules let nobody be paid at the deadline" {
+  (fee, coins) = each((0, 0), (40, 0), (0, 40), (0, 2))
+  broken = village_with_job(bells_left: 1).broken_by(parish, it => {
+    it.bells_rung += 1
+    it.end_job()
+    it.pay_fee(:firm("acme"), fee)
+    it.pay(:firm("acme"), coins)
+  })
+
+  expect broken == if fee + coins == 0 { none } else { some(pay_rule) }
+}
+
+test "the rules don't let a job be paid and stay open, or come back" {
+  var village = village_with_job()
+  garden = village.garden(:mill)
+  expect village.broken_by("acme", it => {
+    it.fetch([2, 4])
+    it.pay_fee(:firm("acme"), 40)
+  }) == pay_rule
+
+  village.put_garden(:mill, Garden {})
+  expect village.broken_by(parish, it => it.put_garden(:mill, garden)) is none
+  expect village.broken_by("acme", it => it.put_garden(:mill, garden)) == posting_rule
+
+  village.end_job()
+  expect village.broken_by(parish, it => it.put_garden(:mill, garden)) == posting_rule
+}
+
+test "the rules allow a wage only at a bell, for a goat that's clearing brambles" {
+  var village = village_with_herd([1, 2, 3])
+  village.put_garden(:mill, Garden { phase: :brambles(5) })
+  bells = each(0, 1)
+  coins = each(1, 2, 6)
+  broken = village.broken_by(parish, it => {
+    it.bells_rung += bells
+    it.pay(:firm("acme"), coins)
+  })
+
+  expect broken == if bells == 1 and coins == 2 { none } else { some(pay_rule) }
+}
+
+test "the rules don't let a goat be bought or sold at the wrong price" {
+  var village = village_with(["acme"])
+  village.add_goat(Breed { charms: [:hat], tastes: [:hat, :bell, :musk] }, :dealer, :home)
+  expect village.broken_by("acme", it => it.hand_over(4, :firm("acme"))) == pay_rule
+  expect village.broken_by("acme", it => it.goats.remove(1)) == pay_rule
+
+  names = village.goats.all().values().map(goat => goat.name)
+  tip = each(0, 1)
+  is_buying = each(true, false)
+  broken = village.broken_by("acme", it => {
+    _ = if is_buying { it.buy_goat("acme", names[3]) } else { it.sell_goat("acme", names[0]) }
+    it.pay(:firm("acme"), tip)
+  })
+
+  expect broken == if tip == 0 { none } else { some(pay_rule) }
+}
+
+test "the rules don't let a firm close, change its key or start rich" {
+  village = village_with(["acme"])
+  fresh = Firm { key_hash: [7; 32] }
+  expect village.broken_by(parish, it => it.firms.remove("acme")) == firm_rule
+  expect village.broken_by("acme", it => it.firms.put("acme", fresh)) == firm_rule
+  expect village.broken_by(parish, it => it.firms.put("rich", Firm { ..fresh, coins: 31 }))
+    == firm_rule
 }

@@ -30,29 +30,91 @@ pub Village is saved_state.Stored {
 
     tx.guard_rule("only its owner sends a goat out, and only from home", owners_send)
 
-    ended = Address.all.filter_map(address => ended_job(before, after, address))
-    are_done = ended.all(((address, job)) => {
-      job.named.all(named => not after.is_in_garden(named.id, address))
-    })
+    jobs_finish = Address.all.all(address => ends_only_when_done(before, after, address))
+    tx.guard_rule("a job ends only when every goat that it names has left", jobs_finish)
 
-    tx.guard_rule("a job ends only when every goat that it names has left", are_done)
+    jobs_are_real = Address.all.all(address => is_posted_fairly(before, after, actor, address))
+    tx.guard_rule("only the parish posts a job, for goats that are in the garden", jobs_are_real)
 
     leave_fairly = Address.all.all(address => goats_leave_fairly(before, after, actor, address))
     tx.guard_rule("a goat leaves only behind its favorite, or at its owner's call", leave_fairly)
 
-    are_earned = after.firms.all_changes(before.firms, (_, was, now) => {
-      (now?.fees else 0) == (was?.fees else 0) or not ended.is_empty()
+    firms_last = after.firms.all_changes(before.firms, (_, was, now) => match (was, now) {
+      (some(a), some(b)) => a.key_hash == b.key_hash
+      (none, some(b)) => b.coins == firms.starting_coins and b.fees == 0
+      (_, none) => false
     })
 
-    tx.guard_rule("a fee is paid only as a job ends", are_earned)
+    tx.guard_rule("every firm starts alike, never closes, and keeps its key", firms_last)
+
+    is_paid_right = match actor {
+      :firm(name) => is_firm_paid_right(before, after, name)
+      else => are_wages_right(before, after)
+    }
+
+    tx.guard_rule("a firm's coins and score change by just what's due", is_paid_right)
   }
 }
 
-fn ended_job(before: Village, after: Village, address: Address) -> (Address, Job)? {
+// ## Jobs
+
+// Returns the garden's job if this change ends it, or replaces it with one for other goats.
+fn ended_job(before: Village, after: Village, address: Address) -> Job? {
   :removal(job) = before.garden(address).phase else return none
   if after.garden(address).phase is :removal(now) and now.named == job.named { return none }
-  (address, job)
+  job
 }
+
+fn ends_only_when_done(before: Village, after: Village, address: Address) -> Bool {
+  job = ended_job(before, after, address) else return true
+  job.named.all(named => not after.is_in_garden(named.id, address))
+}
+
+// This is what keeps a job that has been paid for from coming back.
+fn is_posted_fairly(before: Village, after: Village, actor: Owner, address: Address) -> Bool {
+  :removal(job) = after.garden(address).phase else return true
+  if before.garden(address).phase is :removal(was) and was.named == job.named { return true }
+  actor is :parish and job.named.all(named => after.is_in_garden(named.id, address))
+}
+
+// ## Money
+
+// The acting firm gets the fee for a job that it ends, pays for the dealer's goats that it takes,
+// and is paid for its own that leave the village. No other firm's account changes.
+fn is_firm_paid_right(before: Village, after: Village, name: FirmName) -> Bool {
+  if not after.firms.all_changes(before.firms, (changed, _, _) => changed == name) { return false }
+
+  fee = Address.all.sum(address => fee_due(before, after, name, address))
+  spent = -after.goats.total_change(before.goats, asking_price)
+  fetched = -after.goats.total_change(before.goats, farm_price)
+  (was, now) = (before.firm(name), after.firm(name))
+  now.fees - was.fees == fee and now.coins - was.coins == fee + fetched - spent
+}
+
+fn fee_due(before: Village, after: Village, name: FirmName, address: Address) -> Size {
+  job = ended_job(before, after, address) else return 0
+  job.fee(:firm(name), before.garden(address).roses)
+}
+
+fn asking_price(goat: Goat) -> Int {
+  if goat.owner is :dealer { goat.price() } else { 0 }
+}
+
+fn farm_price(goat: Goat) -> Int {
+  if goat.owner is :parish { 0 } else { goat.resale_price() }
+}
+
+// The parish pays nothing but wages, so a job that ends at its deadline earns nobody a fee.
+fn are_wages_right(before: Village, after: Village) -> Bool {
+  workers = if after.bells_rung > before.bells_rung { before.workers() } else { [] }
+  after.firms.all_changes(before.firms, (name, was, now) => match (was, now) {
+    (some(a), some(b)) => b.fees == a.fees
+      and b.coins - a.coins == gardens.wage * workers.count(goat => goat.owner == :firm(name))
+    else => true
+  })
+}
+
+// ## Goats
 
 // Either no goat leaves the garden, or just those do that come out when the acting firm calls.
 fn goats_leave_fairly(before: Village, after: Village, actor: Owner, address: Address) -> Bool {
