@@ -1,12 +1,15 @@
 // The church bell, which moves the village on. In each garden brambles grow, goats are hired to
 // clear them, and then a job is posted to get rid of the goats.
+part proofs/bell
+
 import random { Rng }
 import ./addresses { Address }
 import ./breeds
+import ./firms { FirmName }
 import ./gardens { Garden, Job, Phase }
-import ./goats { Goat }
+import ./goats { Goat, GoatId }
 import ./herd as following
-import ./village { Village }
+import ./village { Village, gone_home }
 import ./words
 
 const max_hired = 5  // A householder gives up on the brambles after this many parish goats.
@@ -16,8 +19,15 @@ const bells_before_opening = 7
 
 // Gives a new village some history, so that its first player finds a removal to do.
 pub fn open_village(edit village: Village, edit rng: Rng) {
+  claim if (old village).bells_rung > 0 { identical(village, old village) }
+  claim if (old village).is_valid() and (old village).bells_rung == 0 {
+    is_opening(old village, village)
+  }
+
   if village.bells_rung > 0 { return }
   while village.bells_rung < bells_before_opening or not has_removal(village) {
+    invariant if (old village).is_valid() { is_opening(old village, village) }
+
     ring(edit village, edit rng)
   }
 }
@@ -27,20 +37,42 @@ fn has_removal(village: Village) -> Bool {
 }
 
 pub fn ring(edit village: Village, edit rng: Rng) {
+  claim village.bells_rung == (old village).bells_rung + 1
+  claim village.has_paid_wages(old village, (old village).workers())
+  claim if (old village).is_valid() { has_moved_on(old village, village, Address.all) }
+
   village.pay_wages()
   village.bells_rung += 1
-  for address in Address.all { tend(edit village, address, edit rng) }
+  spec paid = village.firms
+  for done, address in Address.all {
+    invariant identical(village.firms, paid) and village.bells_rung == (old village).bells_rung + 1
+    invariant if (old village).is_valid() {
+      has_moved_on(old village, village, Address.all[..done])
+    }
+
+    tend(edit village, address, edit rng)
+  }
+
   restock(edit village, edit rng)
 }
 
 fn restock(edit village: Village, edit rng: Rng) {
+  claim if (old village).is_valid() { has_moved_on(old village, village, []) }
+
   if village.bells_rung % bells_per_new_stock == 0 { village.withdraw_oldest_from_market() }
   for _ in village.goats_of(:dealer).size..market_stalls {
+    invariant if (old village).is_valid() { has_moved_on(old village, village, []) }
+
     village.add_goat(breeds.for_market(edit rng), :dealer, :home)
   }
 }
 
 fn tend(edit village: Village, address: Address, edit rng: Rng) {
+  claim identical(village.firms, (old village).firms)
+  claim if (old village).is_valid() and village.bells_rung > 0 {
+    has_moved_on(old village, village, [address])
+  }
+
   var garden = village.garden(address)
   herd = village.herd_at(address)
   roaming = following.roaming(herd).size
@@ -81,7 +113,14 @@ fn post_job(edit village: Village, address: Address, herd: [Goat]) -> Phase {
 
 // The champion is an ordinary goat, and shifts the herd by the ordinary rules.
 fn send_champion(edit village: Village, address: Address) {
+  claim identical(village.firms, (old village).firms)
+  claim if (old village).is_valid() and (old village).garden(address).is_out_of_time() {
+    has_moved_on(old village, village, [address])
+  }
+
   village.add_goat(breeds.champion, :parish, :garden(address))
+  prove if (old village).is_valid() { village.has_champion_at(address) }
+
   _ = village.open_gate(address, :parish)
   village.news.announce("Time's up at the {address.name}. The parish champion leads them all away.")
 }

@@ -25,6 +25,9 @@ pub fn for_market(edit rng: Rng) -> Breed {
 }
 
 fn draw(edit rng: Rng, charm_count: Size, taste_count: Size) -> Breed {
+  // A goat that admired nothing would ignore the champion.
+  claim if taste_count > 0 { not result.tastes.is_empty() }
+
   charms = rng.sample(Charm.all, charm_count).sorted_by(charm => Int(charm))
   Breed { charms, tastes: rng.sample(Charm.all, taste_count) }
 }

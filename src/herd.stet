@@ -59,6 +59,8 @@ pub fn is_settled(herd: [Goat], at: Size) -> Bool {
 
 // Returns the goats that aren't settled.
 pub fn roaming(herd: [Goat]) -> List<Goat> {
+  claim every goat in result { herd.has(goat) }
+
   var found = List<Goat>()
   for at, goat in herd {
     if not is_settled(herd, at) { found.push(goat) }

@@ -50,7 +50,7 @@ pub type Village {
   goats: store.Table<GoatId, Goat, store.InMemory, GoatIndexes> = store.Table(),
   gardens: store.Table<Text, Garden> = store.Table(),
   pub news: News = News.new(),
-  last_goat_id: GoatId = 0,
+  pub readonly last_goat_id: GoatId = 0,
   pub bells_rung: Size = 0,
 }
 
@@ -58,7 +58,26 @@ pub Village is store.Tables
 
 pub const database = saved_state.Database<Village>.new()
 
-pub fn Village.new() -> Village { Village {} }
+pub fn Village.new() -> Village {
+  claim result.is_valid()
+
+  Village {}
+}
+
+// What's true of a new village and after every change. The proofs of the rules build on it.
+pub spec fn Village.is_valid(self) -> Bool {
+  @has_sound_ids() and (@bells_rung > 0 or @is_unopened()) and every id: GoatId {
+    if @goat_with(id) is some(goat) {
+      not goat.tastes.is_empty() and (goat.owner is not :dealer or goat.place is :home)
+    }
+  }
+}
+
+pub spec fn Village.is_unopened(self) -> Bool {
+  (every address: Address { @garden(address).phase is :blooming }) and every id: GoatId {
+    if @goat_with(id) is some(goat) { goat.place is :home }
+  }
+}
 
 // ## Firms
 
@@ -91,11 +110,38 @@ pub fn Village.pay(edit self, owner: Owner, coins: Size) {
 }
 
 pub fn Village.pay_wages(edit self) {
-  for goat in @workers() { @pay(goat.owner, gardens.wage) }
+  claim @has_paid_wages(old self, (old self).workers())
+
+  workers = @workers()
+  for done, goat in workers {
+    invariant @has_paid_wages(old self, workers[..done])
+
+    @pay(goat.owner, gardens.wage)
+  }
+}
+
+// Each firm has a wage more for each of its goats among `workers`, and is otherwise as it was.
+pub spec fn Village.has_paid_wages(self, before: Village, workers: [Goat]) -> Bool {
+  every name: FirmName {
+    match (before.firms.row(name), @firms.row(name)) {
+      (some(was), some(now)) => now.key_hash == was.key_hash
+        and now.fees == was.fees
+        and now.coins == was.coins + 2 * workers.count(goat => goat.owner == :firm(name))
+      (was, now) => was is none and now is none
+    }
+  }
 }
 
 // Returns the goats that are clearing brambles.
 pub fn Village.workers(self) -> List<Goat> {
+  claim if @has_sound_ids() {
+    every goat in result {
+      @goat_with(goat.id) == goat
+        and goat.place is :garden(address)
+        and @garden(address).phase is :brambles(_)
+    }
+  }
+
   var found = List<Goat>()
   for address in Address.all {
     if @garden(address).phase is :brambles(_) { found.append(following.roaming(@herd_at(address))) }
@@ -235,6 +281,19 @@ pub spec fn Village.has_let_out(self, before: Village, herd: [Goat], leavers: [S
     }
 }
 
+// The youngest goat is the parish's, is in that garden, and has every charm and no tastes. All the
+// others admire something.
+pub spec fn Village.has_champion_at(self, address: Address) -> Bool {
+  @goat_with(@last_goat_id) is some(champion)
+    and champion.owner is :parish
+    and champion.place == :garden(address)
+    and champion.tastes.is_empty()
+    and (every charm: goats.Charm { champion.charms.has(charm) })
+    and every id in 0..@last_goat_id {
+      if @goat_with(id) is some(goat) { not goat.tastes.is_empty() }
+    }
+}
+
 // This is the only way out of a garden.
 pub fn Village.open_gate(edit self, address: Address, caller: Owner) -> Outing {
   // Following a rival's goat never changes who owns an animal.
@@ -242,7 +301,7 @@ pub fn Village.open_gate(edit self, address: Address, caller: Owner) -> Outing {
 
   // It returns what the preview worked out, and pays nobody unless that has a fee.
   claim result == (old self).garden(address).outing((old self).herd_at(address), caller)
-  claim if result.fee is none { identical(@firms, old @firms) }
+  claim if result.fee is none or caller is :parish { identical(@firms, old @firms) }
 
   // The listed goats are out of the garden, and every other goat is as it was.
   claim if (old self).has_sound_ids() {
@@ -255,6 +314,17 @@ pub fn Village.open_gate(edit self, address: Address, caller: Owner) -> Outing {
     (result.fee is not none)
       == ((old self).garden(address).phase is :removal(job)
         and every named in job.named { @goat_with(named.id)?.place != :garden(address) })
+  }
+
+  // A champion leads out the whole herd.
+  claim if (old self).has_sound_ids()
+      and (old self).has_champion_at(address)
+      and caller is :parish {
+    every id: GoatId {
+      if (old self).goat_with(id) is some(goat) and goat.place == :garden(address) {
+        @goat_with(id) == gone_home(goat)
+      }
+    }
   }
 
   // A fee ends the job, so it can't be paid again. No other garden changes.
@@ -280,6 +350,14 @@ pub fn Village.open_gate(edit self, address: Address, caller: Owner) -> Outing {
   garden = @garden(address)
   herd = @herd_at(address)
   outing = garden.outing(herd, caller)
+  prove if @has_sound_ids() and @has_champion_at(address) and caller is :parish {
+    every at in 0..herd.size { outing.leavers.has(at) }
+  } by {
+    prove @goat_with(@last_goat_id) is some(champion) and herd.has(champion)
+    prove herd.size > 0 and herd[herd.size - 1].id == @last_goat_id
+    following.champion_empties_the_garden(herd, herd.size - 1)
+  }
+
   for done, at in outing.leavers {
     invariant @has_same_owners(old self)
     invariant if (old self).has_sound_ids() { @has_let_out(old self, herd, outing.leavers[..done]) }

@@ -135,7 +135,7 @@ fn goats_leave_fairly(before: Village, after: Village, actor: Owner, address: Ad
   true
 }
 
-fn Village.is_in_garden(self, id: GoatId, address: Address) -> Bool {
+pub fn Village.is_in_garden(self, id: GoatId, address: Address) -> Bool {
   @goats.get(id)?.place == :garden(address)
 }
 
