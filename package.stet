@@ -8,3 +8,6 @@ limits src/main.stet
 
   // The village's rules trust the name that a change is made in, so only a session may give one.
   only src/talk may use auth.any_sign_in_as
+
+  // The village's rules are proved for every change.
+  nobody may use saved_state.Tx.skip_proof

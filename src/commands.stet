@@ -23,6 +23,8 @@ pub fn run(edit village: Village, firm: FirmName, command: Command) -> Text {
 }
 
 fn send(edit village: Village, firm: FirmName, address: Address, names: [Text]) -> Text {
+  claim if (old village).has_sound_ids() { village.has_sent(old village, firm, address) }
+
   sent = words.listing(names.map(name => village.send_goat(firm, name, address).name))
   village.news.announce("{firm} lets {sent} into the {address.name} garden.", firm)
   "You let {sent} into the {address.name} garden.\n"

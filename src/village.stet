@@ -257,6 +257,23 @@ pub fn Village.send_goat(edit self, firm: FirmName, name: Str, address: Address)
   goat
 }
 
+// Some of the firm's goats have gone from home into that garden, and no other goat has changed.
+pub spec fn Village.has_sent(self, before: Village, firm: FirmName, address: Address) -> Bool {
+  @has_no_trade_since(before) and every id: GoatId {
+    @goat_with(id) == before.goat_with(id)
+      or (before.goat_with(id) is some(goat)
+        and goat.owner == :firm(firm)
+        and goat.place is :home
+        and before.garden(address).phase is not :blooming
+        and @goat_with(id) == Goat { ..goat, place: :garden(address) })
+  }
+}
+
+spec fn Village.has_no_trade_since(self, before: Village) -> Bool {
+  @goats.sum_change(before.goats, asking_price) == 0
+    and @goats.sum_change(before.goats, farm_price) == 0
+}
+
 // Each firm owns just the goats that it did before.
 spec fn Village.has_same_owners(self, before: Village) -> Bool {
   every id: GoatId { @firm_that_owns(id) == before.firm_that_owns(id) }
@@ -316,6 +333,9 @@ pub fn Village.open_gate(edit self, address: Address, caller: Owner) -> Outing {
         and every named in job.named { @goat_with(named.id)?.place != :garden(address) })
   }
 
+  // No goat is bought or sold.
+  claim @has_no_trade_since(old self)
+
   // A champion leads out the whole herd.
   claim if (old self).has_sound_ids()
       and (old self).has_champion_at(address)
@@ -359,7 +379,7 @@ pub fn Village.open_gate(edit self, address: Address, caller: Owner) -> Outing {
   }
 
   for done, at in outing.leavers {
-    invariant @has_same_owners(old self)
+    invariant @has_same_owners(old self) and @has_no_trade_since(old self)
     invariant if (old self).has_sound_ids() { @has_let_out(old self, herd, outing.leavers[..done]) }
 
     @send_home(herd[at].id)

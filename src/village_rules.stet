@@ -53,6 +53,20 @@ pub Village is saved_state.Stored {
     }
 
     tx.guard_rule("a firm's coins and score change by just what's due", is_paid_right)
+
+    // No change in the program can break one of them. Only the tests that do so on purpose skip
+    // this.
+    if not tx.skips_proof {
+      proved require if before.is_valid() { after.is_valid() }
+      proved require if before.is_valid() { natures_last }
+      proved require if before.is_valid() { owners_last }
+      proved require if before.is_valid() { owners_send }
+      proved require if before.is_valid() { jobs_finish }
+      proved require if before.is_valid() { jobs_are_real }
+      proved require if before.is_valid() { leave_fairly }
+      proved require if before.is_valid() { firms_last }
+      proved require if before.is_valid() { is_paid_right }
+    }
   }
 }
 
@@ -84,16 +98,29 @@ fn is_posted_fairly(before: Village, after: Village, actor: Owner, address: Addr
 fn is_firm_paid_right(before: Village, after: Village, name: FirmName) -> Bool {
   if not after.firms.all_changes(before.firms, (changed, _, _) => changed == name) { return false }
 
-  fee = Address.all.sum(address => fee_due(before, after, name, address))
+  fee = fees_due(before, after, name)
   spent = -after.goats.total_change(before.goats, asking_price)
   fetched = -after.goats.total_change(before.goats, farm_price)
   (was, now) = (before.firm(name), after.firm(name))
   now.fees - was.fees == fee and now.coins - was.coins == fee + fetched - spent
 }
 
-fn fee_due(before: Village, after: Village, name: FirmName, address: Address) -> Size {
-  job = ended_job(before, after, address) else return 0
-  job.fee(:firm(name), before.garden(address).roses)
+fn fees_due(before: Village, after: Village, name: FirmName) -> Size {
+  claim if (every address: Address { ended_job(before, after, address) is none }) { result == 0 }
+  claim every address: Address {
+    if ended_job(before, after, address) is some(job)
+        and (every other: Address { other == address or ended_job(before, after, other) is none }) {
+      result == job.fee(:firm(name), before.garden(address).roses)
+    }
+  }
+
+  var total: Size = 0
+  for address in Address.all {
+    job = ended_job(before, after, address) else continue
+    total += job.fee(:firm(name), before.garden(address).roses)
+  }
+
+  total
 }
 
 fn asking_price(goat: Goat) -> Int {
@@ -118,6 +145,26 @@ fn are_wages_right(before: Village, after: Village) -> Bool {
 
 // Either no goat leaves the garden, or just those do that come out when the acting firm calls.
 fn goats_leave_fairly(before: Village, after: Village, actor: Owner, address: Address) -> Bool {
+  // The three ways to pass.
+  claim if before.has_sound_ids()
+      and (every id: GoatId {
+        if before.is_in_garden(id, address) { after.is_in_garden(id, address) }
+      }) {
+    result
+  }
+
+  claim if before.has_sound_ids()
+      and actor is :parish
+      and before.garden(address).is_out_of_time()
+      and (every id: GoatId { not after.is_in_garden(id, address) }) {
+    result
+  }
+
+  claim if actor is not :parish and before.has_sound_ids() {
+    seen = before.herd_at(address)
+    if after.has_let_out(before, seen, following.procession(seen, actor)) { result }
+  }
+
   herd = before.herd_at(address)
   if herd.all(goat => after.is_in_garden(goat.id, address)) { return true }
 
