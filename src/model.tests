@@ -4,9 +4,11 @@ import random { Rng }
 import server/saved_state
 import ./addresses { Address }
 import ./bell
+import ./commands
 import ./firms { FirmName }
 import ./goats { Goat }
 import ./look
+import ./protocol { Command }
 import ./village { Village }
 
 const players: List<FirmName> = ["acme", "rival", "third"]
@@ -61,15 +63,88 @@ fn change<E>(edit village: Village, firm: FirmName?, make_edit: fn(edit Village)
   village = draft
 }
 
-// Sends the goats in, opens the gate, and returns the fee.
-fn lure(edit village: Village, firm: FirmName, address: Address, names: [Text]) -> Int {
-  preview = look.with_goats(village, address, firm, names)
-  change(edit village, firm, it => {
-    for name in names { _ = it.send_goat(firm, name, address) }
-  })
+// Runs a command, and returns its reply, or none if it's refused.
+fn run(edit village: Village, firm: FirmName, command: Command) -> Text? {
+  var reply = ""
+  change(edit village, firm, it => { reply = commands.run(edit it, firm, command) }) catch _ {
+    return none
+  }
 
+  reply
+}
+
+fn model_price(goat: Goat) -> Int { 10 * goat.charms.size + 15 * (3 - goat.tastes.size) }
+
+fn goats_owned(village: Village, firm: FirmName) -> Int {
+  all_goats(village).count(goat => goat.owner == :firm(firm))
+}
+
+// Returns whether the firm got the goat.
+fn buy(edit village: Village, firm: FirmName, goat: Goat) -> Bool {
+  left = village.firm(firm).coins - model_price(goat)
+  is_fair = goat.owner is :dealer and left >= 0 and goats_owned(village, firm) < 8
+  expect (run(edit village, firm, :buy(goat.name)) is not none) == is_fair
+  if is_fair {
+    expect village.firm(firm).coins == left
+    expect all_goats(village).has(Goat { ..goat, owner: :firm(firm) })
+  }
+
+  is_fair
+}
+
+fn sell(edit village: Village, firm: FirmName, goat: Goat) {
+  total = village.firm(firm).coins + model_price(goat) / 2
+  is_fair = goat.owner == :firm(firm) and goat.place is :home and goats_owned(village, firm) > 1
+  expect (run(edit village, firm, :sell(goat.name)) is not none) == is_fair
+  if is_fair {
+    expect village.firm(firm).coins == total
+    expect all_goats(village).all(other => other.id != goat.id)
+  }
+}
+
+// Imagines the party in the garden, buys any of them that are for sale, and sends them in.
+fn send(edit village: Village, firm: FirmName, address: Address, party: [Goat]) {
+  names = party.map(goat => goat.name)
+  preview: Text? = look.with_goats(village, address, firm, names) catch _ { none }
+  for goat in party {
+    if goat.owner is :dealer and not buy(edit village, firm, goat) { return }
+  }
+
+  goats = all_goats(village)
+  is_fair = village.garden(address).phase is not :blooming
+    and goats.count(goat => goat.place == :garden(address)) + party.size <= 24
+    and goats.all(
+      goat => not names.has(goat.name) or (goat.owner == :firm(firm) and goat.place is :home)
+    )
+
+  reply = run(edit village, firm, :send(address, names))
+  expect (reply is not none) == is_fair and (preview is not none) == is_fair
+  (some(sent), some(imagined)) = (reply, preview) else return
+
+  // Apart from their headings, what was imagined is what can now be seen.
+  seen = look.at_garden(village, address, firm)
+  expect imagined.lines()[1..] == seen.lines()[2..] and sent.lines().last() == seen.lines().last()
+  expect all_goats(village) == goats.map(goat => {
+    if names.has(goat.name) { Goat { ..goat, place: :garden(address) } } else { goat }
+  })
+}
+
+fn expect_shown(view: Str, herd: [Goat]) {
+  for at, goat in herd {
+    leader = model_favorite(herd, goat)
+    follows = leader.map(it => "{it.name} ({model_hearts(goat, it)})") else "nobody"
+    row = view.lines()[3 + at]
+    expect row.starts_with("{goat.name} ") and row.ends_with(" {follows}")
+  }
+}
+
+// Looks at the garden, opens the gate, and returns the fee.
+fn open(edit village: Village, firm: FirmName, address: Address) -> Int {
+  preview = look.at_garden(village, address, firm)
   before = all_goats(village)
   herd = before.filter(goat => goat.place == :garden(address))
+  expect_shown(preview, herd)
+
   leavers = herd.filter(goat => model_leaves(herd, goat, firm))
   expected = before
     .filter(goat => not (leavers.has(goat) and goat.owner is :parish))
@@ -85,7 +160,7 @@ fn lure(edit village: Village, firm: FirmName, address: Address, names: [Text]) 
   }
 
   purses = players.map(name => village.firm(name).coins + if name == firm { fee } else { 0 })
-  change(edit village, firm, it => { _ = it.open_gate(address, :firm(firm)) })
+  expect run(edit village, firm, :open(address)) is not none
   expect all_goats(village) == expected
   expect players.map(name => village.firm(name).coins) == purses
   expect village.garden(address).phase == if is_done { :blooming } else { garden.phase }
@@ -127,23 +202,27 @@ fn ring(edit village: Village, edit rng: Rng) {
   expect players.map(name => village.firm(name).coins) == purses
 }
 
-// Makes one random move, and returns the fee that it earned. It may be refused.
+// Makes one random move, and returns the fee that it earned. Now and then it names any goat at all.
 fn take_turn(edit village: Village, edit rng: Rng) -> Int {
   firm = players[rng.below(players.size)]
-  at_home = village.goats_of(:firm(firm)).filter(goat => goat.place is :home).map(goat => goat.name)
-  for_sale = village.goats_of(:dealer).map(goat => goat.name)
+  at_home = village.goats_of(:firm(firm)).filter(goat => goat.place is :home)
+  for_sale = village.goats_of(:dealer)
+  is_wild = rng.below(6) == 0
+  anyone = all_goats(village)
   match rng.below(16) {
     0..=5 => ring(edit village, edit rng)
-    6 | 7 => for name in rng.sample(for_sale, 1) {
-      change(edit village, firm, it => { _ = it.buy_goat(firm, name) })
+    6 | 7 => for goat in rng.sample(if is_wild { anyone } else { for_sale }, 1) {
+      _ = buy(edit village, firm, goat)
     }
-    8 => for name in rng.sample(at_home, 1) {
-      change(edit village, firm, it => { _ = it.sell_goat(firm, name) })
+    8 => for goat in rng.sample(if is_wild { anyone } else { at_home }, 1) {
+      sell(edit village, firm, goat)
     }
     else => {
+      address = Address.all[rng.below(Address.all.size)]
       party_size = rng.below(3)
-      party = rng.sample(at_home, party_size)
-      return lure(edit village, firm, Address.all[rng.below(Address.all.size)], party)
+      party = rng.sample(if is_wild { anyone } else { at_home }, party_size)
+      if not party.is_empty() { send(edit village, firm, address, party) }
+      return open(edit village, firm, address)
     }
   }
 
@@ -157,7 +236,7 @@ test "random games agree with the model, and no fair move breaks a saved rule" {
   }
 
   for _ in 0..600 {
-    fees += take_turn(edit village, edit rng) catch _ { continue }
+    fees += take_turn(edit village, edit rng)
 
     // A job never outlasts its goats, even when the champion has been.
     for address in Address.all {
