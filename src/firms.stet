@@ -1,5 +1,6 @@
 // A firm is a player's goat rental business.
 import sha256
+import server/store
 
 pub const starting_coins = 30
 
@@ -14,8 +15,17 @@ pub type KeyHash = [u8; 32]
 
 pub fn hash_key(key: Str) -> KeyHash { sha256.sha256(key) }
 
-pub data Firm {
+// The key's hash is private, so that no other module can show it.
+pub type Firm {
   key_hash: KeyHash,
-  coins: Size = starting_coins,
-  fees: Size = 0,  // All that it has ever been paid for removals, which is its score.
+  pub coins: Size = starting_coins,
+  pub fees: Size = 0,  // All that it has ever been paid for removals, which is its score.
 }
+
+pub Firm is store.Row
+
+pub fn Firm.new(key_hash: KeyHash) -> Firm { Firm { key_hash } }
+
+pub fn Firm.has_key(self, key_hash: KeyHash) -> Bool { @key_hash == key_hash }
+
+pub fn Firm.has_key_of(self, other: Firm) -> Bool { @key_hash == other.key_hash }

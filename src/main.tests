@@ -154,6 +154,44 @@ test "a visitor can read everything that isn't about a firm of their own" {
   })
 }
 
+// Returns acme's key, and all that a rival and a visitor are sent while acme plays. Each of
+// `wasted_keys` is drawn for a name that's taken, so acme gets a different one.
+fn overheard(wasted_keys: Size) -> (Text, Text) {
+  var key = "", heard = ""
+  with_server(() => {
+    rival_key = found("rival")
+    for _ in 0..wasted_keys { _ = send("waster", "found rival") }
+    key = found("acme")
+    (garden, goat) = find_work("acme")
+    _ = send("acme", "enter acme {key}\nsend {garden} {goat}")
+
+    lines = [
+      "found acme",
+      "yard",
+      "jobs",
+      "market",
+      "league",
+      "look {garden}",
+      "imagine {garden} {goat}",
+      "send {garden} {goat}",
+      "buy {goat}",
+      "sell {goat}",
+      "open {garden}",
+      "enter acme {rival_key}",
+    ]
+    for line in lines { heard += send("rival", line) + send("visitor", line) }
+  })
+
+  (key, heard)
+}
+
+test "nothing that others are sent depends on a firm's key" {
+  (key, heard) = overheard(0)
+  (other_key, other_heard) = overheard(1)
+  expect key != other_key and heard == other_heard
+  expect heard.contains("* acme lets") and heard.count("that isn't the key") == 2
+}
+
 fn coins_of(connection: Str) -> Int {
   line = send(connection, "yard").lines().first_where(line => line.ends_with(" coins."))
   line?.words().get(2)?.to_int() else panic("the yard has no coins")

@@ -14,7 +14,7 @@ import ./look
 import ./protocol
 import ./refusal { Refusal }
 import ./views
-import ./village { actor_of, database }
+import ./village { Village, actor_of, database }
 
 const max_line_size = 256
 const foundings = rate.Rate { name: "foundings", n: 60, per: 1h }  // For each address.
@@ -118,6 +118,14 @@ fn Session.act_for(edit self, firm: FirmName) {
 fn Session.require_firm(self) -> FirmName { @firm else fail Refusal.no_firm }
 
 fn Session.respond(edit self, connection: listener.Connection, line: [u8]) -> Text {
+  // A command runs only for the session's own firm.
+  claim before run_as(firm, _) { old @firm == firm }
+
+  // A session becomes a firm's only by founding it, or by giving its key.
+  claim before Session.act_for(_, firm) {
+    Village.found_firm(_, firm, _) returned _ or Village.is_key_of(_, firm, _) returned true
+  }
+
   match protocol.parse(line) {
     :blank => ""
     :help => protocol.help()

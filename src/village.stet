@@ -84,12 +84,12 @@ pub spec fn Village.is_unopened(self) -> Bool {
 pub fn Village.found_firm(edit self, name: FirmName, key_hash: KeyHash) {
   if @firms.has(name) { fail Refusal.name_taken }
   if @firms.size() >= max_firms { fail Refusal.village_full }
-  @firms.insert(name, Firm { key_hash })
+  @firms.insert(name, Firm(key_hash))
   for breed in breeds.starters { @add_goat(breed, :firm(name), :home) }
 }
 
 pub fn Village.is_key_of(self, name: FirmName, key_hash: KeyHash) -> Bool {
-  @firms.get(name) is some(firm) and firm.key_hash == key_hash
+  @firms.get(name) is some(firm) and firm.has_key(key_hash)
 }
 
 pub fn Village.firm(self, name: FirmName) -> Firm {
@@ -124,7 +124,7 @@ pub fn Village.pay_wages(edit self) {
 pub spec fn Village.has_paid_wages(self, before: Village, workers: [Goat]) -> Bool {
   every name: FirmName {
     match (before.firms.row(name), @firms.row(name)) {
-      (some(was), some(now)) => now.key_hash == was.key_hash
+      (some(was), some(now)) => now.has_key_of(was)
         and now.fees == was.fees
         and now.coins == was.coins + 2 * workers.count(goat => goat.owner == :firm(name))
       (was, now) => was is none and now is none
@@ -191,9 +191,10 @@ pub fn Village.buy_goat(edit self, name: FirmName, goat_name: Str) -> Goat {
   if goat.owner is not :dealer { fail Refusal.not_for_sale(goat.name) }
   if @goats_of(:firm(name)).size >= max_goats_per_firm { fail Refusal.yard_full }
 
-  firm = @firm(name)
-  coins = Size.of(firm.coins - goat.price()) else fail Refusal.too_dear(goat.price(), firm.coins)
-  @firms.put(name, Firm { ..firm, coins })
+  var firm = @firm(name)
+  if firm.coins < goat.price() { fail Refusal.too_dear(goat.price(), firm.coins) }
+  firm.coins -= goat.price()
+  @firms.put(name, firm)
   @goats.put(goat.id, Goat { ..goat, owner: :firm(name) })
   goat
 }
@@ -361,7 +362,7 @@ pub fn Village.open_gate(edit self, address: Address, caller: Owner) -> Outing {
         and @firms.row(name) is some(now)
         and now.coins == was.coins + fee
         and now.fees == was.fees + fee
-        and now.key_hash == was.key_hash
+        and now.has_key_of(was)
     } else {
       @firms.row(name) == (old @firms).row(name)
     }
@@ -404,6 +405,8 @@ fn Village.move_goat(edit self, id: GoatId, place: Place) {
 
 fn Village.pay_fee(edit self, caller: Owner, fee: Size) {
   :firm(name) = caller else return
-  firm = @firm(name)
-  @firms.put(name, Firm { ..firm, coins: firm.coins + fee, fees: firm.fees + fee })
+  var firm = @firm(name)
+  firm.coins += fee
+  firm.fees += fee
+  @firms.put(name, firm)
 }

@@ -229,9 +229,10 @@ test "the rules don't let a goat be bought or sold at the wrong price" {
 
 test "the rules don't let a firm close, change its key or start rich" {
   village = village_with(["acme"])
-  fresh = Firm { key_hash: [7; 32] }
   expect village.broken_by(parish, it => it.firms.remove("acme")) == firm_rule
-  expect village.broken_by("acme", it => it.firms.put("acme", fresh)) == firm_rule
-  expect village.broken_by(parish, it => it.firms.put("rich", Firm { ..fresh, coins: 31 }))
-    == firm_rule
+  expect village.broken_by("acme", it => it.firms.put("acme", Firm([7; 32]))) == firm_rule
+  expect village.broken_by(parish, it => {
+    it.found_firm("rich", [7; 32])
+    it.pay(:firm("rich"), 1)
+  }) == firm_rule
 }

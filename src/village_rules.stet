@@ -40,7 +40,7 @@ pub Village is saved_state.Stored {
     tx.guard_rule("a goat leaves only behind its favorite, or at its owner's call", leave_fairly)
 
     firms_last = after.firms.all_changes(before.firms, (_, was, now) => match (was, now) {
-      (some(a), some(b)) => a.key_hash == b.key_hash
+      (some(a), some(b)) => b.has_key_of(a)
       (none, some(b)) => b.coins == firms.starting_coins and b.fees == 0
       (_, none) => false
     })
