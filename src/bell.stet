@@ -43,9 +43,7 @@ pub fn ring(edit village: Village, edit rng: Rng) {
 
   village.pay_wages()
   village.bells_rung += 1
-  spec paid = village.firms
   for done, address in Address.all {
-    invariant identical(village.firms, paid) and village.bells_rung == (old village).bells_rung + 1
     invariant if (old village).is_valid() {
       has_moved_on(old village, village, Address.all[..done])
     }

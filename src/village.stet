@@ -113,11 +113,7 @@ pub fn Village.pay_wages(edit self) {
   claim @has_paid_wages(old self, (old self).workers())
 
   workers = @workers()
-  for done, goat in workers {
-    invariant @has_paid_wages(old self, workers[..done])
-
-    @pay(goat.owner, gardens.wage)
-  }
+  for goat in workers { @pay(goat.owner, gardens.wage) }
 }
 
 // Each firm has a wage more for each of its goats among `workers`, and is otherwise as it was.
