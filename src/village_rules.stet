@@ -165,6 +165,9 @@ fn goats_leave_fairly(before: Village, after: Village, actor: Owner, address: Ad
     if after.has_let_out(before, seen, following.procession(seen, actor)) { result }
   }
 
+  // This spares most changes from reading the herd.
+  if after.goats.all_old_rows(before.goats, goat => goat.place != :garden(address)) { return true }
+
   herd = before.herd_at(address)
   if herd.all(goat => after.is_in_garden(goat.id, address)) { return true }
 
