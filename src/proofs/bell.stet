@@ -38,7 +38,8 @@ spec fn has_job_moved_on(before: Village, after: Village, address: Address) -> B
   phase = after.garden(address).phase
   match before.garden(address).phase {
     :removal(was) if was.bells_left <= 1 => phase is :blooming
-    :removal(was) => phase is :removal(now) and now.named == was.named
+    :removal(was) =>
+      phase is :removal(now) and now.named == was.named and now.bells_left == was.bells_left - 1
     else => names_goats_there(after, address)
   }
 }
