@@ -54,26 +54,61 @@ news, and arrive between replies. The connection isn't encrypted, so keys can be
 lost key can't be replaced.
 
 ## What's proved
-These are about a given list of goats. That the list is just the goats in the garden is only tested,
-and so are the number of hearts and who wins a tie.
-- A goat follows at most one other, and no goat in sight gets more of its hearts. It follows nobody
-  exactly when no other has a charm that it admires.
-- When a gate opens, a goat is listed to leave exactly when the one that it follows is, or when it
-  follows nobody and its owner is calling. No goat in a circle is ever listed.
-- A goat with every charm and no tastes leads out the whole herd, if all the others are older and
-  admire something. That the parish champion always arrives on those terms is only tested.
-- Opening a gate earns a fee exactly when there's a job and none of its goats stays behind. Without
-  a fee, no firm's coins change. A job that names only your own goats pays you nothing.
-- Opening a gate never changes which goats a firm owns.
+**Following**
+- The herd that's used for a garden is all the goats in that garden and no others, once each.
+- A goat gives 3, 2 and 1 hearts for its tastes, and follows the one other in the herd that gets
+  the most, with a tie going to the younger. It follows nobody exactly when none gets a heart.
 
-## What's checked on every change
-Nothing is saved if one of these is broken.
+**Opening a gate**
+- A goat leaves exactly when the one that it follows does, or when it follows nobody and its owner
+  is calling. No goat in a circle leaves.
+- Those goats are then at home with the same owners, or gone if they were the parish's. Every other
+  goat is as it was.
+- It pays exactly when there was a job and none of its goats is left in the garden. That ends the
+  job, and the caller alone gets the fee: 10 coins for each named goat that isn't its own and 1 for
+  each rose, or nothing if they're all its own.
+
+**The bell**
+- Each bell brings a job's deadline one nearer. At the deadline the champion brings out the whole
+  herd, and no fee is paid. Otherwise a bell moves no firm's goat.
+
+**Every change that's saved,** including any that's added later. These are in src/village_rules.stet.
+Each is also checked as the server runs, and nothing is saved if one is broken.
 - A goat's age, charms and tastes never change.
-- A firm's goat never passes to another owner, and never vanishes from a garden.
-- A job ends only when every goat that it names has left, and a fee is paid only as a job ends.
+- A firm's goat stays its own, unless that firm sells it from home. A firm gains goats only by being
+  founded or by buying them, and only it can send them out, from home.
+- Goats leave a garden only as they would if the acting firm opened its gate, or all together at a
+  job's deadline.
+- A job ends only when every goat that it names has left. A new one names only goats that are in the
+  garden, and no firm can post one, so a job pays once.
+- A firm's score changes only by the fee for a job that it ends. Its coins change only by that fee,
+  the price of a goat that it buys or sells, and its goats' wages at a bell.
+- A firm starts with 30 coins, never closes and keeps its key.
+
+**Connections**
+- A command runs only for the connection's own firm, and a connection gets a firm only by founding
+  it or by passing the check of its key.
+
+### Where the proofs stop
+- They take the store's word for how tables, indexes and changes work, and say nothing of a command
+  that panics, which saves nothing.
+- They rely on a few facts about the village, such as that each goat is saved under its own id
+  (`Village.is_valid`). Those are proved of a new village and after every change, but aren't checked
+  of data that's loaded.
+- The rules know a firm by the name that a change is made in. That this is the name of the
+  connection's firm is only tested, and so is the check of a key.
+- A wage is proved to be 2 coins for each goat that's found to be working, and those are all in
+  gardens with brambles. That they're just the ones that aren't in a circle is only tested. So are
+  the dealer's prices, and that a new job names the whole herd with the right owners.
+- A server that refused everything would keep the saved rules too. That fair moves are accepted is
+  only tested.
 
 ## What's only tested
-Everything else, including that the listed goats are moved, that previews match what happens, the
-amounts paid, that a job pays once, the bell, the market, keys, and surviving a crash. Random games
-are compared with a plain model, and the whole server is run with races and disk faults.
-test/crowd.py runs the real build with 10,000 firms and 200 players at once.
+Everything else, including what players are shown and that previews match what happens, roses and
+brambles, the market's stock, the limits, and surviving a crash.
+- Random games are compared with a plain model, which predicts who follows whom, each refusal, fee
+  and wage, and compares each preview with what then happens.
+- Each saved rule is shown to refuse edits that break it.
+- The whole server is run with races and disk faults. It's also run twice with different keys, to
+  see that other players are sent the same. A key's saved hash is private to src/firms.stet.
+- test/crowd.py runs the real build with 10,000 firms and 200 players at once.
