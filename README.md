@@ -86,8 +86,8 @@ Each is also checked as the server runs, and nothing is saved if one is broken.
 - A firm starts with 30 coins, never closes and keeps its key.
 
 **Connections**
-- A command runs only for the connection's own firm, and a connection gets a firm only by founding
-  it or by passing the check of its key.
+- A command runs only for the connection's own firm, and no line gives a connection a firm unless it
+  founds that firm or passes the check of its key.
 
 ### Where the proofs stop
 - They take the store's word for how tables, indexes and changes work, and say nothing of a command

@@ -122,6 +122,7 @@ fn Session.respond(edit self, connection: listener.Connection, line: [u8]) -> Te
   claim before run_as(firm, _) { old @firm == firm }
 
   // A session becomes a firm's only by founding it, or by giving its key.
+  claim @firm == old @firm or (@firm is some(firm) and Session.act_for(_, firm) called)
   claim before Session.act_for(_, firm) {
     Village.found_firm(_, firm, _) returned _ or Village.is_key_of(_, firm, _) returned true
   }
