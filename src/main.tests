@@ -306,3 +306,30 @@ test "a line that's too long ends the connection" {
     expect send("acme", "look {"x".repeat(300)}") == "That line is too long. Goodbye.\n\n"
   })
 }
+
+test "an hour's silence closes a connection, however much news it's sent" {
+  with_server(() => {
+    for firm in ["quiet", "busy"] { _ = found(firm) }
+    wait(50m)
+    expect receive("quiet").contains(" wants ")
+    expect send("busy", "yard").contains("busy has 30 coins.")
+
+    wait(11m)
+    last_words = write_bytes("quiet", "", 1s)
+    expect last_words.bytes().ends_with("You seem to have dozed off. Goodbye.\n\n")
+    expect last_words.is_closed()
+    expect send("busy", "yard").contains("busy has 30 coins.")
+  })
+}
+
+test "a founding that isn't saved gives no hold on the firm that later takes its name" {
+  with_server(() => {
+    set_disk_fault(:full)
+    expect send("early", "found acme").contains("No: that couldn't be saved")
+
+    set_disk_fault(:ok)
+    wait(10m)
+    _ = found("acme")
+    expect send("early", "sell {goats_of("acme")[0]}").starts_with("No: you need a firm")
+  })
+}

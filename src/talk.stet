@@ -8,6 +8,7 @@ import server/auth_throttle
 import server/listener
 import server/rate
 import server/rules
+import server/saved_state
 import ./commands
 import ./firms { FirmName }
 import ./look
@@ -158,6 +159,9 @@ fn run_as(firm: FirmName, command: protocol.Command) -> Text {
 }
 
 fn Session.found(edit self, connection: listener.Connection, name: FirmName) -> Text {
+  // Until the firm is saved, someone else may still take its name.
+  claim before Session.act_for(_, _) { saved_state.Database.change returned _ }
+
   if not rate.spend(foundings, "{connection.source()}", 1) { fail Refusal.founding_too_fast }
   key = codec.hex(Random.bytes(16))
   database.change(rules.no_caller(), (village, _) => {
