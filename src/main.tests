@@ -246,6 +246,20 @@ test "when rivals bid for a goat at once, one gets it and only that one pays" {
   })
 }
 
+test "a player who asks for a goat that the dealer has just withdrawn isn't sold another" {
+  with_server(() => {
+    for i in 0..30 { _ = found("firm-{i}") }
+    _ = found("acme")
+    for goat in goats_of("acme")[1..] { _ = send("acme", "sell {goat}") }
+    oldest = first_column(send("acme", "market"))[1]
+
+    for _ in 0..3 { wait(10m) }
+    _ = receive("acme")
+    expect send("acme", "buy {oldest}") == "No: no goat in the village answers to that name.\n\n"
+    expect coins_of("acme") == 85
+  })
+}
+
 test "whatever fails, a removal happens whole or not at all, and a confirmed one is kept" {
   with_server(() => {
     key = found("acme")
