@@ -6,7 +6,7 @@ import ./addresses { Address }
 import ./bell
 import ./commands
 import ./firms { FirmName }
-import ./goats { Goat }
+import ./goats { Goat, GoatId }
 import ./look
 import ./protocol { Command }
 import ./village { Village }
@@ -247,4 +247,18 @@ test "random games agree with the model, and no fair move breaks a saved rule" {
   }
 
   expect fees > 0 and fees == players.sum(name => village.firm(name).fees)
+}
+
+// Players know a goat only by its name, and may act on one that they read any time ago.
+test "a name always means the same goat, however crowded the village" {
+  var village = Village.new(), rng = random.new(each(0..3)), first_bearers = Map<Text, GoatId>()
+  bystanders = List.filled_by(each(0, 20, 40), i => FirmName("firm-{i}"))
+  for name in players + bystanders { village.found_firm(name, [0; 32]) }
+
+  for _ in 0..400 {
+    _ = take_turn(edit village, edit rng)
+    for goat in all_goats(village) + bystanders.flat_map(name => village.goats_of(:firm(name))) {
+      expect first_bearers.get_or_insert(goat.name.lower_ascii(), goat.id) == goat.id
+    }
+  }
 }

@@ -6,7 +6,7 @@ fn village_with(firm_names: [FirmName]) -> Village {
 
 const parish = ""  // A change that's made for no firm, as the bell's is.
 
-const nature_rule = "a goat's age, charms and tastes never change"
+const nature_rule = "a goat's name, age, charms and tastes never change"
 const owner_rule = "a firm's goat stays its own, unless that firm sells it from home"
 const send_rule = "only its owner sends a goat out, and only from home"
 const job_rule = "a job ends only when every goat that it names has left"
@@ -37,7 +37,8 @@ test "every goat has a name of its own, even once the plain names run out" {
 test "the rules don't let a goat's nature change" {
   village = village_with(["acme"])
   actor = each("acme", parish)
-  expect village.broken_by(actor, it => it.alter(1, goat => { goat.name = "Gruff" })) is none
+  expect village.broken_by(actor, it => it.alter(1, goat => { goat.id = 1 })) is none
+  expect village.broken_by(actor, it => it.alter(1, goat => { goat.name = "Gruff" })) == nature_rule
   expect village.broken_by(actor, it => it.alter(1, goat => { goat.tastes = [] })) == nature_rule
   expect village.broken_by(actor, it => it.alter(1, goat => { goat.charms = [] })) == nature_rule
   expect village.broken_by(actor, it => it.alter(1, goat => { goat.id = 9 })) == nature_rule

@@ -7,11 +7,12 @@ pub Village is saved_state.Stored {
     actor = actor_of(tx)
 
     natures_last = after.goats.all_changes(before.goats, (_, was, now) => match (was, now) {
-      (some(a), some(b)) => a.id == b.id and a.charms == b.charms and a.tastes == b.tastes
+      (some(a), some(b)) =>
+        a.id == b.id and a.name == b.name and a.charms == b.charms and a.tastes == b.tastes
       else => true
     })
 
-    tx.guard_rule("a goat's age, charms and tastes never change", natures_last)
+    tx.guard_rule("a goat's name, age, charms and tastes never change", natures_last)
 
     owners_last = after.goats.all_changes(before.goats, (_, was, now) => match (was, now) {
       (some(a), some(b)) => a.owner == b.owner or (a.owner is :dealer and b.owner == actor)
