@@ -11,7 +11,7 @@
 
 ## Rules that must always hold
 1. A goat follows at most one other: its favorite among those it can see.
-2. A goat's tastes and charms never change.
+2. A goat's name, tastes and charms never change, and no other goat is ever given its name.
 3. A goat leaves a garden only behind the goat it follows, or, if it follows nobody, when its owner
    calls. So a circle stays until a goat it likes better comes in.
 4. A removal pays only when every goat named in the job has left the garden, and it pays once.
@@ -41,11 +41,12 @@
 - The bell rings only while the server runs, whether or not anyone is connected. A new village
   starts with at least one removal job.
 
-**Firms**
+**Firms and their goats**
 - A firm starts with 30 coins and the same three kinds of goat, and owns from 1 to 8 goats.
 - The dealer has 4 goats, refills at each bell, and replaces the oldest at every third. A goat costs
   10 coins a charm, and 15 for each taste fewer than three. It sells for half, from home only, and
   then leaves the village.
+- The village's first 96 goats have plain names. Each later one's ends in a number, as in Fig123.
 - The league shows the ten firms with the most removal fees. Wages and sales don't count.
 - There's room for 10,000 firms, which never close. One address may try to found 60 an hour.
 

@@ -74,7 +74,7 @@ lost key can't be replaced.
 
 **Every change that's saved,** including any that's added later. These are in src/village_rules.stet.
 Each is also checked as the server runs, and nothing is saved if one is broken.
-- A goat's age, charms and tastes never change.
+- A goat's name, age, charms and tastes never change.
 - A firm's goat stays its own, unless that firm sells it from home. A firm gains goats only by being
   founded or by buying them, and only it can send them out, from home.
 - Goats leave a garden only as they would if the acting firm opened its gate, or all together at a
@@ -105,7 +105,7 @@ Each is also checked as the server runs, and nothing is saved if one is broken.
 
 ## What's only tested
 Everything else, including what players are shown and that previews match what happens, roses and
-brambles, the market's stock, the limits, and surviving a crash.
+brambles, the market's stock, that no name is used twice, the limits, and surviving a crash.
 - Random games are compared with a plain model, which predicts who follows whom, each refusal, fee
   and wage, and compares each preview with what then happens.
 - Each saved rule is shown to refuse edits that break it.

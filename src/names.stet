@@ -1,5 +1,6 @@
 // Names for new goats.
 
+// Saved goats were named from this list, so a change to it could hand out a name again.
 const names: List<Text> = """
   Agnes Alfie Barnaby Basil Beryl Biscuit Bruno Button Cecil Clover Crumpet Cuthbert Daphne Dennis
   Dolly Doris Duchess Edgar Edna Elsie Enid Ernest Fergus Fig Flossie Frank Gerald Gladys Gravy
@@ -11,14 +12,11 @@ const names: List<Text> = """
   """.words()
   .map(word => copy word)
 
-// Returns a name that isn't taken. Once all the plain ones are, it ends in the goat's id.
-pub fn pick(id: Size, is_taken: fn(Str) -> Bool) -> Text {
-  // The stride keeps goats that arrive together from having names that begin alike.
-  first = id * 37 % names.size
-  for offset in 0..names.size {
-    name = names[(first + offset) % names.size]
-    if not is_taken(name) { return name }
-  }
-
-  "{names[first]}{id}"
+// Returns a name that no other id gets. Players know a goat only by its name, so one that passed
+// to another goat could have them buy the wrong one.
+pub fn for_id(id: Size) -> Text {
+  // The stride keeps goats that arrive together from having names that begin alike. It has no
+  // factor in common with the size of the list, so each plain name comes up once.
+  plain = names[id * 37 % names.size]
+  if id <= names.size { plain } else { "{plain}{id}" }
 }

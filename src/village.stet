@@ -176,7 +176,7 @@ pub fn Village.own_goat_at_home(self, firm: FirmName, name: Str) -> Goat {
 pub fn Village.add_goat(edit self, breed: Breed, owner: Owner, place: Place) {
   @last_goat_id += 1
   id = @last_goat_id
-  name = names.pick(id, name => @goat_named(name) is not none)
+  name = names.for_id(id)
   @goats.insert(id, Goat { id, name, owner, charms: breed.charms, tastes: breed.tastes, place })
 }
 
