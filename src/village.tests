@@ -8,6 +8,7 @@ const parish = ""  // A change that's made for no firm, as the bell's is.
 
 const nature_rule = "a goat's name, age, charms and tastes never change"
 const owner_rule = "a firm's goat stays its own, unless that firm sells it from home"
+const stock_rule = "only the parish brings in a goat, or withdraws one of the dealer's"
 const send_rule = "only its owner sends a goat out, and only from home"
 const job_rule = "a job ends only when every goat that it names has left"
 const leave_rule = "a goat leaves only behind its favorite, or at its owner's call"
@@ -226,6 +227,27 @@ test "the rules don't let a goat be bought or sold at the wrong price" {
   })
 
   expect broken == if tip == 0 { none } else { some(pay_rule) }
+}
+
+test "the rules let only the parish stock the market, so that no firm is paid for doing so" {
+  var village = village_with(["acme"])
+  village.add_goat(breeds.starters[0], :dealer, :home)
+  actor = each("acme", parish)
+  expected = if actor == parish { none } else { some(stock_rule) }
+
+  // The goat costs 60 and sells for 30, and the firm's coins move by the difference.
+  difference = if actor == parish { 0 } else { 30 }
+  expect village.broken_by(actor, it => {
+    it.add_goat(breeds.starters[0], :dealer, :home)
+    it.pay(:firm("acme"), difference)
+  }) == expected
+
+  expect village.broken_by(actor, it => {
+    it.goats.remove(4)
+    var firm = it.firm("acme")
+    firm.coins -= difference
+    it.firms.put("acme", firm)
+  }) == expected
 }
 
 test "the rules don't let a firm close, change its key or start rich" {

@@ -23,6 +23,18 @@ pub Village is saved_state.Stored {
 
     tx.guard_rule("a firm's goat stays its own, unless that firm sells it from home", owners_last)
 
+    // The rule on pay counts on this, as it takes any change in the dealer's stock for a purchase.
+    parish_stocks = after.goats.all_changes(before.goats, (_, was, now) => match (was, now) {
+      (none, some(_)) => actor is :parish
+      (some(a), none) => a.owner is not :dealer or actor is :parish
+      else => true
+    })
+
+    tx.guard_rule(
+      "only the parish brings in a goat, or withdraws one of the dealer's",
+      parish_stocks,
+    )
+
     owners_send = after.goats.all_changes(before.goats, (_, was, now) => match (was, now) {
       (some(a), some(b)) if a.place != b.place and b.place is :garden(_) =>
         a.place is :home and a.owner == actor
@@ -61,6 +73,7 @@ pub Village is saved_state.Stored {
       proved require if before.is_valid() { after.is_valid() }
       proved require if before.is_valid() { natures_last }
       proved require if before.is_valid() { owners_last }
+      proved require if before.is_valid() { parish_stocks }
       proved require if before.is_valid() { owners_send }
       proved require if before.is_valid() { jobs_finish }
       proved require if before.is_valid() { jobs_are_real }
