@@ -6,6 +6,7 @@ import ./addresses { Address }
 import ./bell
 import ./commands
 import ./firms { FirmName }
+import ./gardens { Job, NamedGoat, Phase }
 import ./goats { Goat, GoatId }
 import ./look
 import ./protocol { Command }
@@ -172,6 +173,32 @@ fn open(edit village: Village, firm: FirmName, address: Address) -> Int {
   fee
 }
 
+// Checks what a bell has made of the garden's work, and that it hired a goat only for brambles.
+fn expect_work(before: Village, after: Village, address: Address, workers: Size) {
+  herd = all_goats(before).filter(goat => goat.place == :garden(address))
+  named = herd.map(goat => NamedGoat { id: goat.id, owner: goat.owner })
+  new_job = Phase.removal(Job { named, bells_left: 30 })
+  was = before.garden(address)
+  now = after.garden(address)
+  var hires = 0
+  match was.phase {
+    :blooming if herd.is_empty() =>
+      expect now == was or (now.phase is :brambles(3..=9) and now.roses == 30)
+    :blooming => expect now.phase == new_job
+    :brambles(left) if workers >= left or herd.count(goat => goat.owner is :parish) == 5 =>
+      expect now.phase == new_job
+    :brambles(left) => {
+      expect now.phase == :brambles(left - workers)
+      hires = 1
+    }
+    :removal(job) if job.bells_left == 1 => expect now.phase is :blooming
+    :removal(job) => expect now.phase == :removal(Job { ..job, bells_left: job.bells_left - 1 })
+  }
+
+  newcomers = all_goats(after).filter(goat => goat.place == :garden(address) and not herd.has(goat))
+  expect newcomers.size == hires and newcomers.all(goat => goat.owner is :parish)
+}
+
 // Rings the bell, and checks the wages, the roses, and that only a deadline moves a firm's goat.
 fn ring(edit village: Village, edit rng: Rng) {
   before = copy village
@@ -188,6 +215,7 @@ fn ring(edit village: Village, edit rng: Rng) {
       }
     }
 
+    expect_work(before, village, address, workers.size)
     if herd.is_empty() { continue }
     expect village.garden(address).roses == max(garden.roses - (herd.size - workers.size), 0)
 
