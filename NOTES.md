@@ -8,6 +8,17 @@
   named goat gets the whole fee.
 - **What if nobody can shift a herd?** Jobs have a deadline, at which the parish sends in a goat
   that every goat likes best. Nobody is paid. Without that, a firm could lose all its goats for good.
+- **May one player run several firms?** Here nothing stops it, and a fee counts every other firm's
+  goats. So a player can plant goats from 20 spare firms and collect 230 coins for fetching them,
+  about four times an honest job. Paying only for the parish's goats would end that, but also the
+  pay for shifting a rival's.
+- **Should a full garden still take a lure?** Here it doesn't, so anyone who packs a garden to 24
+  goats can keep others off its job until the deadline. Keeping places free would only move the limit,
+  unless each firm had its own.
+- **Should brambles have a deadline?** Here they have none. A player who keeps leading out the hired
+  goats puts off the removal job, and goats that have settled there wait as long.
+- **Should a firm's moves be limited?** Here they aren't, and each is news. So one player who sends
+  and fetches a goat over and over can fill everyone's screen.
 
 ## Rules that must always hold
 1. A goat follows at most one other: its favorite among those it can see.
@@ -30,9 +41,11 @@
 **Gardens**
 - At each bell, an empty garden with no work has one chance in three of growing 3 to 9 brambles, and
   is then back to 30 roses.
-- At each bell, a goat in a circle eats a rose. Any other clears a bramble, if there are any, and
-  earns its firm 2 coins. While brambles remain, the householder hires one more parish goat.
+- At each bell, a goat in a circle eats a rose. Where there are brambles, any other clears one and
+  earns its firm 2 coins, even if there are too few to go round. While brambles remain, the
+  householder hires one more parish goat.
 - When the brambles are gone, or a sixth parish goat would be needed, a job names every goat there.
+- A named goat that leaves and is sent back in has to be removed again.
 - Goats that stay behind after a job get a job of their own at the next bell.
 - A job pays 10 coins for each named goat that isn't the remover's own, and 1 for each rose left. It
   lasts 30 bells.
@@ -53,5 +66,6 @@
 **Connections**
 - A wrong key, a line over 256 bytes or an hour's silence closes the connection. So does an unknown
   command, until the player has founded or entered a firm.
+- A line that's left half sent for five minutes may close it too.
 - Visitors may look at anything but get no news. Players don't get news of their own firm's doings.
 - A preview holds nothing in place, so a rival or the bell may change the garden before the gate opens.

@@ -77,6 +77,7 @@ Each is also checked as the server runs, and nothing is saved if one is broken.
 - A goat's name, age, charms and tastes never change.
 - A firm's goat stays its own, unless that firm sells it from home. A firm gains goats only by being
   founded or by buying them, and only it can send them out, from home.
+- Only the parish brings a new goat to the village, or withdraws one from the market.
 - Goats leave a garden only as they would if the acting firm opened its gate, or all together at a
   job's deadline.
 - A job ends only when every goat that it names has left. A new one names only goats that are in the
@@ -86,8 +87,8 @@ Each is also checked as the server runs, and nothing is saved if one is broken.
 - A firm starts with 30 coins, never closes and keeps its key.
 
 **Connections**
-- A command runs only for the connection's own firm, and no line gives a connection a firm unless it
-  founds that firm or passes the check of its key.
+- `send`, `open`, `buy` and `sell` run only for the connection's own firm. No line gives a connection
+  a firm unless it founds that firm and that's saved, or it passes the check of its key.
 
 ### Where the proofs stop
 - They take the store's word for how tables, indexes and changes work, and say nothing of a command
@@ -99,15 +100,16 @@ Each is also checked as the server runs, and nothing is saved if one is broken.
   connection's firm is only tested, and so is the check of a key.
 - A wage is proved to be 2 coins for each goat that's found to be working, and those are all in
   gardens with brambles. That they're just the ones that aren't in a circle is only tested. So are
-  the dealer's prices, and that a new job names the whole herd with the right owners.
+  the dealer's prices, which goats a firm starts with, and that a new job names the whole herd with
+  the right owners.
 - A server that refused everything would keep the saved rules too. That fair moves are accepted is
   only tested.
 
 ## What's only tested
 Everything else, including what players are shown and that previews match what happens, roses and
 brambles, the market's stock, that no name is used twice, the limits, and surviving a crash.
-- Random games are compared with a plain model, which predicts who follows whom, each refusal, fee
-  and wage, and compares each preview with what then happens.
+- Random games are compared with a plain model, which predicts who follows whom, each refusal, fee,
+  wage and new job, and compares each preview with what then happens.
 - Each saved rule is shown to refuse edits that break it.
 - The whole server is run with races and disk faults. It's also run twice with different keys, to
   see that other players are sent the same. A key's saved hash is private to src/firms.stet.
