@@ -260,19 +260,40 @@ test "a player who asks for a goat that the dealer has just withdrawn isn't sold
   })
 }
 
+fn expect_whole_or_nothing(key: Str, garden: Str, fee: Int, reply: Str) {
+  is_confirmed = reply.contains("The job is done!")
+
+  // A save can outlast its connection, and would otherwise land between the reads below.
+  if not is_confirmed { wait(5s) }
+
+  _ = send("back", "enter acme {key}")
+  view = send("back", "look {garden}")
+  was_saved = coins_of("back") == 30 + fee and view.contains("not a goat in sight")
+  was_dropped = coins_of("back") == 30 and view.contains("and pay {fee} coins")
+  expect was_saved or was_dropped
+  if is_confirmed { expect was_saved }
+  if reply.starts_with("No:") { expect was_dropped }
+}
+
 test "whatever fails, a removal happens whole or not at all, and a confirmed one is kept" {
   with_server(() => {
     key = found("acme")
     (garden, fee) = ready_to_open()
     reply = simulate(() => send("acme", "open {garden}"))
+    expect_whole_or_nothing(key, garden, fee, reply)
+  })
+}
 
-    _ = send("back", "enter acme {key}")
-    view = send("back", "look {garden}")
-    was_saved = coins_of("back") == 30 + fee and view.contains("not a goat in sight")
-    was_dropped = coins_of("back") == 30 and view.contains("and pay {fee} coins")
-    expect was_saved or was_dropped
-    if reply.contains("The job is done!") { expect was_saved }
-    if reply.starts_with("No:") { expect was_dropped }
+test "a removal is whole when its connection is reset during a slow save" {
+  with_server(() => {
+    key = found("acme")
+    (garden, fee) = ready_to_open()
+    reply = simulate(
+      replay: "random_fault(step, 1), random_fault(step, 2), random_fault(step, 6), order(3472323648), dice(331210)",
+      () => send("acme", "open {garden}"),
+    )
+
+    expect_whole_or_nothing(key, garden, fee, reply)
   })
 }
 
