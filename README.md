@@ -53,6 +53,9 @@ Each reply ends with an empty line, and a refusal begins with `No:`. Lines that 
 news, and arrive between replies. The connection isn't encrypted, so keys can be overheard, and a
 lost key can't be replaced.
 
+The server can't tell when several firms are one player's. Such a player can still plant goats and
+be paid for fetching them, or pack a garden with 24 goats to keep out every lure until its deadline.
+
 ## What's proved
 **Following**
 - The herd that's used for a garden is all the goats in that garden and no others, once each.
@@ -65,8 +68,8 @@ lost key can't be replaced.
 - Those goats are then at home with the same owners, or gone if they were the parish's. Every other
   goat is as it was.
 - It pays exactly when there was a job and none of its goats is left in the garden. That ends the
-  job, and the caller alone gets the fee: 10 coins for each named goat that isn't its own and 1 for
-  each rose, or nothing if they're all its own.
+  job, and the caller alone gets the fee: 10 coins for each named goat that isn't its own, up to
+  five, and 1 for each rose, or nothing if they're all its own. No fee is over 80 coins.
 
 **The bell**
 - Each bell brings a job's deadline one nearer. At the deadline the champion brings out the whole

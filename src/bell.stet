@@ -6,13 +6,12 @@ import random { Rng }
 import ./addresses { Address }
 import ./breeds
 import ./firms { FirmName }
-import ./gardens { Garden, Job, Phase }
+import ./gardens { Garden, Job, Phase, max_hired }
 import ./goats { Goat, GoatId }
 import ./herd as following
 import ./village { Village, gone_home }
 import ./words
 
-const max_hired = 5  // A householder gives up on the brambles after this many parish goats.
 const market_stalls = 4
 const bells_per_new_stock = 3
 const bells_before_opening = 7

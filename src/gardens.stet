@@ -7,6 +7,9 @@ pub const wage = 2         // For each goat that's clearing brambles when the be
 pub const fee_per_goat = 10
 pub const bells_per_job = 30
 
+// A householder gives up on the brambles after this many parish goats, and a fee counts no more.
+pub const max_hired = 5
+
 pub type Roses = Int where 0 <= it <= full_bloom
 
 // The job keeps its own record of each goat, since one that has left may be gone for good.
@@ -29,13 +32,17 @@ pub fn Job.outstanding(self, herd: [Goat]) -> List<Text> {
   herd.filter(goat => @names(goat)).map(goat => goat.name)
 }
 
-// The fee for each named goat that isn't the caller's own, and a coin for each rose that's left.
+// The fee for each named goat that isn't the caller's own, up to five, and a coin for each rose
+// that's left.
 pub fn Job.fee(self, caller: Owner, roses: Roses) -> Size {
   // Nobody earns anything by planting their own goats and fetching them back.
   claim (result == 0) == every named in @named { named.owner == caller }
-  claim result == 0 or result == 10 * @named.count(named => named.owner != caller) + roses
+  claim result == 0 or result == 10 * min(@named.count(named => named.owner != caller), 5) + roses
 
-  heads = @named.count(named => named.owner != caller)
+  // However many goats are planted in a garden, no job pays more than this.
+  claim result <= 80
+
+  heads = min(@named.count(named => named.owner != caller), max_hired)
   if heads == 0 { 0 } else { heads * fee_per_goat + roses }
 }
 

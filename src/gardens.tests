@@ -21,6 +21,18 @@ test "whoever removes the last named goat is paid for those that left earlier" {
   expect garden_naming(sweethearts() + [last]).outing([last], rival).fee == 27
 }
 
+test "a fee counts at most five goats, after leaving out the remover's own" {
+  owners: List<Owner> = [:parish, :parish, :parish, acme, acme, acme, rival]
+  job = Job.naming(List.filled_by(7, at => goat(at, [], [], owners[at])))
+  expect [acme, rival, :firm("third")].map(caller => job.fee(caller, 12)) == [52, 62, 62]
+}
+
+test "a job doesn't pay after five goats, while a sixth that it names stays" {
+  herd = List.filled_by(5, id => goat(id, [], [:hat])) + [goat(5, [], [:musk]), charmer()]
+  expect garden_naming(herd[..6]).outing(herd, acme).fee is none
+  expect garden_naming(herd[..5]).outing(herd, acme).fee == 57
+}
+
 test "a job that names only your own goats ends, and pays nothing" {
   expect garden_naming([charmer()]).outing([charmer()], acme).fee == 0
 }

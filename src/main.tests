@@ -144,6 +144,28 @@ test "the league puts the best paid firm first" {
   })
 }
 
+test "twenty planted goats pay 80 coins, and every view of the job says so" {
+  with_server(() => {
+    _ = found("acme")
+    var planted = List<Text>()
+    for firm in List.filled_by(20, i => "spare-{i}") {
+      _ = found(firm)
+      planted.push(goats_of(firm)[0])
+      _ = send(firm, "send manor {planted[planted.size - 1]}")
+    }
+
+    wait(10m)
+    _ = receive("acme")
+    offer = "remove {planted[..19].join(", ")} and {planted[19]} within 30 bells, for 80 coins"
+    expect send("acme", "jobs").contains(offer) and send("acme", "look manor").contains(offer)
+    expect send("acme", "imagine manor queenie").ends_with("and pay 80 coins.\n\n")
+    expect send("acme", "send manor queenie").ends_with("and pay 80 coins.\n\n")
+    expect send("acme", "open manor").ends_with("pays you 80 coins.\n\n")
+    expect send("acme", "league").lines()[1].words().list() == ["acme", "80", "3"]
+    expect send("acme", "rules").contains("up to 5 goats")
+  })
+}
+
 test "a visitor can read everything that isn't about a firm of their own" {
   with_server(() => {
     _ = send("visitor", "")

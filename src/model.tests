@@ -157,7 +157,7 @@ fn open(edit village: Village, firm: FirmName, address: Address) -> Int {
     stayers = expected.filter(goat => goat.place == :garden(address))
     is_done = job.named.all(named => stayers.all(goat => goat.id != named.id))
     heads = job.named.count(named => named.owner != :firm(firm))
-    if is_done and heads > 0 { fee = 10 * heads + garden.roses }
+    if is_done and heads > 0 { fee = 10 * min(heads, 5) + garden.roses }
   }
 
   purses = players.map(name => village.firm(name).coins + if name == firm { fee } else { 0 })
