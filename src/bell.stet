@@ -83,13 +83,14 @@ fn tend(edit village: Village, address: Address, edit rng: Rng) {
       garden = Garden { phase: :brambles(rng.between(3, 9)) }
       village.news.announce("Brambles at the {address.name}! {address.householder} wants goats.")
     }
-    :brambles(left) => {
-      if roaming >= left or herd.count(goat => goat.owner is :parish) >= max_hired {
-        garden.phase = post_job(edit village, address, herd)
-      } else {
-        garden.phase = :brambles(left - roaming)
-        village.add_goat(breeds.common(edit rng), :parish, :garden(address))
-      }
+    :brambles(left) => if roaming < left and garden.hired < max_hired {
+      garden.phase = :brambles(left - roaming)
+      garden.hired += 1
+      village.add_goat(breeds.common(edit rng), :parish, :garden(address))
+    } else if herd.is_empty() {
+      garden.phase = :blooming
+    } else {
+      garden.phase = post_job(edit village, address, herd)
     }
     :removal(job) => if job.bells_left > 1 {
       garden.phase = :removal(Job { ..job, bells_left: job.bells_left - 1 })

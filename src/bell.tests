@@ -1,5 +1,7 @@
-import ./goats { Owner }
-import ./samples { acme, sweethearts, village_with, village_with_job }
+import ./breeds { Breed }
+import ./goats { Charm, Owner }
+import ./samples { acme, rival, sweethearts, village_with, village_with_job }
+import ./views
 
 fn ring_times(edit village: Village, count: Size) {
   var rng = random.new(1)
@@ -12,7 +14,7 @@ test "a working goat earns its wage, and the householder hires another" {
   var village = village_with(:brambles(5), [loner(acme)])
   ring_times(edit village, 1)
   expect village.firm("acme").coins == 32
-  expect village.garden(:mill) == Garden { phase: :brambles(4) }
+  expect village.garden(:mill) == Garden { phase: :brambles(4), hired: 1 }
   expect village.herd_at(:mill).map(goat => goat.owner) == [acme, :parish]
 }
 
@@ -20,7 +22,7 @@ test "settled goats eat roses and not brambles, and earn nothing" {
   var village = village_with(:brambles(5), sweethearts().map(goat => Goat { ..goat, owner: acme }))
   ring_times(edit village, 1)
   expect village.firm("acme").coins == 30
-  expect village.garden(:mill) == Garden { phase: :brambles(5), roses: 28 }
+  expect village.garden(:mill) == Garden { phase: :brambles(5), roses: 28, hired: 1 }
 }
 
 test "once the brambles are gone, a job names every goat in the garden" {
@@ -28,6 +30,57 @@ test "once the brambles are gone, a job names every goat in the garden" {
   ring_times(edit village, 1)
   expect village.garden(:mill).phase is :removal(job)
     and job.named.map(named => named.id) == [7, 8, 9]
+}
+
+// Five times, the bell rings and acme leads the goat that it hired out of the mill. The lure has
+// nothing that a firm's second and third starters admire, and with this seed nor does a hired goat.
+fn lead_out_five_hires(edit village: Village) {
+  charms: List<Charm> = [:beard, :bell, :bleat, :hat, :horns, :spots]
+  village.add_goat(Breed { charms, tastes: [] }, acme, :home)
+  lure = village.goats_of(acme)[3].name
+  stayers = village.herd_at(:mill)
+  var rng = random.new(33)
+  for _ in 0..5 {
+    ring(edit village, edit rng)
+    expect village.herd_at(:mill).count(goat => goat.owner is :parish) == 1
+
+    _ = village.send_goat("acme", lure, :mill)
+    _ = village.open_gate(:mill, acme)
+    expect village.herd_at(:mill) == stayers
+  }
+}
+
+test "leading out the hired goats doesn't put off the job for those that have settled" {
+  var village = village_with(:brambles(9), [])
+  for goat in village.goats_of(rival)[1..] { _ = village.send_goat("rival", goat.name, :mill) }
+  lead_out_five_hires(edit village)
+
+  ring_times(edit village, 1)
+  expect village.herd_at(:mill).map(goat => goat.id) == [5, 6]
+  expect village.garden(:mill).roses == 18
+  expect village.garden(:mill).phase is :removal(job)
+    and job.named.map(named => named.id) == [5, 6]
+    and job.bells_left == 30
+}
+
+test "a garden that's empty when a sixth goat is needed has no work, until brambles grow again" {
+  var village = village_with(:brambles(9), [])
+  lead_out_five_hires(edit village)
+
+  ring_times(edit village, 1)
+  row = views.jobs(village, none).lines().first_where(line => line.starts_with("mill "))
+  expect row?.ends_with("nothing, thank you") == true and village.herd_at(:mill).is_empty()
+
+  var rng = random.new(1)
+  while village.garden(:mill).phase is :blooming { ring(edit village, edit rng) }
+  ring_times(edit village, 1)
+  expect village.herd_at(:mill).size == 1
+}
+
+test "where no hired goat is led out, the job names the five that were hired" {
+  var village = village_with(:brambles(99), [])
+  ring_times(edit village, 6)
+  expect village.garden(:mill).phase is :removal(job) and job.named.size == 5
 }
 
 test "a circle eats the roses until there are none" {

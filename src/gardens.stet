@@ -19,7 +19,11 @@ pub data Job { named: List<NamedGoat>, bells_left: Size = bells_per_job }
 
 pub type Phase = blooming | brambles(left: Size) | removal(Job)
 
-pub data Garden { phase: Phase = :blooming, roses: Roses = full_bloom }
+pub data Garden {
+  phase: Phase = :blooming,
+  roses: Roses = full_bloom,
+  hired: Size = 0,  // The goats hired for its latest brambles, including any that were led out.
+}
 
 pub fn Job.naming(herd: [Goat]) -> Job {
   Job { named: herd.map(goat => NamedGoat { id: goat.id, owner: goat.owner }) }

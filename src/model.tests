@@ -165,6 +165,7 @@ fn open(edit village: Village, firm: FirmName, address: Address) -> Int {
   expect all_goats(village) == expected
   expect players.map(name => village.firm(name).coins) == purses
   expect village.garden(address).phase == if is_done { :blooming } else { garden.phase }
+  expect village.garden(address).hired == garden.hired
 
   forecast = preview.lines().last() else panic("a preview ends with its forecast")
   promised = forecast.replace(",", "").words().map(word => copy word)
@@ -183,12 +184,12 @@ fn expect_work(before: Village, after: Village, address: Address, workers: Size)
   var hires = 0
   match was.phase {
     :blooming if herd.is_empty() =>
-      expect now == was or (now.phase is :brambles(3..=9) and now.roses == 30)
+      expect now == was or (now.phase is :brambles(3..=9) and now.roses == 30 and now.hired == 0)
     :blooming => expect now.phase == new_job
-    :brambles(left) if workers >= left or herd.count(goat => goat.owner is :parish) == 5 =>
-      expect now.phase == new_job
+    :brambles(_) if was.hired == 5 and herd.is_empty() => expect now.phase is :blooming
+    :brambles(left) if workers >= left or was.hired == 5 => expect now.phase == new_job
     :brambles(left) => {
-      expect now.phase == :brambles(left - workers)
+      expect now.phase == :brambles(left - workers) and now.hired == was.hired + 1
       hires = 1
     }
     :removal(job) if job.bells_left == 1 => expect now.phase is :blooming

@@ -97,7 +97,7 @@ pub fn rules() -> Text {
                left. After {gardens.bells_per_job} bells the parish champion clears the garden, and nobody
                is paid.
     BRAMBLES   A goat that clears them earns {gardens.wage} coins each bell, unless it settles.
-               But the householder keeps hiring more goats, and yours may like them.
+               But the householder hires up to {gardens.max_hired} more goats, and yours may like them.
 
     """
 }
