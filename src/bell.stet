@@ -35,6 +35,18 @@ fn has_removal(village: Village) -> Bool {
   Address.all.any(address => village.garden(address).phase is :removal(_))
 }
 
+// A village that was saved before hires were counted has 0 for each garden. This has to run before
+// anyone can lead a goat out. It changes nothing in a village that has kept count.
+pub fn count_earlier_hires(edit village: Village) {
+  for address in Address.all {
+    garden = village.garden(address)
+    hired = village.herd_at(address).count(goat => goat.owner is :parish)
+    if garden.phase is :brambles(_) and garden.hired < hired {
+      village.put_garden(address, Garden { ..garden, hired })
+    }
+  }
+}
+
 pub fn ring(edit village: Village, edit rng: Rng) {
   claim village.bells_rung == (old village).bells_rung + 1
   claim village.has_paid_wages(old village, (old village).workers())

@@ -83,6 +83,19 @@ test "where no hired goat is led out, the job names the five that were hired" {
   expect village.garden(:mill).phase is :removal(job) and job.named.size == 5
 }
 
+test "in a village that kept no count, the parish's goats that are there are the ones hired" {
+  var village = village_with(:brambles(99), sweethearts() + [loner(acme)])
+  count_earlier_hires(edit village)
+  _ = village.send_goat("acme", village.goats_of(acme)[1].name, :mill)
+  _ = village.open_gate(:mill, acme)
+  expect village.herd_at(:mill).is_empty()
+
+  // A restart doesn't forget the two that were led out.
+  if each(false, true) { count_earlier_hires(edit village) }
+  ring_times(edit village, 4)
+  expect village.garden(:mill).phase is :removal(job) and job.named.size == 3
+}
+
 test "a circle eats the roses until there are none" {
   var village = village_with(:blooming, sweethearts())
   ring_times(edit village, 20)

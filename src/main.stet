@@ -58,6 +58,7 @@ fn main() {
     database.change(rules.no_caller(), (village, _) => {
       var rng = random.new(seed)
       bell.open_village(edit village, edit rng)
+      bell.count_earlier_hires(edit village)
     })
 
     database.upkeep().run(() => serve(options, seed))

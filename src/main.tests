@@ -4,16 +4,14 @@ import server/scenarios {
   checkpoint, count_writes_containing, power_loss, send_sigterm, set_disk_fault, start, wait,
   write_bytes, write_bytes_until,
 }
+import ./addresses { Address }
+import ./gardens { Garden }
 
 with scenarios
 
-fn with_server(scenario: fn()) {
-  scenarios.run(
-    main,
-    settings: ["--listen", "127.0.0.1:8090", "--bell", "10m", "--seed", "1"],
-    scenario,
-  )
-}
+const settings: List<Str> = ["--listen", "127.0.0.1:8090", "--bell", "10m", "--seed", "1"]
+
+fn with_server(scenario: fn()) { scenarios.run(main, settings: settings, scenario) }
 
 // Sends a line on the named connection, which stays open, and returns all that comes back.
 fn send(connection: Str, line: Str) -> Text {
@@ -93,6 +91,32 @@ test "the village keeps issuing jobs, and remembers them" {
     power_loss()
     start([])
     expect send("after", "jobs") == later
+  })
+}
+
+// Saves a new village as it was before hires were counted.
+fn save_uncounted_village() {
+  with saved_state.Store = database.open() {
+    database.change(rules.no_caller(), (village, _) => {
+      var rng = random.new(1)
+      bell.open_village(edit village, edit rng)
+      for address in Address.all {
+        village.put_garden(address, Garden { ..village.garden(address), hired: 0 })
+      }
+    })
+  }
+}
+
+fn main_on_uncounted_village() -> u8 {
+  save_uncounted_village() catch e { panic("the village wasn't saved: {e}") }
+  main()
+}
+
+test "a village that was saved with five hired goats in a garden hires no sixth" {
+  scenarios.run(main_on_uncounted_village, settings: settings, () => {
+    expect send("before", "look bakery").contains("Wanted: clear 4 brambles")
+    wait(10m)
+    expect send("after", "look bakery").contains("remove Harold, Trevor, Alfie, Sybil and Monty ")
   })
 }
 
