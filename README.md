@@ -53,6 +53,9 @@ Each reply ends with an empty line, and a refusal begins with `No:`. Lines that 
 news, and arrive between replies. The connection isn't encrypted, so keys can be overheard, and a
 lost key can't be replaced.
 
+You can move as often as you like, but between two bells the news tells of only 6 moves by one firm
+and 30 in all, besides those that finish a job. The next bell says how many went untold.
+
 The server can't tell when several firms are one player's. Such a player can still plant goats and
 be paid for fetching them, or pack a garden with 24 goats to keep out every lure until its deadline.
 

@@ -52,6 +52,7 @@ pub fn ring(edit village: Village, edit rng: Rng) {
   claim village.has_paid_wages(old village, (old village).workers())
   claim if (old village).is_valid() { has_moved_on(old village, village, Address.all) }
 
+  village.news.begin_bell()
   village.pay_wages()
   village.bells_rung += 1
   for done, address in Address.all {

@@ -26,7 +26,7 @@ fn send(edit village: Village, firm: FirmName, address: Address, names: [Text]) 
   claim if (old village).has_sound_ids() { village.has_sent(old village, firm, address) }
 
   sent = words.listing(names.map(name => village.send_goat(firm, name, address).name))
-  village.news.announce("{firm} lets {sent} into the {address.name} garden.", firm)
+  village.news.announce_move("{firm} lets {sent} into the {address.name} garden.", firm)
   "You let {sent} into the {address.name} garden.\n"
     + look.forecast(village.garden(address), village.herd_at(address), firm)
 }
@@ -37,9 +37,15 @@ fn open(edit village: Village, firm: FirmName, address: Address) -> Text {
   if outing.leavers.is_empty() { return "You open the gate and call. Nobody stirs.\n" }
 
   leavers = words.listing(outing.leavers.map(at => herd[at].name))
-  village.news.announce("{firm} leads {leavers} out of the {address.name} garden.", firm)
-  if outing.fee is some(fee) and fee > 0 {
-    village.news.announce("{address.householder} pays {firm} {words.coins(fee)}.", firm)
+  move = "{firm} leads {leavers} out of the {address.name} garden."
+  if outing.fee is some(fee) {
+    // A move that finishes a job is always told.
+    village.news.announce(move, firm)
+    if fee > 0 {
+      village.news.announce("{address.householder} pays {firm} {words.coins(fee)}.", firm)
+    }
+  } else {
+    village.news.announce_move(move, firm)
   }
 
   verb = if outing.leavers.size == 1 { "trots" } else { "trot" }

@@ -53,6 +53,23 @@ test "a rival can finish a job that was left half done, and take the fee" {
   expect village.firm("acme").coins == 30
 }
 
+test "finishing a job is told even if it pays nothing, and uses up none of a firm's six moves" {
+  var village = village_with_job([goat(0, [], [], acme)])
+  village.put_garden(:forge, Garden { phase: :brambles(9) })
+  mine = charmer_of(village, "acme")
+  moves_before = each(0, 6)
+  for move in 0..=6 {
+    if move == moves_before {
+      expect say(edit village, "acme", "open mill").contains("won't pay")
+    }
+
+    _ = say(edit village, "acme", if move % 2 == 0 { "send forge {mine}" } else { "open forge" })
+  }
+
+  heard = village.news.since(0, "rival").lines()
+  expect heard.size == 7 and heard[moves_before].ends_with("out of the mill garden.")
+}
+
 test "only a goat's owner can send it, from home, to a garden that wants goats" {
   var village = village_with_job(sweethearts())
   mine = charmer_of(village, "acme")

@@ -159,6 +159,92 @@ test "players hear of their rivals' doings and of new jobs, and visitors don't" 
   })
 }
 
+// Sends a goat into the empty manor garden and fetches it back, in turn, for this many moves.
+fn shuttle(connection: Str, goat: Str, moves: Size) {
+  for move in 0..moves {
+    (line, reply) = if move % 2 == 0 {
+      ("send manor {goat}", "You let {goat} into the manor garden.")
+    } else {
+      ("open manor", "You open the gate and call. Out trots {goat}.")
+    }
+
+    expect send(connection, line).lines().has(reply)
+  }
+}
+
+fn untold_line(moves: Size) -> Text {
+  "* Moves not told since the last bell: {moves}. Type jobs to catch up.\n"
+}
+
+test "a rival hears six moves of a firm's flood, the job that it finishes, and how many it missed" {
+  with_server(() => {
+    for firm in ["acme", "rival"] { _ = found(firm) }
+    shuttle("acme", "Hazel", 100)
+    expect receive("rival")
+      == """
+        * acme lets Hazel into the manor garden.
+        * acme leads Hazel out of the manor garden.
+
+        """.repeat(3)
+
+    _ = send("acme", "send vicarage queenie")
+    expect receive("rival") == ""
+    _ = send("acme", "open vicarage")
+    expect receive("rival") == """
+      * acme leads Queenie, Waffle, Cecil, Olive and Ivy out of the vicarage garden.
+      * The Vicar pays acme 62 coins.
+
+      """
+
+    wait(10m)
+    for firm in ["acme", "rival"] { expect receive(firm).starts_with(untold_line(95)) }
+    _ = send("acme", "send manor hazel")
+    expect receive("rival") == "* acme lets Hazel into the manor garden.\n"
+
+    wait(10m)
+    expect not receive("rival").contains("Moves not told")
+  })
+}
+
+test "thirty moves are told between two bells, first come, first told" {
+  with_server(() => {
+    firms = List.filled_by(6, i => "firm-{i}")
+    for firm in firms + ["listener"] { _ = found(firm) }
+    for firm in firms {
+      _ = receive(firm)
+      shuttle(firm, goats_of(firm)[0], 7)
+    }
+
+    heard = receive("listener")
+    expect firms.map(firm => heard.count("* {firm} ")) == [6, 6, 6, 6, 6, 0]
+    expect heard.lines().size == 30
+    wait(10m)
+    expect receive("listener").starts_with(untold_line(12))
+  })
+}
+
+test "when firms flood the news at once, thirty moves are told and the rest are counted" {
+  with_server(() => {
+    firms = List.filled_by(6, i => "firm-{i}")
+    for firm in firms { _ = found(firm) }
+    floods = firms.map(firm => "send manor {goats_of(firm)[0]}\nopen manor\n".repeat(4))
+    _ = found("listener")
+    replies = simulate(only: [], () => tasks.map_index(6, i => {
+      write_bytes_until(firms[i], floods[i], 5s, reply => {
+        reply.bytes().utf8_lossy().count("You open the gate") == 4
+      })
+        .bytes()
+        .utf8_lossy()
+    }))
+
+    expect replies.all(reply => reply.count("You let ") == 4 and reply.count("Out trots") == 4)
+    heard = receive("listener")
+    expect heard.lines().size == 30 and firms.all(firm => heard.count("* {firm} ") <= 6)
+    wait(10m)
+    expect receive("listener").starts_with(untold_line(18))
+  })
+}
+
 test "the league puts the best paid firm first" {
   with_server(() => {
     for firm in ["rival", "acme", "zenith"] { _ = found(firm) }
