@@ -3,6 +3,7 @@
 import ./addresses { Address }
 import ./firms { FirmName }
 import ./look
+import ./news { News }
 import ./protocol { Command }
 import ./village { Village }
 import ./words
@@ -37,16 +38,7 @@ fn open(edit village: Village, firm: FirmName, address: Address) -> Text {
   if outing.leavers.is_empty() { return "You open the gate and call. Nobody stirs.\n" }
 
   leavers = words.listing(outing.leavers.map(at => herd[at].name))
-  move = "{firm} leads {leavers} out of the {address.name} garden."
-  if outing.fee is some(fee) {
-    // A move that finishes a job is always told.
-    village.news.announce(move, firm)
-    if fee > 0 {
-      village.news.announce("{address.householder} pays {firm} {words.coins(fee)}.", firm)
-    }
-  } else {
-    village.news.announce_move(move, firm)
-  }
+  announce_outing(edit village.news, firm, address, leavers, outing.fee)
 
   verb = if outing.leavers.size == 1 { "trots" } else { "trot" }
   payment = match outing.fee {
@@ -56,6 +48,16 @@ fn open(edit village: Village, firm: FirmName, address: Address) -> Text {
   }
 
   "You open the gate and call. Out {verb} {leavers}.\n{payment}"
+}
+
+// A move that finishes a job has a `fee`, and is always told.
+fn announce_outing(edit news: News, firm: FirmName, address: Address, leavers: Str, fee: Size?) {
+  move = "{firm} leads {leavers} out of the {address.name} garden."
+  coins = fee else return news.announce_move(move, firm)
+  news.announce(move, firm)
+  if coins > 0 {
+    news.announce("{address.householder} pays {firm} {words.coins(coins)}.", firm)
+  }
 }
 
 fn still_wanted(village: Village, address: Address) -> Text {

@@ -15,6 +15,7 @@ const leave_rule = "a goat leaves only behind its favorite, or at its owner's ca
 const posting_rule = "only the parish posts a job, for goats that are in the garden"
 const firm_rule = "every firm starts alike, never closes, and keeps its key"
 const pay_rule = "a firm's coins and score change by just what's due"
+const news_rule = "the news tells of 30 moves between bells, and of finished jobs"
 
 // Returns the first rule that `actor` would break by this edit. The tests break each on purpose,
 // which the commands never do.
@@ -258,4 +259,29 @@ test "the rules don't let a firm close, change its key or start rich" {
     it.found_firm("rich", [7; 32])
     it.pay(:firm("rich"), 1)
   }) == firm_rule
+}
+
+test "the rules let no news slip past the count of moves, and only a bell reset it" {
+  var village = village_with(["acme"])
+  expect village.broken_by("acme", it => it.news.announce_move("a move", "acme")) is none
+  expect village.broken_by(each("acme", parish), it => it.news.announce("a move")) == news_rule
+
+  village.news.announce_move("a move", "acme")
+  bells = each(0, 1)
+  broken = village.broken_by(parish, it => {
+    it.bells_rung += bells
+    it.news.begin_bell()
+  })
+
+  expect broken == if bells == 1 { none } else { some(news_rule) }
+}
+
+test "the rules let a finished job have two items of news, and no more" {
+  items = each(2, 3)
+  broken = village_with_job().broken_by("acme", it => {
+    _ = it.open_gate(:mill, :firm("acme"))
+    for _ in 0..items { it.news.announce("done", "acme") }
+  })
+
+  expect broken == if items == 2 { none } else { some(news_rule) }
 }

@@ -67,6 +67,9 @@ pub Village is saved_state.Stored {
 
     tx.guard_rule("a firm's coins and score change by just what's due", is_paid_right)
 
+    news_is_limited = is_news_limited(before, after)
+    tx.guard_rule("the news tells of 30 moves between bells, and of finished jobs", news_is_limited)
+
     // No change in the program can break one of them. Only the tests that do so on purpose skip
     // this.
     if not tx.skips_proof {
@@ -80,6 +83,7 @@ pub Village is saved_state.Stored {
       proved require if before.is_valid() { leave_fairly }
       proved require if before.is_valid() { firms_last }
       proved require if before.is_valid() { is_paid_right }
+      proved require if before.is_valid() { news_is_limited }
     }
   }
 }
@@ -153,6 +157,22 @@ fn are_wages_right(before: Village, after: Village) -> Bool {
       and b.coins - a.coins == gardens.wage * workers.count(goat => goat.owner == :firm(name))
     else => true
   })
+}
+
+// ## News
+
+// Between bells, each item of news counts toward the 30, apart from the two about a finished job.
+// Only a bell lowers the count.
+fn is_news_limited(before: Village, after: Village) -> Bool {
+  if after.bells_rung > before.bells_rung { return true }
+
+  items = after.news.latest - before.news.latest
+  counted = after.news.told_moves.size - before.news.told_moves.size
+  if Address.all.any(address => ended_job(before, after, address) is not none) {
+    return counted == 0 and items <= 2
+  }
+
+  items == counted and (counted == 0 or (counted == 1 and after.news.told_moves.size <= 30))
 }
 
 // ## Goats
