@@ -114,6 +114,18 @@ test "at the deadline the champion brings everyone out, and nobody is paid" {
   expect village.firm("acme").coins == 30
 }
 
+test "a goat that's left behind by a job finished at the last moment is home at the 60th bell" {
+  var village = village_with_job([loner(rival)])
+  goat = village.send_goat("acme", village.goats_of(acme)[0].name, :mill)
+  ring_times(edit village, 29)
+  expect village.open_gate(:mill, rival).fee is not none
+
+  ring_times(edit village, 30)
+  expect village.is_in_garden(goat.id, :mill)
+  ring_times(edit village, 1)
+  expect village.goat_named(goat.name)?.place == :home
+}
+
 test "a new village opens with a removal job, and only once" {
   var village = Village.new(), rng = random.new(each(0..200))
   open_village(edit village, edit rng)

@@ -53,6 +53,10 @@ pub fn Job.fee(self, caller: Owner, roses: Roses) -> Size {
 // Whether the next bell is the last of this garden's job.
 pub fn Garden.is_out_of_time(self) -> Bool { @phase is :removal(job) and job.bells_left <= 1 }
 
+pub spec fn Garden.has_sound_deadline(self) -> Bool {
+  if @phase is :removal(job) { 1 <= job.bells_left <= 30 } else { true }
+}
+
 // What comes of opening a gate. `leavers` are positions in the herd, in the order that they go.
 // There's a `fee` if that finishes a job.
 pub data Outing { leavers: List<Size>, fee: Size? }

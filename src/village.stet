@@ -66,11 +66,14 @@ pub fn Village.new() -> Village {
 
 // What's true of a new village and after every change. The proofs of the rules build on it.
 pub spec fn Village.is_valid(self) -> Bool {
-  @has_sound_ids() and (@bells_rung > 0 or @is_unopened()) and every id: GoatId {
-    if @goat_with(id) is some(goat) {
-      not goat.tastes.is_empty() and (goat.owner is not :dealer or goat.place is :home)
+  @has_sound_ids()
+    and (@bells_rung > 0 or @is_unopened())
+    and (every address: Address { @garden(address).has_sound_deadline() })
+    and every id: GoatId {
+      if @goat_with(id) is some(goat) {
+        not goat.tastes.is_empty() and (goat.owner is not :dealer or goat.place is :home)
+      }
     }
-  }
 }
 
 pub spec fn Village.is_unopened(self) -> Bool {

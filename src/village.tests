@@ -12,6 +12,7 @@ const stock_rule = "only the parish brings in a goat, or withdraws one of the de
 const send_rule = "only its owner sends a goat out, and only from home"
 const job_rule = "a job ends only when every goat that it names has left"
 const leave_rule = "a goat leaves only behind its favorite, or at its owner's call"
+const home_rule = "a goat that's sent out is home within 60 bells"
 const posting_rule = "only the parish posts a job, for goats that are in the garden"
 const firm_rule = "every firm starts alike, never closes, and keeps its key"
 const pay_rule = "a firm's coins and score change by just what's due"
@@ -200,6 +201,36 @@ test "the rules don't let a job be paid and stay open, or come back" {
   expect village.broken_by(parish, it => it.put_garden(:mill, garden)) == posting_rule
 }
 
+test "the rules don't let a bell pass without bringing a goat nearer home" {
+  var village = village_with_herd([2, 3])
+  job = Job.naming(village.herd_at(:mill))
+  half_job = Job.naming(village.herd_at(:mill)[..1])
+  (was, now, is_nearer) = each(
+    (Garden { phase: :brambles(9), hired: 4 }, Garden { phase: :brambles(9), hired: 5 }, true),
+    (Garden { phase: :brambles(9), hired: 4 }, Garden { phase: :brambles(8), hired: 4 }, false),
+    (Garden { phase: :brambles(9), hired: 5 }, Garden { phase: :brambles(9), hired: 6 }, false),
+    (Garden { phase: :brambles(9), hired: 5 }, Garden { phase: :removal(job) }, true),
+    (Garden { phase: :brambles(9), hired: 5 }, Garden {}, false),
+    (Garden {}, Garden { phase: :brambles(9) }, false),
+    (Garden {}, Garden { phase: :removal(half_job) }, false),
+    (Garden { phase: :removal(job) }, Garden { phase: :removal(job) }, false),
+  )
+
+  village.put_garden(:mill, was)
+  broken = village.broken_by(parish, it => {
+    it.bells_rung += 1
+    it.put_garden(:mill, now)
+  })
+
+  expect broken == if is_nearer { none } else { some(home_rule) }
+}
+
+test "the rules don't let a firm put off a deadline" {
+  village = village_with_job(bells_left: 29)
+  later = village_with_job().garden(:mill)
+  expect village.broken_by("acme", it => it.put_garden(:mill, later)) == home_rule
+}
+
 test "the rules allow a wage only at a bell, for a goat that's clearing brambles" {
   var village = village_with_herd([1, 2, 3])
   village.put_garden(:mill, Garden { phase: :brambles(5) })
@@ -207,6 +238,7 @@ test "the rules allow a wage only at a bell, for a goat that's clearing brambles
   coins = each(1, 2, 6)
   broken = village.broken_by(parish, it => {
     it.bells_rung += bells
+    it.put_garden(:mill, Garden { phase: :brambles(5), hired: bells })
     it.pay(:firm("acme"), coins)
   })
 

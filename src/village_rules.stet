@@ -52,6 +52,9 @@ pub Village is saved_state.Stored {
     leave_fairly = Address.all.all(address => goats_leave_fairly(before, after, actor, address))
     tx.guard_rule("a goat leaves only behind its favorite, or at its owner's call", leave_fairly)
 
+    home_in_time = Address.all.all(address => goats_near_home(before, after, address))
+    tx.guard_rule("a goat that's sent out is home within 60 bells", home_in_time)
+
     firms_last = after.firms.all_changes(before.firms, (_, was, now) => match (was, now) {
       (some(a), some(b)) => b.has_key_of(a)
       (none, some(b)) => b.coins == firms.starting_coins and b.fees == 0
@@ -81,6 +84,7 @@ pub Village is saved_state.Stored {
       proved require if before.is_valid() { jobs_finish }
       proved require if before.is_valid() { jobs_are_real }
       proved require if before.is_valid() { leave_fairly }
+      proved require if before.is_valid() { home_in_time }
       proved require if before.is_valid() { firms_last }
       proved require if before.is_valid() { is_paid_right }
       proved require if before.is_valid() { news_is_limited }
@@ -217,6 +221,31 @@ fn goats_leave_fairly(before: Village, after: Village, actor: Owner, address: Ad
   }
 
   true
+}
+
+// The most bells that a goat in this garden may have to wait, whatever the firms do. A job that
+// doesn't name it may be finished just before its deadline, and the next then runs in full.
+pub fn longest_wait(garden: Garden, id: GoatId) -> Int {
+  claim if garden.has_sound_deadline() { 1 <= result <= 60 }
+
+  match garden.phase {
+    :blooming => 1 + 30
+    :brambles(_) => max(5 - garden.hired, 0) + 1 + 30
+    :removal(job) => job.bells_left + if job.named.any(named => named.id == id) { 0 } else { 30 }
+  }
+}
+
+// Each bell takes at least one off the wait of a goat that stays, and nothing adds to it.
+fn goats_near_home(before: Village, after: Village, address: Address) -> Bool {
+  (was, now) = (before.garden(address), after.garden(address))
+  bells = after.bells_rung - before.bells_rung
+  if bells < 0 { return false }
+  if bells == 0 and now == was { return true }
+
+  before.herd_at(address).all(goat => {
+    not after.is_in_garden(goat.id, address)
+      or longest_wait(now, goat.id) <= longest_wait(was, goat.id) - bells
+  })
 }
 
 pub fn Village.is_in_garden(self, id: GoatId, address: Address) -> Bool {
