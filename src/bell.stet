@@ -9,7 +9,7 @@ import ./firms { FirmName }
 import ./gardens { Garden, Job, Phase, max_hired }
 import ./goats { Goat, GoatId }
 import ./herd as following
-import ./village { Village, gone_home }
+import ./village { Village, gone_home, longest_wait }
 import ./words
 
 const market_stalls = 4
@@ -18,6 +18,7 @@ const bells_before_opening = 7
 
 // Gives a new village some history, so that its first player finds a removal to do.
 pub fn open_village(edit village: Village, edit rng: Rng) {
+  claim village.bells_rung > 0
   claim if (old village).bells_rung > 0 { identical(village, old village) }
   claim if (old village).is_valid() and (old village).bells_rung == 0 {
     is_opening(old village, village)

@@ -25,6 +25,7 @@ pub fn run(edit village: Village, firm: FirmName, command: Command) -> Text {
 
 fn send(edit village: Village, firm: FirmName, address: Address, names: [Text]) -> Text {
   claim if (old village).has_sound_ids() { village.has_sent(old village, firm, address) }
+  claim if succeeds { village.news.has_counted_move(old village.news) }
 
   sent = words.listing(names.map(name => village.send_goat(firm, name, address).name))
   village.news.announce_move("{firm} lets {sent} into the {address.name} garden.", firm)

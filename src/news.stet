@@ -31,21 +31,25 @@ pub fn News.announce(edit self, text: Str, by: FirmName? = none) {
 
 // Tells of a move that finishes no job, unless too many have been told since the last bell.
 pub fn News.announce_move(edit self, text: Str, by: FirmName) {
-  // It's told exactly when both limits have room, and either way it's counted once.
-  claim if (old @told_moves).size < 30 and (old @told_moves).count(firm => firm == by) < 6 {
-    @latest == old @latest + 1
-      and @told_moves == old @told_moves + [by]
-      and @untold_moves == old @untold_moves
-  } else {
-    identical(self, News { ..old self, untold_moves: old @untold_moves + 1 })
-  }
-
-  if @told_moves.size < max_told and @told_moves.count(firm => firm == by) < max_told_per_firm {
+  if @has_room_for_move(by) {
     @told_moves.push(by)
     @announce(text, by)
   } else {
     @untold_moves += 1
   }
+}
+
+fn News.has_room_for_move(self, by: FirmName) -> Bool {
+  claim result == (@told_moves.size < 30 and @told_moves.count(firm => firm == by) < 6)
+
+  @told_moves.size < max_told and @told_moves.count(firm => firm == by) < max_told_per_firm
+}
+
+// One more move has been told and there are still no more than 30, or else nothing has been told.
+pub spec fn News.has_counted_move(self, before: News) -> Bool {
+  told = @latest - before.latest
+  @told_moves.size == before.told_moves.size + told
+    and (told == 0 or (told == 1 and @told_moves.size <= 30))
 }
 
 // Owns up to any moves that went untold, and starts the counts afresh.

@@ -7,7 +7,7 @@ pub spec fn has_moved_on(before: Village, after: Village, done: [Address]) -> Bo
     and (every id: GoatId { is_fate_at_bell(before, id, after.goat_with(id), done) })
     and every address: Address {
       if done.has(address) {
-        has_job_moved_on(before, after, address)
+        has_job_moved_on(before, after, address) and is_nearer_home(before, after, address)
       } else {
         after.garden(address) == before.garden(address)
       }
@@ -41,6 +41,15 @@ spec fn has_job_moved_on(before: Village, after: Village, address: Address) -> B
     :removal(was) =>
       phase is :removal(now) and now.named == was.named and now.bells_left == was.bells_left - 1
     else => names_goats_there(after, address)
+  }
+}
+
+// Each goat that was in the garden has less long to wait, unless this bell was its deadline.
+spec fn is_nearer_home(before: Village, after: Village, address: Address) -> Bool {
+  before.garden(address).is_out_of_time() or every id: GoatId {
+    if before.is_in_garden(id, address) {
+      longest_wait(after.garden(address), id) < longest_wait(before.garden(address), id)
+    }
   }
 }
 
