@@ -1,6 +1,6 @@
 #!/usr/bin/env python3
 # Runs the built server at its limits: every firm that fits, hundreds of players at once, a full
-# garden, and then a kill. The test runner sets PROGRAM and PORT.
+# garden, a flood of moves, and then a kill. The test runner sets PROGRAM and PORT.
 import asyncio
 import os
 import re
@@ -11,11 +11,12 @@ PORT = int(os.environ["PORT"])
 MAX_FIRMS = 10_000
 PLAYERS = 200  # Each has an address of its own, and founds fewer firms than one address may.
 MAX_HERD = 24
+MAX_TOLD = 30
 
 
-def start_server(bell):
+def start_server(bell, data):
     command = [os.environ["PROGRAM"], "--listen", f"127.0.0.1:{PORT}", "--seed", "1", "--bell", bell]
-    server = subprocess.Popen(command, stdout=subprocess.PIPE, env={**os.environ, "DATA": "data"})
+    server = subprocess.Popen(command, stdout=subprocess.PIPE, env={**os.environ, "DATA": data})
     assert server.stdout.readline().startswith(b"listening"), "the server didn't start"
     return server
 
@@ -55,6 +56,23 @@ async def connect_all():
     return await asyncio.gather(*(Player().connect(number) for number in range(PLAYERS)))
 
 
+async def flood_the_news():
+    listener, *players = await connect_all()
+    await listener.say("found listener")
+
+    async def shuttle(number, player):
+        goat = (await player.say(f"found flood-{number}")).splitlines()[4].split()[0]
+        moves = 0
+        for _ in range(25):
+            moves += (await player.say(f"send manor {goat}")).startswith("You let")
+            moves += "Out trot" in await player.say("open manor")
+        return moves
+
+    moves = sum(await everyone(players, shuttle))
+    await listener.say("jobs")
+    assert len(listener.news) == MAX_TOLD < moves, listener.news
+
+
 async def fill_the_village():
     players = await connect_all()
     await everyone(players, lambda number, player: player.found_firms(number))
@@ -88,9 +106,9 @@ async def wait_for_champion(enter_lines):
             await player.say("jobs")
 
 
-def run(bell, phase):
+def run(bell, phase, data="data"):
     began = time.monotonic()
-    server = start_server(bell)
+    server = start_server(bell, data)
     try:
         return asyncio.run(asyncio.wait_for(phase, 120))
     finally:
@@ -102,3 +120,4 @@ def run(bell, phase):
 enter_lines, yards = run("1h", fill_the_village())
 run("1h", check_yards(enter_lines, yards))
 run("20ms", wait_for_champion(enter_lines))
+run("1h", flood_the_news(), data="flooded")
