@@ -11,6 +11,8 @@ Then connect with any line-by-line client, such as `nc 127.0.0.1 7000`, and type
 
 The village is saved in ./data, or in the folder that DATA names. It moves on each time the church
 bell rings, which is every 20 seconds unless you pass `--bell`. `--seed` makes its luck repeatable.
+A village that an earlier build saved still opens, but that build may then refuse it, so keep a copy
+if you might go back.
 
 ## A first job
 This is a new village started with `--seed 1 --bell 10m`, after `found acme`. Your lines begin
@@ -91,6 +93,10 @@ Each is also checked as the server runs, and nothing is saved if one is broken.
 - A firm's score changes only by the fee for a job that it ends. Its coins change only by that fee,
   the price of a goat that it buys or sells, and its goats' wages at a bell.
 - A firm starts with 30 coins, never closes and keeps its key.
+- A goat that's sent out is home within 60 bells, whatever other firms do. Each goat in a garden has
+  a longest wait of 1 to 60 bells, which every bell shortens and no change lengthens.
+- Between two bells the news gains at most 30 items, besides at most two for each job that's
+  finished.
 
 **Connections**
 - `send`, `open`, `buy` and `sell` run only for the connection's own firm. No line gives a connection
@@ -108,15 +114,18 @@ Each is also checked as the server runs, and nothing is saved if one is broken.
   gardens with brambles. That they're just the ones that aren't in a circle is only tested. So are
   the dealer's prices, which goats a firm starts with, and that a new job names the whole herd with
   the right owners.
+- That each item of news is one move, and that a player is sent it once, is only tested. So are the
+  limit of 6 for a firm, that a finished job is always told, and the number of untold moves.
 - A server that refused everything would keep the saved rules too. That fair moves are accepted is
   only tested.
 
 ## What's only tested
 Everything else, including what players are shown and that previews match what happens, roses and
-brambles, the market's stock, that no name is used twice, the limits, and surviving a crash.
+brambles, how many goats are hired, the market's stock, that no name is used twice, the limits, and
+surviving a crash.
 - Random games are compared with a plain model, which predicts who follows whom, each refusal, fee,
   wage and new job, and compares each preview with what then happens.
 - Each saved rule is shown to refuse edits that break it.
 - The whole server is run with races and disk faults. It's also run twice with different keys, to
   see that other players are sent the same. A key's saved hash is private to src/firms.stet.
-- test/crowd.py runs the real build with 10,000 firms and 200 players at once.
+- test/crowd.py runs the real build with 10,000 firms and 200 players at once, and floods its news.
