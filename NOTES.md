@@ -4,10 +4,11 @@
 None.
 
 ## Rules that must always hold
-1. A goat follows at most one other: its favorite among those it can see.
+1. A goat follows at most one other: its favorite among those it can see. It never follows one on
+   the other side of a hurdle.
 2. A goat's name, tastes and charms never change, and no other goat is ever given its name.
 3. A goat leaves a garden only behind the goat it follows, or, if it follows nobody, when its owner
-   calls. So a circle stays until a goat it likes better comes in.
+   calls. So a circle stays until it sees a goat that it likes better, or a hurdle parts it.
 4. A removal pays only when every goat named in the job has left the garden, and it pays once.
 5. My goat stays mine, whoever it follows, and only I can send it out or sell it.
 6. What I'm shown before I open a gate is what happens, unless the garden changes first.
@@ -16,14 +17,30 @@ None.
 9. No job pays more than 80 coins.
 10. However fast others play, I'm told of at most 30 moves between two bells, besides those that
     finish a job.
+11. No hurdle stands past its second bell, or keeps a goat from being home within 60.
+12. Putting up a hurdle costs me exactly 10 coins, takes no goat out of a garden and changes no
+    owner.
 
 ## Other rules
 **Hearts and the gate**
 - A goat gives 3, 2 and 1 hearts for its first, second and third taste, and they add up. A tie goes
   to the goat that came to the village later. It follows nobody if no goat in sight gets a heart.
-- A goat sees just the goats in its own garden, and nobody while it's at home.
+- A goat sees just the goats in its own garden, on its own side of any hurdle, and nobody while it's
+  at home.
 - Any firm may open any gate. Goats that leave go to their own owner's yard, and the parish's leave
   the village.
+
+**Hurdles**
+- A hurdle's 10 coins are never returned, even if it's replaced at once. A new one has two bells of
+  its own, even if it names the same goats as the old.
+- A goat that's sent in goes in front, even if it was behind before. Both sides count toward the 24.
+- Who comes out of a gate is settled with the hurdle standing. If that empties a side, the hurdle
+  comes down afterward, and nobody else follows.
+- At a bell, roses are eaten with the hurdle standing, even if it then comes down.
+- Only a hurdle that comes down at its second bell is news, and not if that's the job's deadline too.
+- The goats behind a hurdle are listed oldest first.
+- `imagine` is refused as `send` and then `hurdle` would be, except for coins and the one hurdle a
+  bell. If it sends no goats, a full garden is no reason to refuse it.
 
 **Gardens**
 - At each bell, an empty garden with no work has one chance in three of growing 3 to 9 brambles, and
@@ -56,7 +73,8 @@ None.
 - There's room for 10,000 firms, which never close. One address may try to found 60 an hour.
 
 **News**
-- A move is a `send` that's accepted, or an `open` that brings out a goat. Moves are unlimited.
+- A move is a `send` or a `hurdle` that's accepted, or an `open` that brings out a goat. Only hurdles
+  are limited.
 - Between two bells, the news tells of at most 6 moves by one firm and 30 in all, first come, first
   told. A move that isn't told doesn't count toward the 30. The counts are saved, and start afresh at
   each bell.
