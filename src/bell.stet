@@ -86,7 +86,7 @@ fn tend(edit village: Village, address: Address, edit rng: Rng) {
 
   var garden = village.garden(address)
   herd = village.herd_at(address)
-  roaming = following.roaming(herd).size
+  roaming = following.roaming(herd, garden.behind_hurdle()).size
   garden.roses = max(garden.roses - (herd.size - roaming), 0)
 
   match garden.phase {

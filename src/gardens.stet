@@ -1,6 +1,7 @@
 // A garden, its removal job, and what that pays.
 import ./goats { Goat, GoatId, Owner }
 import ./herd as following
+import ./hurdles { Hurdle }
 
 pub const full_bloom = 30  // The roses in a garden that no goat has settled in.
 pub const wage = 2         // For each goat that's clearing brambles when the bell rings.
@@ -15,7 +16,8 @@ pub type Roses = Int where 0 <= it <= full_bloom
 // The job keeps its own record of each goat, since one that has left may be gone for good.
 pub data NamedGoat { id: GoatId, owner: Owner }
 
-pub data Job { named: List<NamedGoat>, bells_left: Size = bells_per_job }
+// A hurdle is kept with the job, so that there can't be one without it.
+pub data Job { named: List<NamedGoat>, bells_left: Size = bells_per_job, hurdle: Hurdle? = none }
 
 pub type Phase = blooming | brambles(left: Size) | removal(Job)
 
@@ -57,13 +59,25 @@ pub spec fn Garden.has_sound_deadline(self) -> Bool {
   if @phase is :removal(job) { 1 <= job.bells_left <= 30 } else { true }
 }
 
+pub fn Garden.hurdle(self) -> Hurdle? {
+  if @phase is :removal(job) { job.hurdle } else { none }
+}
+
+pub fn Garden.behind_hurdle(self) -> List<GoatId> { @hurdle()?.behind else [] }
+
+// Returns the garden with this hurdle, or with none, in place of any that it has.
+pub fn Garden.with_hurdle(self, hurdle: Hurdle?) -> Garden {
+  :removal(job) = @phase else panic("only a garden with a job has a hurdle")
+  Garden { ..self, phase: :removal(Job { ..job, hurdle }) }
+}
+
 // What comes of opening a gate. `leavers` are positions in the herd, in the order that they go.
 // There's a `fee` if that finishes a job.
 pub data Outing { leavers: List<Size>, fee: Size? }
 
 // Both the preview and the real opening of a gate are worked out here.
 pub fn Garden.outing(self, herd: [Goat], caller: Owner) -> Outing {
-  claim result.leavers == following.procession(herd, caller)
+  claim result.leavers == following.procession(herd, @behind_hurdle(), caller)
 
   // It pays exactly when there's a job, and no goat that it names stays behind.
   claim (result.fee is not none)
@@ -75,7 +89,7 @@ pub fn Garden.outing(self, herd: [Goat], caller: Owner) -> Outing {
 
   claim if result.fee is some(fee) { @phase is :removal(job) and fee == job.fee(caller, @roses) }
 
-  leavers = following.procession(herd, caller)
+  leavers = following.procession(herd, @behind_hurdle(), caller)
   :removal(job) = @phase else return Outing { leavers, fee: none }
   for at, goat in herd {
     if job.names(goat) and not leavers.has(at) { return Outing { leavers, fee: none } }

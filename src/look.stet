@@ -2,7 +2,7 @@
 import ./addresses { Address }
 import ./firms { FirmName }
 import ./gardens { Garden }
-import ./goats { Goat, Owner }
+import ./goats { Goat, GoatId, Owner }
 import ./herd as following
 import ./refusal { Refusal }
 import ./views
@@ -20,7 +20,9 @@ pub fn at_garden(village: Village, address: Address, firm: FirmName?) -> Text {
     """
   if herd.is_empty() { return "{heading}There's not a goat in sight.\n" }
 
-  heading + who_follows_whom(herd) + (firm.map(name => forecast(garden, herd, name)) else "")
+  heading
+    + who_follows_whom(garden, herd)
+    + (firm.map(name => forecast(garden, herd, name)) else "")
 }
 
 // Shows the garden as it would be if the firm sent these goats in.
@@ -36,7 +38,7 @@ pub fn with_goats(village: Village, address: Address, firm: FirmName, names: [Te
   village.check_room(address, party.size)
   herd.sort_by(goat => goat.id)
   "If you let {words.listing(party)} into the {address.name} garden:\n"
-    + who_follows_whom(herd)
+    + who_follows_whom(village.garden(address), herd)
     + forecast(village.garden(address), herd, firm)
 }
 
@@ -49,10 +51,11 @@ fn as_if_bought(village: Village, firm: FirmName, name: Str) -> Goat {
   village.own_goat_at_home(firm, name)
 }
 
-fn who_follows_whom(herd: [Goat]) -> Text {
+fn who_follows_whom(garden: Garden, herd: [Goat]) -> Text {
+  behind = garden.behind_hurdle()
   var rows: List<List<Text>> = [["GOAT", "OWNER", "HAS", "ADMIRES", "FOLLOWS"]]
   for at, goat in herd {
-    follows = match following.favorite(herd, at) {
+    follows = match following.favorite(herd, behind, at) {
       some(leader) => "{herd[leader].name} ({goat.hearts_for(herd[leader])})"
       none => "nobody"
     }
@@ -60,7 +63,7 @@ fn who_follows_whom(herd: [Goat]) -> Text {
     rows.push([goat.name, owner_name(goat.owner), views.charms(goat), views.tastes(goat), follows])
   }
 
-  views.table(rows) + circles(herd) + chains(herd)
+  views.table(rows) + circles(herd, behind) + chains(herd, behind)
 }
 
 // The brackets keep a firm from passing for the parish.
@@ -75,11 +78,11 @@ fn owner_name(owner: Owner) -> Text {
 fn arrows(herd: [Goat], path: [Size]) -> Text { path.map(at => herd[at].name).join(" -> ") }
 
 // Each circle is drawn once, from its oldest goat.
-fn circles(herd: [Goat]) -> Text {
+fn circles(herd: [Goat], behind: [GoatId]) -> Text {
   var text = ""
   for at in 0..herd.size {
-    trail = following.trail(herd, at)
-    if following.is_settled(herd, at) and trail.min() == at {
+    trail = following.trail(herd, behind, at)
+    if following.is_settled(herd, behind, at) and trail.min() == at {
       text.add("Settled: {arrows(herd, trail + [at])}\n")
     }
   }
@@ -88,13 +91,13 @@ fn circles(herd: [Goat]) -> Text {
 }
 
 // Each chain is drawn from a goat that nobody follows, as far as a circle or its leader.
-fn chains(herd: [Goat]) -> Text {
-  leaders = List.filled_by(herd.size, at => following.favorite(herd, at))
+fn chains(herd: [Goat], behind: [GoatId]) -> Text {
+  leaders = List.filled_by(herd.size, at => following.favorite(herd, behind, at))
   var text = ""
   for at in 0..herd.size {
     if leaders[at] is none or leaders.has(at) { continue }
-    var chain = following.trail(herd, at)
-    if chain.find_where(link => following.is_settled(herd, link)) is some(first_settled) {
+    var chain = following.trail(herd, behind, at)
+    if chain.find_where(link => following.is_settled(herd, behind, link)) is some(first_settled) {
       chain.truncate(first_settled + 1)
     }
 

@@ -18,8 +18,9 @@ fn whereabouts(village: Village, goat: Goat) -> Text {
   :garden(address) = goat.place else return "home"
   herd = village.herd_at(address)
   at = herd.find_where(other => other.id == goat.id) else panic("a goat is in its own herd")
-  leader = following.favorite(herd, at) else return address.name
-  state = if following.is_settled(herd, at) { "settled with" } else { "following" }
+  behind = village.garden(address).behind_hurdle()
+  leader = following.favorite(herd, behind, at) else return address.name
+  state = if following.is_settled(herd, behind, at) { "settled with" } else { "following" }
   "{address.name}, {state} {herd[leader].name}"
 }
 

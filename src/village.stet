@@ -143,7 +143,9 @@ pub fn Village.workers(self) -> List<Goat> {
 
   var found = List<Goat>()
   for address in Address.all {
-    if @garden(address).phase is :brambles(_) { found.append(following.roaming(@herd_at(address))) }
+    if @garden(address).phase is :brambles(_) {
+      found.append(following.roaming(@herd_at(address), []))
+    }
   }
 
   found
@@ -222,7 +224,7 @@ pub fn Village.put_garden(edit self, address: Address, garden: Garden) {
   @gardens.put(address.name, garden)
 }
 
-// Returns the goats in a garden, from oldest to youngest. They can all see one another.
+// Returns the goats in a garden, from oldest to youngest, on both sides of any hurdle.
 pub fn Village.herd_at(self, address: Address) -> List<Goat> {
   // It has all the goats in that garden and no others, once each.
   claim every id: GoatId {
@@ -299,11 +301,12 @@ pub spec fn Village.has_let_out(self, before: Village, herd: [Goat], leavers: [S
 }
 
 // The youngest goat is the parish's, is in that garden, and has every charm and no tastes. All the
-// others admire something.
+// others admire something, and no hurdle is in the way.
 pub spec fn Village.has_champion_at(self, address: Address) -> Bool {
   @goat_with(@last_goat_id) is some(champion)
     and champion.owner is :parish
     and champion.place == :garden(address)
+    and @garden(address).hurdle() is none
     and champion.tastes.is_empty()
     and (every charm: goats.Charm { champion.charms.has(charm) })
     and every id in 0..@last_goat_id {
@@ -375,7 +378,7 @@ pub fn Village.open_gate(edit self, address: Address, caller: Owner) -> Outing {
   } by {
     prove @goat_with(@last_goat_id) is some(champion) and herd.has(champion)
     prove herd.size > 0 and herd[herd.size - 1].id == @last_goat_id
-    following.champion_empties_the_garden(herd, herd.size - 1)
+    following.champion_empties_the_garden(herd, garden.behind_hurdle(), herd.size - 1)
   }
 
   for done, at in outing.leavers {

@@ -1,3 +1,5 @@
+import ./hurdles { Hurdle }
+
 fn village_with(firm_names: [FirmName]) -> Village {
   var village = Village.new()
   for name in firm_names { village.found_firm(name, firms.hash_key(name)) }
@@ -144,6 +146,12 @@ fn village_with_job(bells_left: Size = 30) -> Village {
 fn Village.end_job(edit self) {
   @fetch([2, 4])
   @put_garden(:mill, Garden {})
+}
+
+test "the rules don't let a goat follow another out from the far side of a hurdle" {
+  var village = village_with_job()
+  village.put_garden(:mill, village.garden(:mill).with_hurdle(Hurdle { behind: [4] }))
+  expect village.broken_by("acme", it => it.fetch([2, 4])) == leave_rule
 }
 
 test "the rules don't let a job end or pay while a named goat is in the garden" {

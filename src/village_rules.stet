@@ -200,7 +200,8 @@ fn goats_leave_fairly(before: Village, after: Village, actor: Owner, address: Ad
 
   claim if actor is not :parish and before.has_sound_ids() {
     seen = before.herd_at(address)
-    if after.has_let_out(before, seen, following.procession(seen, actor)) { result }
+    line = following.procession(seen, before.garden(address).behind_hurdle(), actor)
+    if after.has_let_out(before, seen, line) { result }
   }
 
   // This spares most changes from reading the herd.
@@ -215,7 +216,7 @@ fn goats_leave_fairly(before: Village, after: Village, actor: Owner, address: Ad
       and herd.all(goat => not after.is_in_garden(goat.id, address))
   }
 
-  leavers = following.procession(herd, actor)
+  leavers = following.procession(herd, before.garden(address).behind_hurdle(), actor)
   for at, goat in herd {
     if after.is_in_garden(goat.id, address) == leavers.has(at) { return false }
   }
