@@ -107,9 +107,14 @@ fn tend(edit village: Village, address: Address, edit rng: Rng) {
       garden.phase = post_job(edit village, address, herd)
     }
     :removal(job) => if job.bells_left > 1 {
-      garden.phase = :removal(Job { ..job, bells_left: job.bells_left - 1 })
+      hurdle = job.hurdle?.after_bell()
+      if job.hurdle is not none and hurdle is none {
+        village.news.announce("The hurdle in the {address.name} garden comes down.")
+      }
+
+      garden.phase = :removal(Job { ..job, bells_left: job.bells_left - 1, hurdle })
     } else {
-      village.put_garden(address, garden)
+      village.put_garden(address, garden.with_hurdle(none))
       return send_champion(edit village, address)
     }
   }
@@ -126,7 +131,9 @@ fn post_job(edit village: Village, address: Address, herd: [Goat]) -> Phase {
 // The champion is an ordinary goat, and shifts the herd by the ordinary rules.
 fn send_champion(edit village: Village, address: Address) {
   claim identical(village.firms, (old village).firms)
-  claim if (old village).is_valid() and (old village).garden(address).is_out_of_time() {
+  claim if (old village).is_valid()
+      and (old village).garden(address).is_out_of_time()
+      and (old village).garden(address).hurdle() is none {
     has_moved_on(old village, village, [address])
   }
 

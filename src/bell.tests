@@ -1,6 +1,7 @@
 import ./breeds { Breed }
 import ./goats { Charm, Owner }
-import ./samples { acme, rival, sweethearts, village_with, village_with_job }
+import ./hurdles { Hurdle }
+import ./samples { acme, rival, sweethearts, village_with, village_with_hurdle, village_with_job }
 import ./views
 
 fn ring_times(edit village: Village, count: Size) {
@@ -112,6 +113,32 @@ test "at the deadline the champion brings everyone out, and nobody is paid" {
   expect village.garden(:mill) == Garden { phase: :blooming, roses: 0 }
   expect village.goats_of(acme).count(goat => goat.place is :home) == 5
   expect village.firm("acme").coins == 30
+}
+
+test "a hurdle comes down at its second bell, once the roses are eaten" {
+  // It either parts the sweethearts, or hides the hat that they'd follow.
+  (behind, roses) = each((7, 30), (9, 26))
+  var village = village_with_hurdle(sweethearts() + [samples.goat(0, [:hat], [])], [behind])
+  ring_times(edit village, 1)
+  expect village.garden(:mill).hurdle() == Hurdle { behind: [behind], bells_left: 1 }
+  expect not village.news.since(0, "acme").contains("hurdle")
+
+  ring_times(edit village, 1)
+  expect village.garden(:mill).hurdle() is none and village.garden(:mill).roses == roses
+  ring_times(edit village, 1)
+  expect village.news.since(0, "acme").count("* The hurdle in the mill garden comes down.\n") == 1
+}
+
+test "at the deadline a hurdle comes down with no news, and the champion clears both sides" {
+  var village = village_with_job(sweethearts() + [samples.goat(0, [:hat], [:musk], acme)])
+  ring_times(edit village, 29)
+  hurdle = Hurdle { behind: [7, 8], bells_left: each(1, 2) }
+  village.put_garden(:mill, village.garden(:mill).with_hurdle(hurdle))
+
+  ring_times(edit village, 1)
+  expect village.herd_at(:mill).is_empty()
+  expect village.garden(:mill) == Garden { phase: :blooming, roses: 28 }
+  expect not village.news.since(0, "acme").contains("hurdle")
 }
 
 test "a goat that's left behind by a job finished at the last moment is home at the 60th bell" {

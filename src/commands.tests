@@ -1,7 +1,9 @@
 import ./breeds { Breed }
 import ./gardens { Garden }
+import ./goats { GoatId }
+import ./hurdles { Hurdle }
 import ./refusal { Refusal }
-import ./samples { acme, goat, rival, sweethearts, village_with_job }
+import ./samples { acme, goat, rival, sweethearts, village_with_hurdle, village_with_job }
 
 // Runs a line as a firm's player would. A refusal leaves the village as it was.
 fn say(edit village: Village, firm: FirmName, line: Str) -> Text {
@@ -68,6 +70,29 @@ test "finishing a job is told even if it pays nothing, and uses up none of a fir
 
   heard = village.news.since(0, "rival").lines()
   expect heard.size == 7 and heard[moves_before].ends_with("out of the mill garden.")
+}
+
+test "a hurdle comes down with no news when either side is empty, and nobody else leaves" {
+  behind: List<GoatId> = each([7, 8], [9])
+  var village = village_with_hurdle(sweethearts() + [goat(0, [:hat], [], acme)], behind)
+  expect say(edit village, "acme", "open mill").contains("Out trots Lavinia.")
+  expect village.garden(:mill).hurdle() is none and village.herd_at(:mill).size == 2
+  expect village.news.since(0, "rival") == "* acme leads Lavinia out of the mill garden.\n"
+}
+
+test "a hurdle comes down with its job, even with goats left on both sides" {
+  var village = village_with_job([goat(0, [], [], acme)])
+  for stayer in village.goats_of(rival)[..2] { _ = village.send_goat("rival", stayer.name, :mill) }
+  village.put_garden(:mill, village.garden(:mill).with_hurdle(Hurdle { behind: [4] }))
+  expect say(edit village, "acme", "open mill").contains("The job is done")
+  expect village.garden(:mill) == Garden {} and village.herd_at(:mill).size == 2
+}
+
+test "a goat that leaves from behind a hurdle comes back in front" {
+  var village = village_with_hurdle(sweethearts() + [goat(0, [:spots], [], acme)], [7, 9])
+  _ = say(edit village, "acme", "open mill")
+  _ = say(edit village, "acme", "send mill lavinia")
+  expect village.garden(:mill).hurdle() == Hurdle { behind: [7] }
 }
 
 test "only a goat's owner can send it, from home, to a garden that wants goats" {

@@ -1,5 +1,5 @@
 // A hurdle, which parts a garden's herd in two for a while.
-import ./goats { GoatId }
+import ./goats { Goat, GoatId }
 
 const bells_per_hurdle = 2
 
@@ -7,3 +7,15 @@ type BellsLeft = Int where 1 <= it <= bells_per_hurdle
 
 // The garden's other goats are in front.
 pub data Hurdle { behind: List<GoatId>, bells_left: BellsLeft = bells_per_hurdle }
+
+// Returns the hurdle once just these goats are left in its garden, or none if a side is empty. It
+// forgets a goat that has left, which will be in front if it comes back.
+pub fn Hurdle.among(self, herd: [Goat]) -> Hurdle? {
+  behind = herd.map(goat => goat.id).filter(id => @behind.has(id))
+  if 0 < behind.size < herd.size { Hurdle { ..self, behind } } else { none }
+}
+
+// Returns the hurdle after a bell, or none if that was its last.
+pub fn Hurdle.after_bell(self) -> Hurdle? {
+  if @bells_left > 1 { Hurdle { ..self, bells_left: @bells_left - 1 } } else { none }
+}

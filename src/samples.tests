@@ -2,6 +2,7 @@
 import ./breeds { Breed }
 import ./gardens { Garden, Job, Phase }
 import ./goats { Charm, Goat, GoatId, Owner, Tastes }
+import ./hurdles { Hurdle }
 import ./village { Village }
 
 pub const acme = Owner.firm("acme")
@@ -34,5 +35,12 @@ pub fn village_with(phase: Phase, herd: [Goat]) -> Village {
 pub fn village_with_job(herd: [Goat]) -> Village {
   var village = village_with(:blooming, herd)
   village.put_garden(:mill, Garden { phase: :removal(Job.naming(village.herd_at(:mill))) })
+  village
+}
+
+// The same, with a hurdle. The herd's ids begin at 7.
+pub fn village_with_hurdle(herd: [Goat], behind: List<GoatId>) -> Village {
+  var village = village_with_job(herd)
+  village.put_garden(:mill, village.garden(:mill).with_hurdle(Hurdle { behind }))
   village
 }

@@ -350,11 +350,20 @@ pub fn Village.open_gate(edit self, address: Address, caller: Owner) -> Outing {
     }
   }
 
-  // A fee ends the job, so it can't be paid again. No other garden changes.
+  // A fee ends the job, so it can't be paid again. Otherwise only the hurdle changes, to leave out
+  // the goats that have gone. No other garden changes.
   claim every other: Address {
     garden = (old self).garden(other)
-    is_done = other == address and result.fee is not none
-    @garden(other) == if is_done { Garden { ..garden, phase: :blooming } } else { garden }
+    @garden(other)
+      == if other != address or (result.fee is none and result.leavers.is_empty()) {
+        garden
+      } else if result.fee is not none {
+        Garden { ..garden, phase: :blooming }
+      } else if garden.hurdle() is some(hurdle) {
+        garden.with_hurdle(hurdle.among(@herd_at(address)))
+      } else {
+        garden
+      }
   }
 
   // The caller gets the whole fee, and nobody else gets anything.
@@ -391,6 +400,8 @@ pub fn Village.open_gate(edit self, address: Address, caller: Owner) -> Outing {
   if outing.fee is some(fee) {
     @put_garden(address, Garden { ..garden, phase: :blooming })
     @pay_fee(caller, fee)
+  } else if garden.hurdle() is some(hurdle) and not outing.leavers.is_empty() {
+    @put_garden(address, garden.with_hurdle(hurdle.among(@herd_at(address))))
   }
 
   outing
