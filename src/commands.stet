@@ -2,6 +2,7 @@
 // refused, and returns its reply.
 import ./addresses { Address }
 import ./firms { FirmName }
+import ./hurdles
 import ./look
 import ./news { News }
 import ./protocol { Command }
@@ -11,6 +12,7 @@ import ./words
 pub fn run(edit village: Village, firm: FirmName, command: Command) -> Text {
   match command {
     :send(address, names) => send(edit village, firm, address, names)
+    :hurdle(address, names) => hurdle(edit village, firm, address, names)
     :open(address) => open(edit village, firm, address)
     :buy(name) => {
       goat = village.buy_goat(firm, name)
@@ -31,6 +33,15 @@ fn send(edit village: Village, firm: FirmName, address: Address, names: [Text]) 
   village.news.announce_move("{firm} lets {sent} into the {address.name} garden.", firm)
   "You let {sent} into the {address.name} garden.\n"
     + look.forecast(village.garden(address), village.herd_at(address), firm)
+}
+
+fn hurdle(edit village: Village, firm: FirmName, address: Address, names: [Text]) -> Text {
+  herd = village.herd_at(address)
+  behind = words.listing(village.put_up_hurdle(firm, address, names).names(herd))
+  deed = "{behind} behind a hurdle in the {address.name} garden"
+  village.news.announce_move("{firm} puts {deed}.", firm)
+  "You put {deed}, for {words.coins(hurdles.price)}.\n"
+    + look.forecast(village.garden(address), herd, firm)
 }
 
 fn open(edit village: Village, firm: FirmName, address: Address) -> Text {

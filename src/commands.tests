@@ -115,6 +115,23 @@ test "a garden only holds so many goats" {
   ) fails Refusal.garden_full
 }
 
+test "a hurdle takes a firm's last 10 coins, and none of its score" {
+  var village = village_with_job(sweethearts())
+  coins = each(9, 10)
+  village.pay(acme, 10 + coins)
+  _ = say(edit village, "acme", "buy {stock(edit village)}")
+  if coins == 9 {
+    expect say(edit village, "acme", "hurdle mill cecil") fails Refusal.too_dear(10, 9)
+  } else {
+    expect say(edit village, "acme", "hurdle mill cecil") == """
+      You put Cecil behind a hurdle in the mill garden, for 10 coins.
+      Opening the gate would bring out nobody.
+
+      """
+    expect village.firm("acme").coins == 0 and village.firm("acme").fees == 0
+  }
+}
+
 // Puts a goat on sale for 40 coins, and returns its name.
 fn stock(edit village: Village) -> Text {
   village.add_goat(Breed { charms: [:hat], tastes: [:musk] }, :dealer, :home)

@@ -20,6 +20,7 @@ pub type Firm {
   key_hash: KeyHash,
   pub coins: Size = starting_coins,
   pub fees: Size = 0,  // All that it has ever been paid for removals, which is its score.
+  pub last_hurdle: Size? = none,  // How many bells had rung when it last put up a hurdle.
 }
 
 pub Firm is store.Row

@@ -1,7 +1,9 @@
 // A hurdle, which parts a garden's herd in two for a while.
 import ./goats { Goat, GoatId }
 
-const bells_per_hurdle = 2
+pub const price = 10
+pub const bells_per_hurdle = 2
+pub const max_behind = 2
 
 type BellsLeft = Int where 1 <= it <= bells_per_hurdle
 
@@ -18,4 +20,9 @@ pub fn Hurdle.among(self, herd: [Goat]) -> Hurdle? {
 // Returns the hurdle after a bell, or none if that was its last.
 pub fn Hurdle.after_bell(self) -> Hurdle? {
   if @bells_left > 1 { Hurdle { ..self, bells_left: @bells_left - 1 } } else { none }
+}
+
+// Returns the names of the goats that are behind it, in the herd's order.
+pub fn Hurdle.names(self, herd: [Goat]) -> List<Text> {
+  herd.filter(goat => @behind.has(goat.id)).map(goat => goat.name)
 }

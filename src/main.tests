@@ -245,6 +245,141 @@ test "when firms flood the news at once, thirty moves are told and the rest are 
   })
 }
 
+// Sets up the village in which the hurdles are tried, and gives the scenario acme's and rival's
+// keys.
+fn with_rivals(scenario: fn(Str, Str)) {
+  with_server(() => {
+    key = found("acme")
+    scenario(key, found("rival"))
+  })
+}
+
+// Cuts the power, and returns a new connection on which acme has come back.
+fn restart_as_acme(key: Str) -> Text {
+  power_loss()
+  start([])
+  expect send("back", "enter acme {key}").contains("Welcome back.")
+  "back"
+}
+
+// Each row of a garden's table, as "Cecil: Hazel (1)" or "Hazel: nobody".
+fn following_in(view: Str) -> List<Text> {
+  view.lines().filter_map(row => {
+    words = row.words().list()
+    if row.ends_with("  nobody") {
+      some("{words[0]}: nobody")
+    } else if row.ends_with(")") {
+      some("{words[0]}: {words.last_items(2).join(" ")}")
+    } else {
+      none
+    }
+  })
+}
+
+test "a hurdle frees a lure that has settled, and a firm gets one between two bells" {
+  with_rivals((key, _) => {
+    _ = send("acme", "send vicarage clover")
+    expect send("acme", "look vicarage").contains("Settled: Cecil -> Clover -> Cecil\n")
+    expect send("acme", "hurdle vicarage clover") == """
+      You put Clover behind a hurdle in the vicarage garden, for 10 coins.
+      Opening the gate would bring out Clover, and pay nothing.
+
+
+      """
+
+    view = send("acme", "look vicarage")
+    expect following_in(view).has("Clover: nobody") and view.contains("Settled: Waffle -> Cecil ->")
+    expect send("acme", "open vicarage").contains("Out trots Clover.\nThere's no pay")
+    expect not send("acme", "look vicarage").contains("hurdle") and coins_of("acme") == 20
+
+    refusal = "No: you've had your hurdle since the last bell. Wait for the next.\n\n"
+    expect send("acme", "hurdle mill fig") == refusal
+    acme = restart_as_acme(key)
+    expect send(acme, "hurdle mill fig") == refusal
+    wait(10m)
+    expect send(acme, "hurdle mill fig").contains("You put Fig behind") and coins_of(acme) == 10
+  })
+}
+
+test "a hurdle shuts out a rival's goat, which stays the rival's" {
+  with_rivals((_, _) => {
+    _ = send("acme", "send vicarage queenie")
+    expect send("rival", "send vicarage flossie").ends_with("would bring out nobody.\n\n")
+    expect send("acme", "look vicarage").contains("Settled: Queenie -> Flossie -> Queenie\n")
+
+    _ = send("acme", "hurdle vicarage flossie")
+    expect send("acme", "open vicarage") == """
+      You open the gate and call. Out trot Queenie, Waffle, Cecil, Olive and Ivy.
+      The job is done! The Vicar pays you 62 coins.
+
+
+      """
+    expect following_in(send("acme", "look vicarage")) == ["Flossie: nobody"]
+    expect send("rival", "open vicarage").ends_with("Out trots Flossie.\n\n")
+    expect goats_of("rival").has("Flossie")
+  })
+}
+
+test "a hurdle is refused with the reason, and that changes nothing" {
+  with_rivals((_, _) => {
+    for (line, reason) in [
+      ("hurdle bakery harold", "the bakery garden has no removal job, so it takes no hurdle."),
+      ("hurdle school fig", "the school garden has no removal job, so it takes no hurdle."),
+      ("hurdle mill hazel", "Hazel isn't in that garden."),
+      ("hurdle mill cecil", "Cecil isn't in that garden."),
+      ("hurdle mill gruff", "no goat in the village answers to that name."),
+      ("hurdle mill fig fig", "there's only one Fig."),
+      ("hurdle mill pudding fig", "that would leave no goat in front of the hurdle."),
+      ("hurdle vicarage waffle cecil olive", "only one or two goats can go behind a hurdle."),
+      ("hurdle mill", "write it as: hurdle GARDEN GOAT..."),
+    ] {
+      expect send("acme", line) == "No: {reason}\n\n"
+    }
+
+    expect send("visitor", "hurdle mill fig").contains("No: you need a firm")
+    expect coins_of("acme") == 30 and receive("rival") == ""
+    expect send("acme", "hurdle mill fig").starts_with("You put Fig behind")
+  })
+}
+
+test "the champion clears a garden that has a hurdle, and pays nobody" {
+  with_rivals((_, _) => {
+    for _ in 0..27 {
+      wait(10m)
+      _ = send("acme", "")
+    }
+
+    expect send("acme", "look mill").contains("within 1 bell,")
+    _ = send("acme", "send mill clover")
+    expect send("acme", "hurdle mill clover fig").starts_with("You put Fig and Clover behind")
+
+    wait(10m)
+    news = receive("acme")
+    expect news.contains("Time's up at the mill.") and not news.contains("hurdle")
+    expect send("acme", "look mill").ends_with("thank you.\nThere's not a goat in sight.\n\n")
+    expect send("acme", "yard").count(" home\n") == 3 and coins_of("acme") == 20
+  })
+}
+
+test "when a firm asks for hurdles from two connections at once, it gets one and pays for one" {
+  with_rivals((key, _) => {
+    _ = send("twin", "enter acme {key}")
+    attempts = [
+      ("acme", "hurdle mill fig"),
+      ("twin", "hurdle vicarage ivy"),
+      ("rival", "hurdle mill pudding"),
+    ]
+    replies = simulate(only: [], () => tasks.map(attempts, ((who, line)) => {
+      write_bytes_until(who, "{line}\n", 5s, reply => reply.bytes().contains("\n\n"))
+        .bytes()
+        .utf8_lossy()
+    }))
+
+    expect replies[..2].count(reply => reply.contains("You put")) == 1
+    expect replies[2].contains("You put") and coins_of("acme") == 20 and coins_of("rival") == 20
+  })
+}
+
 test "the league puts the best paid firm first" {
   with_server(() => {
     for firm in ["rival", "acme", "zenith"] { _ = found(firm) }

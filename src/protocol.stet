@@ -20,6 +20,7 @@ pub type Request =
 
 pub type Command =
   | send(address: Address, goats: List<Text>)
+  | hurdle(address: Address, goats: List<Text>)
   | open(Address)
   | buy(goat: Text)
   | sell(goat: Text)
@@ -32,6 +33,7 @@ table Verb | operands: Str    | purpose: Str {
   look     | "GARDEN"         | "see who follows whom"
   imagine  | "GARDEN GOAT..." | "see who would, if you sent these goats in"
   send     | "GARDEN GOAT..." | "let your goats into a garden"
+  hurdle   | "GARDEN GOAT..." | "part one or two goats from the rest, for a price"
   open     | "GARDEN"         | "open the gate and call your goats"
   market   | ""               | "see the goats for sale"
   buy      | "GOAT"           | "buy one of them"
@@ -61,6 +63,7 @@ pub fn parse(line: [u8]) -> Request {
     (:look, [garden]) => :look(parse_address(garden))
     (:imagine, [garden, _, ..]) => :imagine(parse_address(garden), names(words[2..]))
     (:send, [garden, _, ..]) => :command(:send(parse_address(garden), names(words[2..])))
+    (:hurdle, [garden, _, ..]) => :command(:hurdle(parse_address(garden), names(words[2..])))
     (:open, [garden]) => :command(:open(parse_address(garden)))
     (:market, []) => :market
     (:buy, [goat]) => :command(:buy(goat))

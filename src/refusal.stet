@@ -19,6 +19,11 @@ pub type Refusal =
   | named_twice(goat: Text)
   | no_goats_wanted(Address)
   | garden_full
+  | no_removal(Address)
+  | not_in_garden(goat: Text)
+  | wrong_number_behind
+  | none_in_front
+  | had_hurdle
   | not_for_sale(goat: Text)
   | too_dear(price: Size, coins: Size)
   | yard_full
@@ -42,6 +47,11 @@ pub fn Refusal.explain(self) -> Text {
     :named_twice(goat) => "there's only one {goat}."
     :no_goats_wanted(address) => "{address.householder} has no work for goats just now."
     :garden_full => "that garden has no room for more goats."
+    :no_removal(address) => "the {address.name} garden has no removal job, so it takes no hurdle."
+    :not_in_garden(goat) => "{goat} isn't in that garden."
+    :wrong_number_behind => "only one or two goats can go behind a hurdle."
+    :none_in_front => "that would leave no goat in front of the hurdle."
+    :had_hurdle => "you've had your hurdle since the last bell. Wait for the next."
     :not_for_sale(goat) => "{goat} isn't for sale."
     :too_dear(price, coins) => "that costs {words.coins(price)}, and you have {coins}."
     :yard_full => "your stalls are all taken. Sell a goat first."

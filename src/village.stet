@@ -9,6 +9,7 @@ import ./firms { Firm, FirmName, KeyHash }
 import ./gardens { Garden, Job, Outing }
 import ./goats { Goat, GoatId, Owner, Place }
 import ./herd as following
+import ./hurdles { Hurdle }
 import ./names
 import ./news { News }
 import ./refusal { Refusal }
@@ -422,4 +423,39 @@ fn Village.pay_fee(edit self, caller: Owner, fee: Size) {
   firm.coins += fee
   firm.fees += fee
   @firms.put(name, firm)
+}
+
+// ## Hurdles
+
+// Returns a new hurdle with the named goats behind it, if the garden could have one with this herd.
+pub fn Village.plan_hurdle(self, address: Address, herd: [Goat], goat_names: [Text]) -> Hurdle {
+  if @garden(address).phase is not :removal(_) { fail Refusal.no_removal(address) }
+
+  var behind = List<GoatId>()
+  for name in goat_names {
+    goat = @goat_named(name) else fail Refusal.no_such_goat
+    if not herd.any(other => other.id == goat.id) { fail Refusal.not_in_garden(goat.name) }
+    if behind.has(goat.id) { fail Refusal.named_twice(goat.name) }
+    behind.push(goat.id)
+  }
+
+  if not 1 <= behind.size <= hurdles.max_behind { fail Refusal.wrong_number_behind }
+  Hurdle { behind }.among(herd) else fail Refusal.none_in_front
+}
+
+pub fn Village.put_up_hurdle(
+  edit self,
+  name: FirmName,
+  address: Address,
+  goat_names: [Text],
+) -> Hurdle {
+  hurdle = @plan_hurdle(address, @herd_at(address), goat_names)
+  var firm = @firm(name)
+  if firm.coins < hurdles.price { fail Refusal.too_dear(hurdles.price, firm.coins) }
+  if firm.last_hurdle == @bells_rung { fail Refusal.had_hurdle }
+  firm.coins -= hurdles.price
+  firm.last_hurdle = @bells_rung
+  @firms.put(name, firm)
+  @put_garden(address, @garden(address).with_hurdle(hurdle))
+  hurdle
 }

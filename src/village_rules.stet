@@ -115,8 +115,9 @@ fn is_posted_fairly(before: Village, after: Village, actor: Owner, address: Addr
 
 // ## Money
 
-// The acting firm gets the fee for a job that it ends, pays for the dealer's goats that it takes,
-// and is paid for its own that leave the village. No other firm's account changes.
+// The acting firm gets the fee for a job that it ends, pays for the dealer's goats that it takes
+// and for its hurdle, and is paid for its own goats that leave the village. No other firm's account
+// changes.
 fn is_firm_paid_right(before: Village, after: Village, name: FirmName) -> Bool {
   if not after.firms.all_changes(before.firms, (changed, _, _) => changed == name) { return false }
 
@@ -124,7 +125,8 @@ fn is_firm_paid_right(before: Village, after: Village, name: FirmName) -> Bool {
   spent = -after.goats.total_change(before.goats, asking_price)
   fetched = -after.goats.total_change(before.goats, farm_price)
   (was, now) = (before.firm(name), after.firm(name))
-  now.fees - was.fees == fee and now.coins - was.coins == fee + fetched - spent
+  for_hurdle = if now.last_hurdle == was.last_hurdle { 0 } else { 10 }
+  now.fees - was.fees == fee and now.coins - was.coins == fee + fetched - spent - for_hurdle
 }
 
 fn fees_due(before: Village, after: Village, name: FirmName) -> Size {
