@@ -63,7 +63,13 @@ fn who_follows_whom(garden: Garden, herd: [Goat]) -> Text {
     rows.push([goat.name, owner_name(goat.owner), views.charms(goat), views.tastes(goat), follows])
   }
 
-  views.table(rows) + circles(herd, behind) + chains(herd, behind)
+  views.table(rows) + hurdle_line(garden, herd) + circles(herd, behind) + chains(herd, behind)
+}
+
+fn hurdle_line(garden: Garden, herd: [Goat]) -> Text {
+  hurdle = garden.hurdle() else return ""
+  time = hurdle.bells_left.with_noun("more bell", "more bells")
+  "Behind the hurdle for {time}: {words.listing(hurdle.names(herd))}.\n"
 }
 
 // The brackets keep a firm from passing for the parish.

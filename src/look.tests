@@ -1,5 +1,5 @@
 import ./breeds { Breed }
-import ./samples { goat, rival, sweethearts, village_with_job }
+import ./samples { goat, rival, sweethearts, village_with_hurdle, village_with_job }
 
 fn village() -> Village {
   village_with_job(sweethearts() + [goat(0, [:spots], [:beard], rival)])
@@ -18,6 +18,29 @@ test "a garden shows its circles, its chains and what the gate would do" {
     Opening the gate would bring out nobody.
 
     """
+}
+
+test "a garden and a yard show who's behind a hurdle, and go by what each goat can see" {
+  admirers = [goat(0, [:spots], [:hat, :beard], rival), goat(0, [:hat], [:beard], rival)]
+  parted = village_with_hurdle(sweethearts() + admirers, [7, 9])
+  expect at_garden(parted, :mill, none) == """
+    Old Mr Grist's garden at the mill has 30 roses.
+    Wanted: remove Pudding, Cecil, Lavinia and Trevor within 30 bells, for 70 coins.
+    GOAT     OWNER     HAS    ADMIRES      FOLLOWS
+    Pudding  (parish)  beard  hat > bell   nobody
+    Cecil    (parish)  bell   hat > beard  Trevor (3)
+    Lavinia  rival     spots  hat > beard  Pudding (2)
+    Trevor   rival     hat    beard        nobody
+    Behind the hurdle for 2 more bells: Pudding and Lavinia.
+    Chain: Cecil -> Trevor
+    Chain: Lavinia -> Pudding
+
+    """
+
+  expect views.yard(parted, "rival").lines()[5..] == [
+    "Lavinia  spots             hat > beard  mill, behind a hurdle, following Pudding",
+    "Trevor   hat               beard        mill",
+  ]
 }
 
 test "a visitor sees the same, without the gate" {

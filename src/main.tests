@@ -320,6 +320,56 @@ test "a hurdle shuts out a rival's goat, which stays the rival's" {
   })
 }
 
+test "a hurdle keeps its time through a restart, and its second bell tells of it" {
+  with_rivals((key, rival_key) => {
+    _ = send("acme", "hurdle vicarage waffle")
+    expect not send("acme", "look vicarage").contains("Settled")
+
+    wait(10m)
+    acme = restart_as_acme(key)
+    _ = send("rival-back", "enter rival {rival_key}")
+    expect send(acme, "look vicarage").contains("\nBehind the hurdle for 1 more bell: Waffle.\n")
+
+    wait(10m)
+    for player in [acme, "rival-back"] {
+      expect receive(player).contains("* The hurdle in the vicarage garden comes down.\n")
+    }
+
+    view = send(acme, "look vicarage")
+    expect view.contains("has 22 roses") and view.contains("Settled: Waffle -> Cecil -> Waffle\n")
+    wait(10m)
+    expect send(acme, "look vicarage").contains("has 20 roses")
+  })
+}
+
+test "a goat is sent in front of a hurdle, and a rival's hurdle replaces the old" {
+  with_rivals((_, _) => {
+    _ = send("acme", "hurdle vicarage waffle")
+    expect send("acme", "send vicarage queenie")
+      .ends_with("would bring out Queenie, Cecil, Olive and Ivy, and pay nothing.\n\n")
+
+    _ = send("rival", "hurdle vicarage ivy olive")
+    view = send("acme", "look vicarage")
+    expect view.contains("\nBehind the hurdle for 2 more bells: Olive and Ivy.\n")
+    expect following_in(view).has("Olive: Ivy (2)")
+    expect view.ends_with("would bring out Queenie, Waffle and Cecil, and pay nothing.\n\n")
+    expect coins_of("acme") == 20 and coins_of("rival") == 20
+  })
+}
+
+test "a hurdle that's a firm's seventh move isn't told, but can be seen" {
+  with_rivals((_, _) => {
+    shuttle("acme", "Hazel", 6)
+    _ = receive("rival")
+    expect send("acme", "hurdle mill fig").starts_with("You put Fig behind")
+    expect receive("rival") == ""
+    expect send("rival", "look mill").contains("\nBehind the hurdle for 2 more bells: Fig.\n")
+
+    wait(10m)
+    expect receive("rival").starts_with(untold_line(1))
+  })
+}
+
 test "a hurdle is refused with the reason, and that changes nothing" {
   with_rivals((_, _) => {
     for (line, reason) in [

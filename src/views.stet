@@ -19,9 +19,10 @@ fn whereabouts(village: Village, goat: Goat) -> Text {
   herd = village.herd_at(address)
   at = herd.find_where(other => other.id == goat.id) else panic("a goat is in its own herd")
   behind = village.garden(address).behind_hurdle()
-  leader = following.favorite(herd, behind, at) else return address.name
+  place = address.name + if behind.has(goat.id) { ", behind a hurdle" } else { "" }
+  leader = following.favorite(herd, behind, at) else return place
   state = if following.is_settled(herd, behind, at) { "settled with" } else { "following" }
-  "{address.name}, {state} {herd[leader].name}"
+  "{place}, {state} {herd[leader].name}"
 }
 
 pub fn yard(village: Village, name: FirmName) -> Text {
