@@ -122,6 +122,7 @@ test "a hurdle takes a firm's last 10 coins, and none of its score" {
   _ = say(edit village, "acme", "buy {stock(edit village)}")
   if coins == 9 {
     expect say(edit village, "acme", "hurdle mill cecil") fails Refusal.too_dear(10, 9)
+    expect look.with_goats(village, :mill, "acme", [], ["cecil"]).starts_with("If you put Cecil")
   } else {
     expect say(edit village, "acme", "hurdle mill cecil") == """
       You put Cecil behind a hurdle in the mill garden, for 10 coins.

@@ -25,9 +25,16 @@ pub fn at_garden(village: Village, address: Address, firm: FirmName?) -> Text {
     + (firm.map(name => forecast(garden, herd, name)) else "")
 }
 
-// Shows the garden as it would be if the firm sent these goats in.
-pub fn with_goats(village: Village, address: Address, firm: FirmName, names: [Text]) -> Text {
-  var herd = village.herd_at(address), party = List<Text>()
+// Shows the garden as it would be if the firm sent in the goats in `names`, if any, and then put
+// any in `behind` behind a new hurdle.
+pub fn with_goats(
+  village: Village,
+  address: Address,
+  firm: FirmName,
+  names: [Text],
+  behind: [Text] = [],
+) -> Text {
+  var garden = village.garden(address), herd = village.herd_at(address), party = List<Text>()
   for name in names {
     goat = as_if_bought(village, firm, name)
     if party.has(goat.name) { fail Refusal.named_twice(goat.name) }
@@ -35,11 +42,21 @@ pub fn with_goats(village: Village, address: Address, firm: FirmName, names: [Te
     herd.push(goat)
   }
 
-  village.check_room(address, party.size)
   herd.sort_by(goat => goat.id)
-  "If you let {words.listing(party)} into the {address.name} garden:\n"
-    + who_follows_whom(village.garden(address), herd)
-    + forecast(village.garden(address), herd, firm)
+  var deeds = List<Text>()
+  if not party.is_empty() {
+    village.check_room(address, party.size)
+    deeds.push("let {words.listing(party)} into the {address.name} garden")
+  }
+
+  if not behind.is_empty() {
+    hurdle = village.plan_hurdle(address, herd, behind)
+    garden = garden.with_hurdle(hurdle)
+    place = if party.is_empty() { "in the {address.name} garden" } else { "there" }
+    deeds.push("put {words.listing(hurdle.names(herd))} behind a hurdle {place}")
+  }
+
+  "If you {deeds.join(", and ")}:\n" + who_follows_whom(garden, herd) + forecast(garden, herd, firm)
 }
 
 // A player may imagine sending a goat from the market, before paying for it.

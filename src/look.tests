@@ -76,6 +76,30 @@ test "a goat from the market can be imagined before it's bought" {
     .ends_with("and pay 60 coins.\n")
 }
 
+test "imagining allows for a hurdle that's standing, unless it imagines another" {
+  parted = village_with_hurdle(sweethearts(), [7])
+  view = with_goats(parted, :mill, "acme", ["rupert"])
+  expect view.contains("Behind the hurdle for 2 more bells: Pudding.\n")
+  expect view.ends_with("would bring out Rupert and Cecil, and pay nothing.\n")
+  expect with_goats(parted, :mill, "acme", ["rupert"], behind: ["cecil"])
+    .ends_with("would bring out Rupert and Pudding, and pay nothing.\n")
+}
+
+test "a goat from the market can be imagined behind a hurdle, but only if it's imagined in" {
+  var stocked = village()
+  stocked.add_goat(Breed { charms: [:hat], tastes: [:musk] }, :dealer, :home)
+  expect with_goats(stocked, :mill, "acme", ["trevor"], behind: ["trevor", "cecil"])
+    .ends_with("would bring out Trevor and Cecil, and pay nothing.\n")
+  expect with_goats(stocked, :mill, "acme", [], behind: ["trevor"]) fails :not_in_garden("Trevor")
+}
+
+test "a hurdle can be imagined in a garden that's too full to send a goat to" {
+  full = village_with_job(List.filled(each(24, 29), goat(0, [], [])))
+  expect with_goats(full, :mill, "acme", [], behind: ["cecil"])
+    .starts_with("If you put Cecil behind a hurdle in the mill garden:\n")
+  expect with_goats(full, :mill, "acme", ["rupert"], behind: ["cecil"]) fails :garden_full
+}
+
 test "a half-done job lists just the goats that are left, at the whole fee" {
   var half_done = village_with_job(sweethearts() + [goat(0, [], [:spots])])
   _ = half_done.send_goat("acme", "rupert", :mill)

@@ -294,10 +294,43 @@ test "a hurdle frees a lure that has settled, and a firm gets one between two be
 
     refusal = "No: you've had your hurdle since the last bell. Wait for the next.\n\n"
     expect send("acme", "hurdle mill fig") == refusal
+    expect send("acme", "imagine mill hurdle fig").starts_with("If you put Fig behind")
     acme = restart_as_acme(key)
     expect send(acme, "hurdle mill fig") == refusal
     wait(10m)
     expect send(acme, "hurdle mill fig").contains("You put Fig behind") and coins_of(acme) == 10
+  })
+}
+
+test "an imagined hurdle is free, and the real one does the same" {
+  with_rivals((_, _) => {
+    imagined = send("acme", "imagine vicarage hazel queenie hurdle hazel cecil")
+    expect imagined.starts_with(
+      "If you let Hazel and Queenie into the vicarage garden, and put Cecil and Hazel behind a "
+        + "hurdle there:\n"
+    )
+
+    expect following_in(imagined) == [
+      "Waffle: Queenie (6)",
+      "Cecil: Hazel (1)",
+      "Olive: Queenie (6)",
+      "Ivy: Queenie (2)",
+      "Hazel: nobody",
+      "Queenie: nobody",
+    ]
+    expect imagined.ends_with("and pay 62 coins.\n\n") and coins_of("acme") == 30
+
+    _ = send("acme", "send vicarage hazel queenie")
+    _ = receive("rival")
+    _ = send("acme", "hurdle vicarage hazel cecil")
+    expect send("acme", "look vicarage").lines()[2..] == imagined.lines()[1..]
+    expect receive("rival")
+      == "* acme puts Cecil and Hazel behind a hurdle in the vicarage garden.\n"
+
+    expect send("acme", "open vicarage")
+      .contains("Out trot Hazel, Cecil, Queenie, Waffle, Olive and Ivy.\n")
+    expect coins_of("acme") == 82
+    expect send("acme", "league").lines()[1].words().list() == ["acme", "62", "3"]
   })
 }
 
@@ -381,6 +414,8 @@ test "a hurdle is refused with the reason, and that changes nothing" {
       ("hurdle mill fig fig", "there's only one Fig."),
       ("hurdle mill pudding fig", "that would leave no goat in front of the hurdle."),
       ("hurdle vicarage waffle cecil olive", "only one or two goats can go behind a hurdle."),
+      ("imagine mill hurdle pudding fig", "that would leave no goat in front of the hurdle."),
+      ("imagine school hurdle fig", "the school garden has no removal job, so it takes no hurdle."),
       ("hurdle mill", "write it as: hurdle GARDEN GOAT..."),
     ] {
       expect send("acme", line) == "No: {reason}\n\n"

@@ -15,7 +15,7 @@ pub type Request =
   | league
   | rules
   | look(Address)
-  | imagine(address: Address, goats: List<Text>)
+  | imagine(address: Address, goats: List<Text>, behind: List<Text>)
   | command(Command)
 
 pub type Command =
@@ -44,6 +44,8 @@ table Verb | operands: Str    | purpose: Str {
   quit     | ""               | "leave"
 }
 
+const imagine_hurdle_form = "imagine GARDEN [GOAT...] hurdle GOAT..."
+
 fn Verb.form(self) -> Text { "{@name} {@operands}".trim_end() }
 
 pub fn help() -> Text {
@@ -61,7 +63,7 @@ pub fn parse(line: [u8]) -> Request {
     (:yard, []) => :yard
     (:jobs, []) => :jobs
     (:look, [garden]) => :look(parse_address(garden))
-    (:imagine, [garden, _, ..]) => :imagine(parse_address(garden), names(words[2..]))
+    (:imagine, [garden, _, ..]) => parse_imagine(parse_address(garden), words[2..])
     (:send, [garden, _, ..]) => :command(:send(parse_address(garden), names(words[2..])))
     (:hurdle, [garden, _, ..]) => :command(:hurdle(parse_address(garden), names(words[2..])))
     (:open, [garden]) => :command(:open(parse_address(garden)))
@@ -74,6 +76,13 @@ pub fn parse(line: [u8]) -> Request {
     (:quit, []) => :quit
     else => fail Refusal.usage(verb.form())
   }
+}
+
+// No goat is named Hurdle.
+fn parse_imagine(address: Address, words: [Str]) -> Request {
+  at = words.find("hurdle") else return :imagine(address, names(words), [])
+  if at == words.size - 1 { fail Refusal.usage(imagine_hurdle_form) }
+  :imagine(address, names(words[..at]), names(words[at + 1..]))
 }
 
 fn parse_firm_name(word: Str) -> FirmName { FirmName.of(word) else fail Refusal.bad_firm_name }

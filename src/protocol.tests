@@ -3,7 +3,18 @@ test "case and spacing don't matter" {
   expect parse(" ") == :blank
 }
 
+test "imagine takes goats to send, goats for a hurdle, or both" {
+  expect parse("imagine mill hazel") == :imagine(:mill, ["hazel"], [])
+  expect parse("imagine mill HURDLE fig") == :imagine(:mill, [], ["fig"])
+  expect parse("imagine mill hazel hurdle fig hazel")
+    == :imagine(:mill, ["hazel"], ["fig", "hazel"])
+}
+
 test "a mistake is explained" {
+  expect parse("imagine mill") fails :usage("imagine GARDEN GOAT...")
+  expect parse("imagine mill {each("", "hazel")} hurdle") fails :usage(
+    "imagine GARDEN [GOAT...] hurdle GOAT..."
+  )
   expect parse("send mill") fails :usage("send GARDEN GOAT...")
   expect parse("look moon") fails :no_such_garden
   expect parse("found {each("a", "(parish)", "göats", "seventeen-letters")}") fails :bad_firm_name

@@ -142,7 +142,8 @@ fn Session.respond(edit self, connection: listener.Connection, line: [u8]) -> Te
     :rules => views.rules()
     :jobs => views.jobs(database.state(), @firm)
     :look(address) => look.at_garden(database.state(), address, @firm)
-    :imagine(address, names) => look.with_goats(database.state(), address, @require_firm(), names)
+    :imagine(address, names, behind) =>
+      look.with_goats(database.state(), address, @require_firm(), names, behind)
     :command(command) => run_as(@require_firm(), command)
     :yard => views.yard(database.state(), @require_firm())
   }
