@@ -40,6 +40,28 @@ with `>` here. The number after a goat's favorite is the hearts that it gives.
     You open the gate and call. Out trot Queenie, Waffle, Cecil, Olive and Ivy.
     The job is done! The Vicar pays you 62 coins.
 
+## Hurdles
+A goat sees all the others in its garden, unless you part them. Where there's a removal job,
+`hurdle GARDEN GOAT...` puts one or two goats, whoever owns them, behind a hurdle. Each goat then
+picks its favorite from its own side, so a hurdle can part a circle or make one. Here it rescues
+Clover, who has fallen for Cecil:
+
+    > send vicarage clover
+    You let Clover into the vicarage garden.
+    Opening the gate would bring out nobody.
+
+    > hurdle vicarage clover
+    You put Clover behind a hurdle in the vicarage garden, for 10 coins.
+    Opening the gate would bring out Clover, and pay nothing.
+
+- It costs 10 coins, which are never returned and don't come off your score. A firm may put up one
+  between two bells, in the whole village.
+- At least one goat has to be left in front. A garden has one hurdle at most, and a new one replaces
+  the old, whoever put that up.
+- Goats that are sent in go in front, and the gate serves both sides at once.
+- It comes down at its second bell, once the roses are eaten, or sooner if a side is empty or the job
+  ends. `look` shows who's behind it and for how long, and `yard` shows which of your goats are.
+
 ## Commands
 | Type | To |
 |-|-|
@@ -47,6 +69,8 @@ with `>` here. The number after a goat's favorite is the hearts that it gives.
 | `jobs`, `look GARDEN` | See what each garden needs, and who follows whom |
 | `imagine GARDEN GOAT...` | See what would happen if you sent in goats of yours or the market's |
 | `send GARDEN GOAT...` | Let your goats in, to lure a herd or to clear brambles for a wage |
+| `hurdle GARDEN GOAT...` | Put one or two goats behind a hurdle, for 10 coins |
+| `imagine GARDEN [GOAT...] hurdle GOAT...` | See for free what a hurdle would do, after sending in the first goats, if any |
 | `open GARDEN` | Call your goats. Those that follow nobody come out, with all their followers |
 | `yard`, `market`, `buy GOAT`, `sell GOAT` | Manage your goats |
 | `league`, `rules`, `help`, `quit` | The rest |
@@ -55,11 +79,13 @@ Each reply ends with an empty line, and a refusal begins with `No:`. Lines that 
 news, and arrive between replies. The connection isn't encrypted, so keys can be overheard, and a
 lost key can't be replaced.
 
-You can move as often as you like, but between two bells the news tells of only 6 moves by one firm
-and 30 in all, besides those that finish a job. The next bell says how many went untold.
+You can send goats and open gates as often as you like. Between two bells the news tells of only 6
+moves by one firm and 30 in all, hurdles included, besides those that finish a job. The next bell
+says how many went untold.
 
 The server can't tell when several firms are one player's. Such a player can still plant goats and
-be paid for fetching them, or pack a garden with 24 goats to keep out every lure until its deadline.
+be paid for fetching them, put up a hurdle for each firm, or pack a garden with 24 goats to keep out
+every lure until its deadline.
 
 ## What's proved
 **Following**

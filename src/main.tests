@@ -506,6 +506,15 @@ test "a visitor can read everything that isn't about a firm of their own" {
   })
 }
 
+test "help and rules explain hurdles" {
+  with_server(() => {
+    help = send("visitor", "help")
+    expect help.contains("\nhurdle GARDEN GOAT...   ")
+    expect help.contains("\nimagine GARDEN [GOAT...] hurdle GOAT...\n")
+    expect send("visitor", "rules").contains("\nHURDLES ")
+  })
+}
+
 // Returns acme's key, and all that a rival and a visitor are sent while acme plays. Each of
 // `wasted_keys` is drawn for a name that's taken, so acme gets a different one.
 fn overheard(wasted_keys: Size) -> (Text, Text) {

@@ -33,7 +33,7 @@ table Verb | operands: Str    | purpose: Str {
   look     | "GARDEN"         | "see who follows whom"
   imagine  | "GARDEN GOAT..." | "see who would, if you sent these goats in"
   send     | "GARDEN GOAT..." | "let your goats into a garden"
-  hurdle   | "GARDEN GOAT..." | "part one or two goats from the rest, for a price"
+  hurdle   | "GARDEN GOAT..." | "pay to put one or two goats behind a hurdle"
   open     | "GARDEN"         | "open the gate and call your goats"
   market   | ""               | "see the goats for sale"
   buy      | "GOAT"           | "buy one of them"
@@ -49,8 +49,19 @@ const imagine_hurdle_form = "imagine GARDEN [GOAT...] hurdle GOAT..."
 fn Verb.form(self) -> Text { "{@name} {@operands}".trim_end() }
 
 pub fn help() -> Text {
-  Verb.all.map(verb => "{verb.form().pad_end(24)}{verb.purpose}\n").join("")
+  var text = ""
+  for verb in Verb.all {
+    text.add(help_line(verb.form(), verb.purpose))
+    if verb is :hurdle {
+      text.add("{imagine_hurdle_form}\n")
+      text.add(help_line("", "see what a hurdle would do, for free"))
+    }
+  }
+
+  text
 }
+
+fn help_line(form: Str, purpose: Str) -> Text { "{form.pad_end(24)}{purpose}\n" }
 
 pub fn parse(line: [u8]) -> Request {
   text = line.utf8_lossy().lower_ascii()

@@ -5,6 +5,7 @@ import ./firms { FirmName }
 import ./gardens { Garden }
 import ./goats { Goat, Owner }
 import ./herd as following
+import ./hurdles
 import ./words
 import ./village { Village }
 
@@ -87,10 +88,17 @@ pub fn rules() -> Text {
   """
     FOLLOWING  Every goat has some charms, and admires others. It gives another goat
                3 hearts for having its first taste, 2 for its second and 1 for its
-               third, and follows the one in its garden that gets the most. Ties go
+               third, and follows the one in sight that gets the most. Ties go
                to the younger. If none gets a heart, it follows nobody.
     SETTLING   Goats that follow each other in a circle settle down and eat roses.
-               Only a goat that one of them likes better can break the circle.
+               To break a circle, send in a goat that one of them likes better,
+               or part them with a hurdle.
+    HURDLES    A goat sees all the others in its garden, unless there's a hurdle.
+               Then it sees just its own side. Where there's a removal job, {hurdles.price} coins
+               puts one or two goats, anyone's, behind one. You get one hurdle
+               between two bells, and it replaces any that the garden has. Goats
+               that are sent in go in front, and the gate serves both sides. It
+               comes down after {hurdles.bells_per_hurdle} bells, or when a side is empty or the job ends.
     THE GATE   When you open it, those of your goats that follow nobody come out,
                each with its chain of followers. All go home to their own owners.
                A goat that's following another won't come, even if it's yours.
