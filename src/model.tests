@@ -6,8 +6,9 @@ import ./addresses { Address }
 import ./bell
 import ./commands
 import ./firms { FirmName }
-import ./gardens { Job, NamedGoat, Phase }
+import ./gardens { Garden, Job, NamedGoat, Phase }
 import ./goats { Goat, GoatId }
+import ./hurdles { Hurdle }
 import ./look
 import ./protocol { Command }
 import ./village { Village }
@@ -21,6 +22,18 @@ fn model_hearts(admirer: Goat, other: Goat) -> Int {
   }
 
   hearts
+}
+
+fn model_hurdle(garden: Garden) -> Hurdle? {
+  :removal(job) = garden.phase else return none
+  job.hurdle
+}
+
+// The model treats each side of a hurdle as a herd of its own.
+fn side_of(garden: Garden, herd: [Goat], goat: Goat) -> List<Goat> {
+  hurdle = model_hurdle(garden) else return copy herd
+  behind = herd.filter(other => hurdle.behind.has(other.id))
+  if behind.has(goat) { behind } else { herd.filter(other => not behind.has(other)) }
 }
 
 fn model_favorite(herd: [Goat], goat: Goat) -> Goat? {
@@ -118,7 +131,9 @@ fn send(edit village: Village, firm: FirmName, address: Address, party: [Goat]) 
       goat => not names.has(goat.name) or (goat.owner == :firm(firm) and goat.place is :home)
     )
 
+  garden = village.garden(address)
   reply = run(edit village, firm, :send(address, names))
+  expect village.garden(address) == garden
   expect (reply is not none) == is_fair and (preview is not none) == is_fair
   (some(sent), some(imagined)) = (reply, preview) else return
 
@@ -130,13 +145,57 @@ fn send(edit village: Village, firm: FirmName, address: Address, party: [Goat]) 
   })
 }
 
-fn expect_shown(view: Str, herd: [Goat]) {
+// Imagines a hurdle and then asks for it. `served` has the firms that have had theirs since the
+// bell.
+fn hurdle(
+  edit village: Village,
+  edit served: List<FirmName>,
+  firm: FirmName,
+  address: Address,
+  party: [Goat],
+) {
+  names = party.map(goat => goat.name)
+  preview: Text? = look.with_goats(village, address, firm, [], names) catch _ { none }
+  before = copy village
+  herd = all_goats(before).filter(goat => goat.place == :garden(address))
+  behind = herd.filter(goat => party.has(goat)).map(goat => goat.id)
+  fits = before.garden(address).phase is :removal(_)
+    and behind.size == party.size
+    and party.size <= 2
+    and party.size < herd.size
+  is_fair = fits and before.firm(firm).coins >= 10 and not served.has(firm)
+
+  reply = run(edit village, firm, :hurdle(address, names))
+  expect (reply is not none) == is_fair and (preview is not none) == fits
+  (some(done), some(imagined)) = (reply, preview) else return
+
+  served.push(firm)
+  seen = look.at_garden(village, address, firm)
+  expect imagined.lines()[1..] == seen.lines()[2..] and done.lines().last() == seen.lines().last()
+  expect all_goats(village) == all_goats(before)
+  expect village.firm(firm).coins == before.firm(firm).coins - 10
+  expect before.garden(address).phase is :removal(job)
+    and village.garden(address).phase
+      == :removal(Job { ..job, hurdle: Hurdle { behind, bells_left: 2 } })
+}
+
+fn expect_shown(view: Str, garden: Garden, herd: [Goat]) {
+  expect view.contains("Behind the hurdle") == (model_hurdle(garden) is not none)
   for at, goat in herd {
-    leader = model_favorite(herd, goat)
+    leader = model_favorite(side_of(garden, herd, goat), goat)
     follows = leader.map(it => "{it.name} ({model_hearts(goat, it)})") else "nobody"
     row = view.lines()[3 + at]
     expect row.starts_with("{goat.name} ") and row.ends_with(" {follows}")
   }
+}
+
+// What's left of a garden's work when only these goats stay, and its job isn't done.
+fn phase_with(garden: Garden, stayers: [Goat]) -> Phase {
+  :removal(job) = garden.phase else return garden.phase
+  was = job.hurdle else return garden.phase
+  behind = was.behind.filter(id => stayers.any(goat => goat.id == id))
+  is_down = behind.is_empty() or stayers.all(goat => behind.has(goat.id))
+  :removal(Job { ..job, hurdle: if is_down { none } else { Hurdle { ..was, behind } } })
 }
 
 // Looks at the garden, opens the gate, and returns the fee.
@@ -144,17 +203,17 @@ fn open(edit village: Village, firm: FirmName, address: Address) -> Int {
   preview = look.at_garden(village, address, firm)
   before = all_goats(village)
   herd = before.filter(goat => goat.place == :garden(address))
-  expect_shown(preview, herd)
+  garden = village.garden(address)
+  expect_shown(preview, garden, herd)
 
-  leavers = herd.filter(goat => model_leaves(herd, goat, firm))
+  leavers = herd.filter(goat => model_leaves(side_of(garden, herd, goat), goat, firm))
   expected = before
     .filter(goat => not (leavers.has(goat) and goat.owner is :parish))
     .map(goat => if leavers.has(goat) { Goat { ..goat, place: :home } } else { goat })
 
-  garden = village.garden(address)
+  stayers = expected.filter(goat => goat.place == :garden(address))
   var fee = 0, is_done = false
   if garden.phase is :removal(job) {
-    stayers = expected.filter(goat => goat.place == :garden(address))
     is_done = job.named.all(named => stayers.all(goat => goat.id != named.id))
     heads = job.named.count(named => named.owner != :firm(firm))
     if is_done and heads > 0 { fee = 10 * min(heads, 5) + garden.roses }
@@ -164,7 +223,8 @@ fn open(edit village: Village, firm: FirmName, address: Address) -> Int {
   expect run(edit village, firm, :open(address)) is not none
   expect all_goats(village) == expected
   expect players.map(name => village.firm(name).coins) == purses
-  expect village.garden(address).phase == if is_done { :blooming } else { garden.phase }
+  expect village.garden(address).phase
+    == if is_done { :blooming } else { phase_with(garden, stayers) }
   expect village.garden(address).hired == garden.hired
 
   forecast = preview.lines().last() else panic("a preview ends with its forecast")
@@ -193,8 +253,20 @@ fn expect_work(before: Village, after: Village, address: Address, workers: Size)
       hires = 1
     }
     :removal(job) if job.bells_left == 1 => expect now.phase is :blooming
-    :removal(job) => expect now.phase == :removal(Job { ..job, bells_left: job.bells_left - 1 })
+    :removal(job) => {
+      standing = if job.hurdle is some(Hurdle { behind, bells_left: 2 }) {
+        some(Hurdle { behind, bells_left: 1 })
+      } else {
+        none
+      }
+
+      expect now.phase == :removal(Job { ..job, bells_left: job.bells_left - 1, hurdle: standing })
+    }
   }
+
+  news = after.news.since(before.news.latest, "acme")
+  expect news.contains("The hurdle in the {address.name} garden comes down.")
+    == (model_hurdle(was)?.bells_left == 1 and now.phase is :removal(_))
 
   newcomers = all_goats(after).filter(goat => goat.place == :garden(address) and not herd.has(goat))
   expect newcomers.size == hires and newcomers.all(goat => goat.owner is :parish)
@@ -209,7 +281,7 @@ fn ring(edit village: Village, edit rng: Rng) {
   for address in Address.all {
     garden = before.garden(address)
     herd = all_goats(before).filter(goat => goat.place == :garden(address))
-    workers = herd.filter(goat => not model_is_settled(herd, goat))
+    workers = herd.filter(goat => not model_is_settled(side_of(garden, herd, goat), goat))
     for at, name in players {
       if garden.phase is :brambles(_) {
         purses[at] += 2 * workers.count(goat => goat.owner == :firm(name))
@@ -232,19 +304,31 @@ fn ring(edit village: Village, edit rng: Rng) {
 }
 
 // Makes one random move, and returns the fee that it earned. Now and then it names any goat at all.
-fn take_turn(edit village: Village, edit rng: Rng) -> Int {
+fn take_turn(edit village: Village, edit served: List<FirmName>, edit rng: Rng) -> Int {
   firm = players[rng.below(players.size)]
   at_home = village.goats_of(:firm(firm)).filter(goat => goat.place is :home)
   for_sale = village.goats_of(:dealer)
   is_wild = rng.below(6) == 0
   anyone = all_goats(village)
-  match rng.below(16) {
-    0..=5 => ring(edit village, edit rng)
+  match rng.below(20) {
+    0..=5 => {
+      ring(edit village, edit rng)
+      served.clear()
+    }
     6 | 7 => for goat in rng.sample(if is_wild { anyone } else { for_sale }, 1) {
       _ = buy(edit village, firm, goat)
     }
     8 => for goat in rng.sample(if is_wild { anyone } else { at_home }, 1) {
       sell(edit village, firm, goat)
+    }
+    9..=12 => {
+      address = Address.all[rng.below(Address.all.size)]
+      herd = anyone.filter(goat => goat.place == :garden(address))
+      party_size = rng.between(1, 3)
+      party = rng.sample(if is_wild { anyone + herd + herd } else { herd }, party_size)
+      if party.is_empty() { return 0 }
+      hurdle(edit village, edit served, firm, address, party)
+      if rng.below(2) == 0 { return open(edit village, firm, address) }
     }
     else => {
       address = Address.all[rng.below(Address.all.size)]
@@ -259,13 +343,14 @@ fn take_turn(edit village: Village, edit rng: Rng) -> Int {
 }
 
 test "random games agree with the model, and no fair move breaks a saved rule" {
-  var village = Village.new(), rng = random.new(each(0..12)), fees = 0
+  set_time_limit(120s)
+  var village = Village.new(), rng = random.new(each(0..12)), fees = 0, served = List<FirmName>()
   for name in players {
     change(edit village, none, it => it.found_firm(name, [0; 32]))
   }
 
-  for _ in 0..600 {
-    fees += take_turn(edit village, edit rng)
+  for _ in 0..750 {
+    fees += take_turn(edit village, edit served, edit rng)
 
     // A job never outlasts its goats, even when the champion has been.
     for address in Address.all {
@@ -276,6 +361,7 @@ test "random games agree with the model, and no fair move breaks a saved rule" {
   }
 
   expect fees > 0 and fees == players.sum(name => village.firm(name).fees)
+  expect players.any(name => village.firm(name).last_hurdle is not none)
 }
 
 // Players know a goat only by its name, and may act on one that they read any time ago.
@@ -284,8 +370,9 @@ test "a name always means the same goat, however crowded the village" {
   bystanders = List.filled_by(each(0, 20, 40), i => FirmName("firm-{i}"))
   for name in players + bystanders { village.found_firm(name, [0; 32]) }
 
-  for _ in 0..400 {
-    _ = take_turn(edit village, edit rng)
+  var served = List<FirmName>()
+  for _ in 0..500 {
+    _ = take_turn(edit village, edit served, edit rng)
     for goat in all_goats(village) + bystanders.flat_map(name => village.goats_of(:firm(name))) {
       expect first_bearers.get_or_insert(goat.name.lower_ascii(), goat.id) == goat.id
     }
