@@ -1,5 +1,3 @@
-import ./hurdles { Hurdle }
-
 fn village_with(firm_names: [FirmName]) -> Village {
   var village = Village.new()
   for name in firm_names { village.found_firm(name, firms.hash_key(name)) }
@@ -18,6 +16,7 @@ const home_rule = "a goat that's sent out is home within 60 bells"
 const posting_rule = "only the parish posts a job, for goats that are in the garden"
 const firm_rule = "every firm starts alike, never closes, and keeps its key"
 const pay_rule = "a firm's coins and score change by just what's due"
+const hurdle_rule = "a hurdle is paid for, moves no goat, and lasts two bells at most"
 const news_rule = "the news tells of 30 moves between bells, and of finished jobs"
 
 // Returns the first rule that `actor` would break by this edit. The tests break each on purpose,
@@ -148,9 +147,13 @@ fn Village.end_job(edit self) {
   @put_garden(:mill, Garden {})
 }
 
+fn Village.set_hurdle(edit self, address: Address, hurdle: Hurdle?) {
+  @put_garden(address, @garden(address).with_hurdle(hurdle))
+}
+
 test "the rules don't let a goat follow another out from the far side of a hurdle" {
   var village = village_with_job()
-  village.put_garden(:mill, village.garden(:mill).with_hurdle(Hurdle { behind: [4] }))
+  village.set_hurdle(:mill, Hurdle { behind: [4] })
   expect village.broken_by("acme", it => it.fetch([2, 4])) == leave_rule
 }
 
@@ -299,6 +302,63 @@ test "the rules don't let a firm close, change its key or start rich" {
     it.found_firm("rich", [7; 32])
     it.pay(:firm("rich"), 1)
   }) == firm_rule
+}
+
+// Takes coins from acme, and marks its hurdle for this bell as used.
+fn Village.charge_for_hurdle(edit self, coins: Size) {
+  var firm = @firm("acme")
+  firm.coins -= coins
+  firm.last_hurdle = @bells_rung
+  @firms.put("acme", firm)
+}
+
+test "the rules want exactly 10 coins for a hurdle, and allow a firm one between two bells" {
+  var village = village_with_job()
+  hurdle = Hurdle { behind: [2] }
+  expect village.broken_by(each("acme", parish), it => it.set_hurdle(:mill, hurdle)) == hurdle_rule
+
+  is_second = each(false, true)
+  if is_second { village.charge_for_hurdle(0) }
+  coins = each(0, 9, 10, 11)
+  broken = village.broken_by("acme", it => {
+    it.charge_for_hurdle(coins)
+    it.set_hurdle(:mill, hurdle)
+  })
+
+  expect (broken is none) == (coins == 10 and not is_second)
+}
+
+test "the rules let a hurdle's 10 coins buy one hurdle, and move no goat" {
+  var village = village_with_job()
+  village.put_garden(:forge, village.garden(:mill))
+  hurdled: List<Address> = each([], [:mill], [:mill, :forge])
+  leavers: List<GoatId> = each([], [2, 4])
+  broken = village.broken_by("acme", it => {
+    it.charge_for_hurdle(10)
+    for address in hurdled { it.set_hurdle(address, Hurdle { behind: [2] }) }
+    it.fetch(leavers)
+  })
+
+  expect broken == if hurdled.size == 1 and leavers.is_empty() { none } else { some(hurdle_rule) }
+}
+
+test "the rules don't let a hurdle sit out a bell, or gain a goat" {
+  var village = village_with_job()
+  (was, now, is_fair): (Hurdle, Hurdle?, Bool) = each(
+    (Hurdle { behind: [2] }, Hurdle { behind: [2], bells_left: 1 }, true),
+    (Hurdle { behind: [2] }, Hurdle { behind: [4], bells_left: 1 }, false),
+    (Hurdle { behind: [2] }, Hurdle { behind: [2] }, false),
+    (Hurdle { behind: [2], bells_left: 1 }, Hurdle { behind: [2], bells_left: 1 }, false),
+    (Hurdle { behind: [2], bells_left: 1 }, none, true),
+  )
+
+  village.set_hurdle(:mill, was)
+  broken = village.broken_by(parish, it => {
+    it.bells_rung += 1
+    it.put_garden(:mill, village_with_job(bells_left: 29).garden(:mill).with_hurdle(now))
+  })
+
+  expect broken == if is_fair { none } else { some(hurdle_rule) }
 }
 
 test "the rules let no news slip past the count of moves, and only a bell reset it" {

@@ -70,6 +70,17 @@ pub Village is saved_state.Stored {
 
     tx.guard_rule("a firm's coins and score change by just what's due", is_paid_right)
 
+    hurdles_are_fair = if has_taken_hurdle(before, after, actor) {
+      is_hurdle_put_up(before, after)
+    } else {
+      Address.all.all(address => hurdle_runs_down(before, after, address))
+    }
+
+    tx.guard_rule(
+      "a hurdle is paid for, moves no goat, and lasts two bells at most",
+      hurdles_are_fair,
+    )
+
     news_is_limited = is_news_limited(before, after)
     tx.guard_rule("the news tells of 30 moves between bells, and of finished jobs", news_is_limited)
 
@@ -87,6 +98,7 @@ pub Village is saved_state.Stored {
       proved require if before.is_valid() { home_in_time }
       proved require if before.is_valid() { firms_last }
       proved require if before.is_valid() { is_paid_right }
+      proved require if before.is_valid() { hurdles_are_fair }
       proved require if before.is_valid() { news_is_limited }
     }
   }
@@ -125,7 +137,7 @@ fn is_firm_paid_right(before: Village, after: Village, name: FirmName) -> Bool {
   spent = -after.goats.total_change(before.goats, asking_price)
   fetched = -after.goats.total_change(before.goats, farm_price)
   (was, now) = (before.firm(name), after.firm(name))
-  for_hurdle = if now.last_hurdle == was.last_hurdle { 0 } else { 10 }
+  for_hurdle = if has_taken_hurdle(before, after, :firm(name)) { 10 } else { 0 }
   now.fees - was.fees == fee and now.coins - was.coins == fee + fetched - spent - for_hurdle
 }
 
@@ -163,6 +175,37 @@ fn are_wages_right(before: Village, after: Village) -> Bool {
       and b.coins - a.coins == gardens.wage * workers.count(goat => goat.owner == :firm(name))
     else => true
   })
+}
+
+// ## Hurdles
+
+// Whether the acting firm has used its hurdle for this bell. The rule on pay charges it for that.
+fn has_taken_hurdle(before: Village, after: Village, actor: Owner) -> Bool {
+  :firm(name) = actor else return false
+  after.firm(name).last_hurdle == before.bells_rung
+    and before.firm(name).last_hurdle != before.bells_rung
+}
+
+// One garden has a hurdle with two bells to go. No other garden has changed, and no goat.
+fn is_hurdle_put_up(before: Village, after: Village) -> Bool {
+  after.bells_rung == before.bells_rung
+    and after.goats.all_changes(before.goats, (_, was, now) => was == now)
+    and Address.all.any(address => {
+      after.garden(address).hurdle()?.bells_left == 2
+        and Address.all.all(
+          other => other == address or after.garden(other) == before.garden(other)
+        )
+    })
+}
+
+// A hurdle was there before, has gained no goat, and has lost a bell for each that has rung.
+fn hurdle_runs_down(before: Village, after: Village, address: Address) -> Bool {
+  now = after.garden(address).hurdle() else return true
+  was = before.garden(address).hurdle() else return false
+  bells = after.bells_rung - before.bells_rung
+  now.bells_left > 0
+    and now.bells_left == was.bells_left - bells
+    and now.behind.all(id => was.behind.has(id))
 }
 
 // ## News
