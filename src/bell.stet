@@ -114,7 +114,7 @@ fn tend(edit village: Village, address: Address, edit rng: Rng) {
 
       garden.phase = :removal(Job { ..job, bells_left: job.bells_left - 1, hurdle })
     } else {
-      village.put_garden(address, garden.with_hurdle(none))
+      village.put_garden(address, garden)
       return send_champion(edit village, address)
     }
   }
@@ -128,15 +128,15 @@ fn post_job(edit village: Village, address: Address, herd: [Goat]) -> Phase {
   :removal(Job.naming(herd))
 }
 
-// The champion is an ordinary goat, and shifts the herd by the ordinary rules.
+// The champion is an ordinary goat, and shifts the herd by the ordinary rules once any hurdle is
+// down.
 fn send_champion(edit village: Village, address: Address) {
   claim identical(village.firms, (old village).firms)
-  claim if (old village).is_valid()
-      and (old village).garden(address).is_out_of_time()
-      and (old village).garden(address).hurdle() is none {
+  claim if (old village).is_valid() and (old village).garden(address).is_out_of_time() {
     has_moved_on(old village, village, [address])
   }
 
+  village.put_garden(address, village.garden(address).with_hurdle(none))
   village.add_goat(breeds.champion, :parish, :garden(address))
   prove if (old village).is_valid() { village.has_champion_at(address) }
 

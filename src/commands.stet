@@ -6,10 +6,45 @@ import ./hurdles
 import ./look
 import ./news { News }
 import ./protocol { Command }
-import ./village { Village }
+import ./village {
+  Village, are_hurdles_fair, ends_only_when_done, goats_leave_fairly, goats_near_home,
+  is_firm_paid_right, is_news_limited,
+}
 import ./words
 
 pub fn run(edit village: Village, firm: FirmName, command: Command) -> Text {
+  // These saved rules are proved here one at a time, since the search for them all is too long.
+  claim if succeeds and (old village).is_valid() { village.is_valid() }
+  claim if succeeds and (old village).is_valid() {
+    every at: Address {
+      if ends_only_when_done(old village, village, at) returns ok { ok }
+    }
+  }
+
+  claim if succeeds and (old village).is_valid() {
+    if is_news_limited(old village, village) returns ok { ok }
+  }
+
+  claim if succeeds and (old village).is_valid() {
+    every at: Address {
+      if goats_leave_fairly(old village, village, :firm(firm), at) returns ok { ok }
+    }
+  }
+
+  claim if succeeds and (old village).is_valid() {
+    every at: Address {
+      if goats_near_home(old village, village, at) returns ok { ok }
+    }
+  }
+
+  claim if succeeds and (old village).is_valid() {
+    if is_firm_paid_right(old village, village, firm) returns ok { ok }
+  }
+
+  claim if succeeds and (old village).is_valid() {
+    if are_hurdles_fair(old village, village, :firm(firm)) returns ok { ok }
+  }
+
   match command {
     :send(address, names) => send(edit village, firm, address, names)
     :hurdle(address, names) => hurdle(edit village, firm, address, names)
@@ -36,6 +71,8 @@ fn send(edit village: Village, firm: FirmName, address: Address, names: [Text]) 
 }
 
 fn hurdle(edit village: Village, firm: FirmName, address: Address, names: [Text]) -> Text {
+  claim if succeeds { village.news.has_counted_move(old village.news) }
+
   herd = village.herd_at(address)
   behind = words.listing(village.put_up_hurdle(firm, address, names).names(herd))
   deed = "{behind} behind a hurdle in the {address.name} garden"

@@ -71,6 +71,14 @@ pub fn Garden.with_hurdle(self, hurdle: Hurdle?) -> Garden {
   Garden { ..self, phase: :removal(Job { ..job, hurdle }) }
 }
 
+// The gardens are alike in all but their hurdles.
+pub spec fn Garden.has_same_work(self, before: Garden) -> Bool {
+  @roses == before.roses and @hired == before.hired and match (before.phase, @phase) {
+    (:removal(was), :removal(now)) => now.named == was.named and now.bells_left == was.bells_left
+    (was, now) => now == was
+  }
+}
+
 // What comes of opening a gate. `leavers` are positions in the herd, in the order that they go.
 // There's a `fee` if that finishes a job.
 pub data Outing { leavers: List<Size>, fee: Size? }

@@ -13,8 +13,23 @@ pub data Hurdle { behind: List<GoatId>, bells_left: BellsLeft = bells_per_hurdle
 // Returns the hurdle once just these goats are left in its garden, or none if a side is empty. It
 // forgets a goat that has left, which will be in front if it comes back.
 pub fn Hurdle.among(self, herd: [Goat]) -> Hurdle? {
+  claim if result is some(now) { now.is_part_of(self) }
+
+  // It stands exactly when there's a goat on each side, and has just the ones that were behind.
+  claim (result is not none)
+    == (herd.any(goat => @behind.has(goat.id)) and herd.any(goat => not @behind.has(goat.id)))
+  claim if result is some(now) {
+    every id: GoatId {
+      now.behind.has(id) == (@behind.has(id) and herd.any(goat => goat.id == id))
+    }
+  }
+
   behind = herd.map(goat => goat.id).filter(id => @behind.has(id))
   if 0 < behind.size < herd.size { Hurdle { ..self, behind } } else { none }
+}
+
+pub spec fn Hurdle.is_part_of(self, before: Hurdle) -> Bool {
+  @bells_left == before.bells_left and every id in @behind { before.behind.has(id) }
 }
 
 // Returns the hurdle after a bell, or none if that was its last.

@@ -126,6 +126,7 @@ pub spec fn Village.has_paid_wages(self, before: Village, workers: [Goat]) -> Bo
     match (before.firms.row(name), @firms.row(name)) {
       (some(was), some(now)) => now.has_key_of(was)
         and now.fees == was.fees
+        and now.last_hurdle == was.last_hurdle
         and now.coins == was.coins + 2 * workers.count(goat => goat.owner == :firm(name))
       (was, now) => was is none and now is none
     }
@@ -351,20 +352,20 @@ pub fn Village.open_gate(edit self, address: Address, caller: Owner) -> Outing {
     }
   }
 
-  // A fee ends the job, so it can't be paid again. Otherwise only the hurdle changes, to leave out
-  // the goats that have gone. No other garden changes.
+  // A fee ends the job, so it can't be paid again. Otherwise only the hurdle may change, by losing
+  // goats or coming down. No other garden changes.
   claim every other: Address {
     garden = (old self).garden(other)
-    @garden(other)
-      == if other != address or (result.fee is none and result.leavers.is_empty()) {
-        garden
-      } else if result.fee is not none {
-        Garden { ..garden, phase: :blooming }
-      } else if garden.hurdle() is some(hurdle) {
-        garden.with_hurdle(hurdle.among(@herd_at(address)))
-      } else {
-        garden
-      }
+    if other != address {
+      @garden(other) == garden
+    } else if result.fee is not none {
+      @garden(other) == Garden { ..garden, phase: :blooming }
+    } else {
+      @garden(other).has_same_work(garden)
+        and if @garden(other).hurdle() is some(now) {
+          garden.hurdle() is some(was) and now.is_part_of(was)
+        }
+    }
   }
 
   // The caller gets the whole fee, and nobody else gets anything.
@@ -374,6 +375,7 @@ pub fn Village.open_gate(edit self, address: Address, caller: Owner) -> Outing {
         and @firms.row(name) is some(now)
         and now.coins == was.coins + fee
         and now.fees == was.fees + fee
+        and now.last_hurdle == was.last_hurdle
         and now.has_key_of(was)
     } else {
       @firms.row(name) == (old @firms).row(name)
@@ -429,6 +431,10 @@ fn Village.pay_fee(edit self, caller: Owner, fee: Size) {
 
 // Returns a new hurdle with the named goats behind it, if the garden could have one with this herd.
 pub fn Village.plan_hurdle(self, address: Address, herd: [Goat], goat_names: [Text]) -> Hurdle {
+  claim if succeeds {
+    @garden(address).phase is :removal(_) and result.bells_left == 2
+  }
+
   if @garden(address).phase is not :removal(_) { fail Refusal.no_removal(address) }
 
   var behind = List<GoatId>()
@@ -449,6 +455,32 @@ pub fn Village.put_up_hurdle(
   address: Address,
   goat_names: [Text],
 ) -> Hurdle {
+  // It takes no goat out of a garden, and changes no owner.
+  claim identical(@goats, old @goats)
+
+  // It replaces that garden's hurdle, and changes nothing else in any garden.
+  claim if succeeds {
+    result.bells_left == 2 and @garden(address).hurdle() == result and every other: Address {
+      if other == address {
+        @garden(other).has_same_work((old self).garden(other))
+      } else {
+        @garden(other) == (old self).garden(other)
+      }
+    }
+  }
+
+  // It costs exactly 10 coins and none of the score, and a firm gets one between two bells.
+  claim if succeeds {
+    (old @firms).row(name) is some(was)
+      and @firms.row(name) is some(now)
+      and now.coins == was.coins - 10
+      and now.fees == was.fees
+      and was.last_hurdle != @bells_rung
+      and now.last_hurdle == @bells_rung
+      and now.has_key_of(was)
+      and @firms.differs_only_at(old @firms, name)
+  }
+
   hurdle = @plan_hurdle(address, @herd_at(address), goat_names)
   var firm = @firm(name)
   if firm.coins < hurdles.price { fail Refusal.too_dear(hurdles.price, firm.coins) }

@@ -70,12 +70,7 @@ pub Village is saved_state.Stored {
 
     tx.guard_rule("a firm's coins and score change by just what's due", is_paid_right)
 
-    hurdles_are_fair = if has_taken_hurdle(before, after, actor) {
-      is_hurdle_put_up(before, after)
-    } else {
-      Address.all.all(address => hurdle_runs_down(before, after, address))
-    }
-
+    hurdles_are_fair = are_hurdles_fair(before, after, actor)
     tx.guard_rule(
       "a hurdle is paid for, moves no goat, and lasts two bells at most",
       hurdles_are_fair,
@@ -113,7 +108,7 @@ fn ended_job(before: Village, after: Village, address: Address) -> Job? {
   job
 }
 
-fn ends_only_when_done(before: Village, after: Village, address: Address) -> Bool {
+pub fn ends_only_when_done(before: Village, after: Village, address: Address) -> Bool {
   job = ended_job(before, after, address) else return true
   job.named.all(named => not after.is_in_garden(named.id, address))
 }
@@ -130,7 +125,7 @@ fn is_posted_fairly(before: Village, after: Village, actor: Owner, address: Addr
 // The acting firm gets the fee for a job that it ends, pays for the dealer's goats that it takes
 // and for its hurdle, and is paid for its own goats that leave the village. No other firm's account
 // changes.
-fn is_firm_paid_right(before: Village, after: Village, name: FirmName) -> Bool {
+pub fn is_firm_paid_right(before: Village, after: Village, name: FirmName) -> Bool {
   if not after.firms.all_changes(before.firms, (changed, _, _) => changed == name) { return false }
 
   fee = fees_due(before, after, name)
@@ -179,6 +174,11 @@ fn are_wages_right(before: Village, after: Village) -> Bool {
 
 // ## Hurdles
 
+pub fn are_hurdles_fair(before: Village, after: Village, actor: Owner) -> Bool {
+  if has_taken_hurdle(before, after, actor) { return is_hurdle_put_up(before, after) }
+  Address.all.all(address => hurdle_runs_down(before, after, address))
+}
+
 // Whether the acting firm has used its hurdle for this bell. The rule on pay charges it for that.
 fn has_taken_hurdle(before: Village, after: Village, actor: Owner) -> Bool {
   :firm(name) = actor else return false
@@ -212,7 +212,7 @@ fn hurdle_runs_down(before: Village, after: Village, address: Address) -> Bool {
 
 // Between bells, each item of news counts toward the 30, apart from the two about a finished job.
 // Only a bell lowers the count.
-fn is_news_limited(before: Village, after: Village) -> Bool {
+pub fn is_news_limited(before: Village, after: Village) -> Bool {
   if after.bells_rung > before.bells_rung { return true }
 
   items = after.news.latest - before.news.latest
@@ -227,7 +227,7 @@ fn is_news_limited(before: Village, after: Village) -> Bool {
 // ## Goats
 
 // Either no goat leaves the garden, or just those do that come out when the acting firm calls.
-fn goats_leave_fairly(before: Village, after: Village, actor: Owner, address: Address) -> Bool {
+pub fn goats_leave_fairly(before: Village, after: Village, actor: Owner, address: Address) -> Bool {
   // The three ways to pass.
   claim if before.has_sound_ids()
       and (every id: GoatId {
@@ -282,7 +282,7 @@ pub fn longest_wait(garden: Garden, id: GoatId) -> Int {
 }
 
 // Each bell takes at least one off the wait of a goat that stays, and nothing adds to it.
-fn goats_near_home(before: Village, after: Village, address: Address) -> Bool {
+pub fn goats_near_home(before: Village, after: Village, address: Address) -> Bool {
   (was, now) = (before.garden(address), after.garden(address))
   bells = after.bells_rung - before.bells_rung
   if bells < 0 { return false }

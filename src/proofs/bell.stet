@@ -38,9 +38,11 @@ spec fn has_job_moved_on(before: Village, after: Village, address: Address) -> B
   phase = after.garden(address).phase
   match before.garden(address).phase {
     :removal(was) if was.bells_left <= 1 => phase is :blooming
-    :removal(was) =>
-      phase is :removal(now) and now.named == was.named and now.bells_left == was.bells_left - 1
-    else => names_goats_there(after, address)
+    :removal(was) => phase is :removal(now)
+      and now.named == was.named
+      and now.bells_left == was.bells_left - 1
+      and now.hurdle == was.hurdle?.after_bell()
+    else => names_goats_there(after, address) and after.garden(address).hurdle() is none
   }
 }
 
@@ -66,7 +68,9 @@ pub spec fn is_opening(before: Village, after: Village) -> Bool {
   after.is_valid()
     and after.last_goat_id >= before.last_goat_id
     and (every name: FirmName { after.firms.row(name) == before.firms.row(name) })
-    and (every address: Address { names_goats_there(after, address) })
+    and (every address: Address {
+      names_goats_there(after, address) and after.garden(address).hurdle() is none
+    })
     and every id: GoatId {
       match (before.goat_with(id), after.goat_with(id)) {
         (some(was), now) => now == was or (was.owner is :dealer and now is none)
