@@ -1,6 +1,7 @@
 #!/usr/bin/env python3
 # Runs the built server at its limits: every firm that fits, hundreds of players at once, a full
-# garden, a flood of moves, and then a kill. The test runner sets PROGRAM and PORT.
+# garden, a hurdle from every player, a flood of moves, and then a kill. The test runner sets
+# PROGRAM and PORT.
 import asyncio
 import os
 import re
@@ -82,6 +83,15 @@ async def fill_the_village():
     views = await everyone(players, lambda _, player: player.say("look mill"))
     assert all(len(re.findall(r"(\(\d\)|nobody)\n", view)) == MAX_HERD for view in views), views[0]
 
+    async def put_up_hurdle(number, player):
+        garden, goats = ("mill", "fig pudding") if number % 2 else ("vicarage", "waffle")
+        imagined = await player.say(f"imagine {garden} hurdle {goats}")
+        reply = await player.say(f"hurdle {garden} {goats}")
+        assert reply.startswith("You put"), reply
+        assert reply.splitlines()[-1] == imagined.splitlines()[-1], imagined
+        assert "has 20 coins" in await player.say("yard")
+
+    await everyone(players, put_up_hurdle)
     await everyone(players, lambda _, player: player.say("league"))
     await everyone(players, lambda _, player: player.say("open mill"))
     yards = await everyone(players, lambda _, player: player.say("yard"))
@@ -95,8 +105,11 @@ async def come_back(enter_lines):
 
 
 async def check_yards(enter_lines, yards):
-    _, now = await come_back(enter_lines)
+    players, now = await come_back(enter_lines)
     assert now == yards, "a confirmed change was lost"
+    assert "Behind the hurdle for 2 more bells: Waffle." in await players[0].say("look vicarage")
+    replies = await everyone(players, lambda _, player: player.say("hurdle vicarage ivy"))
+    assert all("you've had your hurdle" in reply for reply in replies), replies
 
 
 async def wait_for_champion(enter_lines):
