@@ -73,8 +73,8 @@ None.
 - There's room for 10,000 firms, which never close. One address may try to found 60 an hour.
 
 **News**
-- A move is a `send` or a `hurdle` that's accepted, or an `open` that brings out a goat. Only hurdles
-  are limited.
+- A move is a `send` or a `hurdle` that's accepted, or an `open` that brings out a goat. Only
+  hurdles are limited.
 - Between two bells, the news tells of at most 6 moves by one firm and 30 in all, first come, first
   told. A move that isn't told doesn't count toward the 30. The counts are saved, and start afresh at
   each bell.

@@ -59,8 +59,8 @@ Clover, who has fallen for Cecil:
 - At least one goat has to be left in front. A garden has one hurdle at most, and a new one replaces
   the old, whoever put that up.
 - Goats that are sent in go in front, and the gate serves both sides at once.
-- It comes down at its second bell, once the roses are eaten, or sooner if a side is empty or the job
-  ends. `look` shows who's behind it and for how long, and `yard` shows which of your goats are.
+- It comes down at its second bell, once the roses are eaten, or sooner if a side is empty or the
+  job ends. `look` shows who's behind it and for how long, and `yard` shows which of your goats are.
 
 ## Commands
 | Type | To |
@@ -90,12 +90,13 @@ every lure until its deadline.
 ## What's proved
 **Following**
 - The herd that's used for a garden is all the goats in that garden and no others, once each.
-- A goat gives 3, 2 and 1 hearts for its tastes, and follows the one other in the herd that gets
-  the most, with a tie going to the younger. It follows nobody exactly when none gets a heart.
+- A goat gives 3, 2 and 1 hearts for its tastes, and follows the one other in sight that gets the
+  most, with a tie going to the younger. It follows nobody exactly when none gets a heart.
+- It sees just those of the herd on its own side of any hurdle, so it never follows one across it.
 
 **Opening a gate**
-- A goat leaves exactly when the one that it follows does, or when it follows nobody and its owner
-  is calling. No goat in a circle leaves.
+- With any hurdle standing, a goat leaves exactly when the one that it follows does, or when it
+  follows nobody and its owner is calling. No goat in a circle leaves.
 - Those goats are then at home with the same owners, or gone if they were the parish's. Every other
   goat is as it was.
 - It pays exactly when there was a job and none of its goats is left in the garden. That ends the
@@ -117,16 +118,20 @@ Each is also checked as the server runs, and nothing is saved if one is broken.
 - A job ends only when every goat that it names has left. A new one names only goats that are in the
   garden, and no firm can post one, so a job pays once.
 - A firm's score changes only by the fee for a job that it ends. Its coins change only by that fee,
-  the price of a goat that it buys or sells, and its goats' wages at a bell.
+  the price of a goat that it buys or sells, 10 for a hurdle, and its goats' wages at a bell.
+- A hurdle goes up only in a firm's name, and costs that firm exactly 10 coins. That takes no goat
+  out of a garden, changes no owner, and leaves the other gardens alone.
+- No hurdle stands past its second bell, and none gains a goat once it's up.
 - A firm starts with 30 coins, never closes and keeps its key.
-- A goat that's sent out is home within 60 bells, whatever other firms do. Each goat in a garden has
-  a longest wait of 1 to 60 bells, which every bell shortens and no change lengthens.
+- A goat that's sent out is home within 60 bells, whatever other firms do, hurdles included. Each
+  goat in a garden has a longest wait of 1 to 60 bells, which every bell shortens and no change
+  lengthens.
 - Between two bells the news gains at most 30 items, besides at most two for each job that's
   finished.
 
 **Connections**
-- `send`, `open`, `buy` and `sell` run only for the connection's own firm. No line gives a connection
-  a firm unless it founds that firm and that's saved, or it passes the check of its key.
+- `send`, `hurdle`, `open`, `buy` and `sell` run only for the connection's own firm. No line gives a
+  connection a firm unless it founds that firm and that's saved, or it passes the check of its key.
 
 ### Where the proofs stop
 - They take the store's word for how tables, indexes and changes work, and say nothing of a command
@@ -142,6 +147,9 @@ Each is also checked as the server runs, and nothing is saved if one is broken.
   the right owners.
 - That each item of news is one move, and that a player is sent it once, is only tested. So are the
   limit of 6 for a firm, that a finished job is always told, and the number of untold moves.
+- That the goats behind a hurdle are the ones that were named is only tested. So are its refusals,
+  the limit of one a bell, that it comes down when a side is empty, that a goat which comes back is
+  in front, and that `look`, `yard`, `imagine` and the roses go by it.
 - A server that refused everything would keep the saved rules too. That fair moves are accepted is
   only tested.
 
@@ -150,8 +158,9 @@ Everything else, including what players are shown and that previews match what h
 brambles, how many goats are hired, the market's stock, that no name is used twice, the limits, and
 surviving a crash.
 - Random games are compared with a plain model, which predicts who follows whom, each refusal, fee,
-  wage and new job, and compares each preview with what then happens.
+  wage, hurdle and new job, and compares each preview with what then happens.
 - Each saved rule is shown to refuse edits that break it.
 - The whole server is run with races and disk faults. It's also run twice with different keys, to
   see that other players are sent the same. A key's saved hash is private to src/firms.stet.
-- test/crowd.py runs the real build with 10,000 firms and 200 players at once, and floods its news.
+- test/crowd.py runs the real build with 10,000 firms and 200 players at once, who each put up a
+  hurdle, and floods its news.

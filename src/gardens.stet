@@ -63,7 +63,15 @@ pub fn Garden.hurdle(self) -> Hurdle? {
   if @phase is :removal(job) { job.hurdle } else { none }
 }
 
-pub fn Garden.behind_hurdle(self) -> List<GoatId> { @hurdle()?.behind else [] }
+pub fn Garden.behind_hurdle(self) -> List<GoatId> {
+  claim if @phase is :removal(job) and job.hurdle is some(hurdle) {
+    result == hurdle.behind
+  } else {
+    result.is_empty()
+  }
+
+  @hurdle()?.behind else []
+}
 
 // Returns the garden with this hurdle, or with none, in place of any that it has.
 pub fn Garden.with_hurdle(self, hurdle: Hurdle?) -> Garden {
