@@ -37,7 +37,7 @@ None.
 - Who comes out of a gate is settled with the hurdle standing. If that empties a side, the hurdle
   comes down afterward, and nobody else follows.
 - At a bell, roses are eaten with the hurdle standing, even if it then comes down.
-- Only a hurdle that comes down at its second bell is news, and not if that's the job's deadline too.
+- Only a hurdle that comes down at its second bell is news, and not if that's also the deadline.
 - The goats behind a hurdle are listed oldest first.
 - `imagine` is refused as `send` and then `hurdle` would be, except for coins and the one hurdle a
   bell. If it sends no goats, a full garden is no reason to refuse it.
