@@ -1,7 +1,13 @@
 # Notes
 
 ## Open questions about the spec
-None.
+- **Should a goat that's sold in a garden leave it at once?** The ticket doesn't say, and rule 3
+  forbids it. So here it stays, as the farm's, until it's led out. If it vanished, a sale could part
+  a circle, or take away a job's last goat with no gate opened.
+- **Should a firm be paid for removing a goat that it sold?** Here a job goes by who owned each goat
+  when it was posted, as it always has. So a sale never changes a job's fee, but a goat that was sold
+  before the job counts for its seller too. One firm can thus plant a goat, sell it and be paid for
+  fetching it, as a player with two firms already can without losing the goat.
 
 ## Rules that must always hold
 1. A goat follows at most one other: its favorite among those it can see. It never follows one on
@@ -13,13 +19,15 @@ None.
 5. My goat stays mine, whoever it follows, and only I can send it out or sell it.
 6. What I'm shown before I open a gate is what happens, unless the garden changes first.
 7. What the server has confirmed is still there after a crash.
-8. A goat that I send out is home within 60 bells, whatever other firms do.
+8. A goat that I send out is home within 60 bells, whatever other firms do, unless I sell it.
 9. No job pays more than 80 coins.
 10. However fast others play, I'm told of at most 30 moves between two bells, besides those that
     finish a job.
 11. No hurdle stands past its second bell, or keeps a goat from being home within 60.
 12. Putting up a hurdle costs me exactly 10 coins, takes no goat out of a garden and changes no
     owner.
+13. A goat is sold once, and only its owner is paid for it.
+14. A sale changes no other firm's coins, and no other goat's owner.
 
 ## Other rules
 **Hearts and the gate**
@@ -27,8 +35,8 @@ None.
   to the goat that came to the village later. It follows nobody if no goat in sight gets a heart.
 - A goat sees just the goats in its own garden, on its own side of any hurdle, and nobody while it's
   at home.
-- Any firm may open any gate. Goats that leave go to their own owner's yard, and the parish's leave
-  the village.
+- Any firm may open any gate. Goats that leave go to their own owner's yard, and the parish's and the
+  farm's leave the village.
 
 **Hurdles**
 - A hurdle's 10 coins are never returned, even if it's replaced at once. A new one has two bells of
@@ -56,7 +64,7 @@ None.
 - Goats that stay behind after a job get a job of their own at the next bell.
 - A job pays 10 coins for each named goat that isn't the remover's own, up to five, and 1 for each
   rose left, or nothing if they're all its own. The firm that leads out the last named goat takes the
-  whole fee.
+  whole fee. A goat counts as its own if it was when the job was posted, even if it's since been sold.
 - A job lasts 30 bells. Then the parish's champion leads out every goat there, and nobody is paid.
 - Goats can't be sent to a garden with no work, or so as to make more than 24 there, even as a lure.
   If one goat in a `send` is refused, none goes.
@@ -66,8 +74,11 @@ None.
 **Firms and their goats**
 - A firm starts with 30 coins and the same three kinds of goat, and owns from 1 to 8 goats.
 - The dealer has 4 goats, refills at each bell, and replaces the oldest at every third. A goat costs
-  10 coins a charm, and 15 for each taste fewer than three. It sells for half, from home only, and
-  then leaves the village.
+  10 coins a charm, and 15 for each taste fewer than three. It sells for half, rounded down.
+- A goat that's sold from home leaves the village at once. One that's sold in a garden is the farm's,
+  and nobody can call it. Until it's led out it follows and is followed, keeps its side of a hurdle,
+  eats roses, clears brambles for no wage, counts toward the 24 and is named in jobs. It isn't one of
+  the five that a householder hires.
 - The village's first 96 goats have plain names. Each later one's ends in a number, as in Fig123.
 - The league shows the ten firms with the most removal fees. Wages and sales don't count.
 - There's room for 10,000 firms, which never close. One address may try to found 60 an hour.
