@@ -43,6 +43,16 @@ test "a lured herd pays once, and every goat goes to its own home" {
   expect village.garden(:mill) == Garden {}
 }
 
+test "the farm's goat comes to nobody's call, and leaves the village once it's led out" {
+  var village = village_with_job([goat(0, [], [:hat], :farm)])
+  expect look.at_garden(village, :mill, "acme").contains("  (farm)  ")
+  expect say(edit village, "acme", "open mill").contains("Nobody stirs")
+
+  _ = say(edit village, "acme", "send mill {charmer_of(village, "acme")}")
+  expect say(edit village, "acme", "open mill").ends_with("pays you 40 coins.\n")
+  expect village.goats_of(:farm).is_empty()
+}
+
 test "a rival can finish a job that was left half done, and take the fee" {
   var village = village_with_job(sweethearts() + [goat(0, [], [:spots])])
   straggler = village.herd_at(:mill)[2].name

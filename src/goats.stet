@@ -10,8 +10,9 @@ pub type Tastes = List<Charm> where it.size <= 3
 // Ids count up, so the goat with the higher one is the younger.
 pub type GoatId = Size
 
-// The parish's goats are the ones that householders hire, and the dealer's are for sale.
-pub type Owner = firm(FirmName) | parish | dealer
+// The parish's goats are the ones that householders hire, and the dealer's are for sale. The farm's
+// were sold while they were in a garden, and have yet to be led out.
+pub type Owner = firm(FirmName) | parish | dealer | farm
 
 // At home, each goat has a stall of its own and sees nobody.
 pub type Place = home | garden(Address)

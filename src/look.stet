@@ -95,6 +95,7 @@ fn owner_name(owner: Owner) -> Text {
     :firm(name) => name
     :parish => "(parish)"
     :dealer => "(dealer)"
+    :farm => "(farm)"
   }
 }
 

@@ -43,6 +43,7 @@ fn owner_key(owner: Owner) -> (Text, Text) {
     :firm(name) => ("firm", name)
     :parish => ("parish", "")
     :dealer => ("dealer", "")
+    :farm => ("farm", "")
   }
 }
 
@@ -105,7 +106,7 @@ pub fn Village.top_firms(self, count: Size) -> List<(FirmName, Firm)> {
   @firms.all_by(it => it.rank).limit(count).to_list()
 }
 
-// Only firms keep accounts, so the parish's goats work for nothing.
+// Only firms keep accounts, so the parish's goats and the farm's work for nothing.
 pub fn Village.pay(edit self, owner: Owner, coins: Size) {
   :firm(name) = owner else return
   var firm = @firm(name)
@@ -289,7 +290,7 @@ spec fn Village.firm_that_owns(self, id: GoatId) -> FirmName? {
 
 // What becomes of a goat that leaves a garden.
 pub spec fn gone_home(goat: Goat) -> Goat? {
-  if goat.owner is :parish { none } else { Goat { ..goat, place: :home } }
+  if goat.owner is :parish | :farm { none } else { Goat { ..goat, place: :home } }
 }
 
 // The goats at the positions `leavers` in `herd` have gone home, and no other goat has changed.
@@ -410,9 +411,14 @@ pub fn Village.open_gate(edit self, address: Address, caller: Owner) -> Outing {
   outing
 }
 
-// A firm's goat goes to its own yard, whoever it followed. The parish's wander off to the common.
+// A firm's goat goes to its own yard, whoever it followed. The parish's wander off to the common,
+// and the farm takes its own away.
 fn Village.send_home(edit self, id: GoatId) {
-  if @goats.get(id)?.owner == :parish { @goats.remove(id) } else { @move_goat(id, :home) }
+  if @goats.get(id)?.owner is some(:parish | :farm) {
+    @goats.remove(id)
+  } else {
+    @move_goat(id, :home)
+  }
 }
 
 fn Village.move_goat(edit self, id: GoatId, place: Place) {

@@ -117,9 +117,9 @@ test "the rules don't let a circle leave, even together" {
   expect village.broken_by(actor, it => it.fetch([2, 3])) == leave_rule
 }
 
-test "the rules don't let a parish goat wander off" {
+test "the rules don't let a goat of the parish's or the farm's wander off" {
   var village = village_with_herd([])
-  village.add_goat(breeds.starters[0], :parish, :garden(:mill))
+  village.add_goat(breeds.starters[0], each(Owner.parish, Owner.farm), :garden(:mill))
   expect village.broken_by(each("acme", parish), it => it.goats.remove(7)) == leave_rule
 }
 

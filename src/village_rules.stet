@@ -159,7 +159,7 @@ fn asking_price(goat: Goat) -> Int {
 }
 
 fn farm_price(goat: Goat) -> Int {
-  if goat.owner is :parish { 0 } else { goat.resale_price() }
+  if goat.owner is :parish | :farm { 0 } else { goat.resale_price() }
 }
 
 // The parish pays nothing but wages, so a job that ends at its deadline earns nobody a fee.
