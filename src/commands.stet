@@ -53,10 +53,7 @@ pub fn run(edit village: Village, firm: FirmName, command: Command) -> Text {
       goat = village.buy_goat(firm, name)
       "You buy {goat.name} for {words.coins(goat.price())}.\n"
     }
-    :sell(name) => {
-      goat = village.sell_goat(firm, name)
-      "You sell {goat.name} to a nice farm for {words.coins(goat.resale_price())}.\n"
-    }
+    :sell(name) => sell(edit village, firm, name)
   }
 }
 
@@ -97,6 +94,13 @@ fn open(edit village: Village, firm: FirmName, address: Address) -> Text {
   }
 
   "You open the gate and call. Out {verb} {leavers}.\n{payment}"
+}
+
+fn sell(edit village: Village, firm: FirmName, name: Str) -> Text {
+  goat = village.sell_goat(firm, name)
+  sale = "You sell {goat.name} to a nice farm for {words.coins(goat.resale_price())}.\n"
+  :garden(address) = goat.place else return sale
+  "{sale}{goat.name} stays in the {address.name} garden until led out.\n"
 }
 
 // A move that finishes a job has a `fee`, and is always told.

@@ -167,7 +167,7 @@ test "a firm has room for eight goats" {
   expect say(edit village, "acme", "buy {stock(edit village)}") fails Refusal.yard_full
 }
 
-test "a firm can sell its own goats from home, but not its last" {
+test "a firm can sell its own goats, but not its last" {
   var village = village_with_job(sweethearts())
   [first, second, third] = village.goats_of(acme).map(goat => goat.name) else panic("three goats")
   expect say(edit village, "rival", "sell {first}") fails Refusal.not_yours(_)
@@ -176,10 +176,46 @@ test "a firm can sell its own goats from home, but not its last" {
 
   _ = say(edit village, "acme", "sell {second}")
   expect say(edit village, "acme", "sell {third}") fails Refusal.last_goat
-  _ = say(edit village, "rival", "send mill {charmer_of(village, "rival")}")
-  expect say(
-    edit village,
-    "rival",
-    "sell {charmer_of(village, "rival")}",
-  ) fails Refusal.not_at_home(_)
+  charmer = charmer_of(village, "rival")
+  _ = say(edit village, "rival", "send mill {charmer}")
+  expect say(edit village, "rival", "sell {charmer}") == """
+    You sell {charmer} to a nice farm for 30 coins.
+    {charmer} stays in the mill garden until led out.
+
+    """
+}
+
+test "a sale parts no circle, and changes no job, fee or hurdle" {
+  var herd = sweethearts() + [goat(0, [], [:spots], acme)]
+  herd[0].owner = acme
+  var village = village_with_hurdle(herd, [9])
+  before = copy village
+  at = each(0, 2)
+  var expected = village.herd_at(:mill)
+  _ = say(edit village, "acme", "sell {expected[at].name}")
+
+  expected[at].owner = :farm
+  expect village.herd_at(:mill) == expected and village.garden(:mill) == before.garden(:mill)
+  expect look.at_garden(village, :mill, "acme").contains("Settled: {expected[0].name} -> ")
+}
+
+test "selling a job's last goat doesn't end it, and then only a rival is paid for the removal" {
+  var village = village_with_job([goat(0, [], [:hat], acme)])
+  _ = say(edit village, "acme", "sell {village.herd_at(:mill)[0].name}")
+  expect say(edit village, "acme", "open mill").contains("Nobody stirs")
+  expect village.garden(:mill).phase is :removal(_)
+
+  (remover, fee) = each((FirmName("acme"), 0), (FirmName("rival"), 40))
+  _ = say(edit village, remover, "send mill {charmer_of(village, remover)}")
+  expect say(edit village, remover, "open mill").contains("The job is done")
+  expect village.firm(remover).fees == fee and village.goats_of(acme).size == 3
+}
+
+test "selling a goat that's out frees its stall" {
+  var village = village_with_job(List.filled(5, goat(0, [], [:hat], acme)))
+  village.pay(acme, 1_000)
+  name = stock(edit village)
+  expect say(edit village, "acme", "buy {name}") fails Refusal.yard_full
+  _ = say(edit village, "acme", "sell {village.herd_at(:mill)[0].name}")
+  expect say(edit village, "acme", "buy {name}").starts_with("You buy")
 }

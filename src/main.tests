@@ -245,8 +245,8 @@ test "when firms flood the news at once, thirty moves are told and the rest are 
   })
 }
 
-// Sets up the village in which the hurdles are tried, and gives the scenario acme's and rival's
-// keys.
+// Sets up the village in which hurdles and sales are tried, and gives the scenario acme's and
+// rival's keys.
 fn with_rivals(scenario: fn(Str, Str)) {
   with_server(() => {
     key = found("acme")
@@ -462,6 +462,88 @@ test "when a firm asks for hurdles from two connections at once, it gets one and
 
     expect replies[..2].count(reply => reply.contains("You put")) == 1
     expect replies[2].contains("You put") and coins_of("acme") == 20 and coins_of("rival") == 20
+  })
+}
+
+fn league_row(connection: Str, firm: Str) -> Text {
+  table = send(connection, "league")
+  row = table.lines().first_where(line => line.starts_with("{firm} ")) else panic("no {firm}")
+  row.words().list().join(" ")
+}
+
+test "a goat that's out is sold at once, with no news, and stays sold through a restart" {
+  with_rivals((key, rival_key) => {
+    _ = send("acme", "send manor clover")
+    expect send("acme", "sell clover").starts_with("You sell Clover to a nice farm for 25 coins.\n")
+    expect coins_of("acme") == 55 and goats_of("acme") == ["Hazel", "Queenie"]
+    expect league_row("acme", "acme") == "acme 0 2"
+    expect receive("rival") == "* acme lets Clover into the manor garden.\n"
+
+    acme = restart_as_acme(key)
+    _ = send("rival-back", "enter rival {rival_key}")
+    for line in ["sell clover", "send manor clover", "imagine manor clover"] {
+      expect send(acme, line) == "No: Clover isn't yours.\n\n"
+    }
+
+    for player in [acme, "rival-back"] {
+      expect send(player, "buy clover") == "No: Clover isn't for sale.\n\n"
+    }
+
+    expect coins_of(acme) == 55 and goats_of(acme) == ["Hazel", "Queenie"]
+  })
+}
+
+test "the coins from a goat that's out can be spent on the spot" {
+  with_rivals((_, _) => {
+    _ = send("acme", "send manor clover")
+    expect send("acme", "buy doris") == "No: that costs 45 coins, and you have 30.\n\n"
+    _ = send("acme", "sell clover")
+    expect send("acme", "buy doris").starts_with("You buy Doris") and coins_of("acme") == 10
+  })
+}
+
+// Each row of a firm's yard, as "Hazel: manor".
+fn places_of(firm: Str) -> List<Text> {
+  send(firm, "yard")
+    .lines()[2..]
+    .filter_map(row => { some("{try row.words().first()}: {try row.words().last()}") })
+}
+
+test "a sold goat earns no wage, and the firm's other goats stay at work" {
+  with_rivals((_, _) => {
+    for line in ["send manor hazel clover", "sell clover"] { _ = send("acme", line) }
+    expect places_of("acme") == ["Hazel: manor", "Queenie: home"]
+    wait(10m)
+    expect coins_of("acme") == 57
+  })
+}
+
+test "a sold goat doesn't come home when its seller opens the gate" {
+  with_rivals((_, _) => {
+    for line in ["send manor hazel clover", "sell clover", "open manor"] { _ = send("acme", line) }
+    expect places_of("acme") == ["Hazel: home", "Queenie: home"] and coins_of("acme") == 55
+  })
+}
+
+test "a firm can't sell its last goat, even from a garden" {
+  with_rivals((_, _) => {
+    _ = send("acme", "send manor hazel clover")
+    expect send("acme", "sell queenie") == "You sell Queenie to a nice farm for 30 coins.\n\n"
+    expect send("acme", "sell hazel").starts_with("You sell Hazel to a nice farm for 30 coins.\n")
+    expect send("acme", "sell clover") == "No: a goat rental firm needs at least one goat.\n\n"
+    expect coins_of("acme") == 90 and places_of("acme") == ["Clover: manor"]
+  })
+}
+
+test "a firm can't sell a goat in a garden that's a rival's or the parish's" {
+  with_rivals((_, _) => {
+    _ = send("rival", "send manor flossie")
+    _ = receive("acme")
+    for goat in ["Flossie", "Harold"] {
+      expect send("acme", "sell {goat}") == "No: {goat} isn't yours.\n\n"
+    }
+
+    for firm in ["acme", "rival"] { expect coins_of(firm) == 30 and goats_of(firm).size == 3 }
   })
 }
 

@@ -7,7 +7,7 @@ import ./bell
 import ./commands
 import ./firms { FirmName }
 import ./gardens { Garden, Job, NamedGoat, Phase }
-import ./goats { Goat, GoatId }
+import ./goats { Goat, GoatId, Owner }
 import ./hurdles { Hurdle }
 import ./look
 import ./protocol { Command }
@@ -64,7 +64,8 @@ fn model_is_settled(herd: [Goat], goat: Goat) -> Bool {
 // This finds goats by their owners, and not by the index of gardens that the game uses.
 fn all_goats(village: Village) -> List<Goat> {
   owned = players.flat_map(name => village.goats_of(:firm(name)))
-  (owned + village.goats_of(:parish) + village.goats_of(:dealer)).sorted_by(goat => goat.id)
+  others = [Owner.parish, Owner.dealer, Owner.farm].flat_map(owner => village.goats_of(owner))
+  (owned + others).sorted_by(goat => goat.id)
 }
 
 // Makes one change as the server would, for a firm or else for the parish. It may be refused, but
@@ -107,13 +108,23 @@ fn buy(edit village: Village, firm: FirmName, goat: Goat) -> Bool {
 }
 
 fn sell(edit village: Village, firm: FirmName, goat: Goat) {
-  total = village.firm(firm).coins + model_price(goat) / 2
-  is_fair = goat.owner == :firm(firm) and goat.place is :home and goats_owned(village, firm) > 1
+  before = copy village
+  is_fair = goat.owner == :firm(firm) and goats_owned(village, firm) > 1
   expect (run(edit village, firm, :sell(goat.name)) is not none) == is_fair
-  if is_fair {
-    expect village.firm(firm).coins == total
-    expect all_goats(village).all(other => other.id != goat.id)
+  if not is_fair { return }
+
+  for name in players {
+    price = if name == firm { model_price(goat) / 2 } else { 0 }
+    expect village.firm(name).coins == before.firm(name).coins + price
+    expect village.firm(name).fees == before.firm(name).fees
   }
+
+  expect all_goats(village)
+    == all_goats(before)
+      .filter(other => other != goat or goat.place is not :home)
+      .map(other => if other == goat { Goat { ..goat, owner: :farm } } else { other })
+  expect Address.all.all(address => village.garden(address) == before.garden(address))
+  expect village.news.latest == before.news.latest
 }
 
 // Imagines the party in the garden, buys any of them that are for sale, and sends them in.
@@ -208,7 +219,7 @@ fn open(edit village: Village, firm: FirmName, address: Address) -> Int {
 
   leavers = herd.filter(goat => model_leaves(side_of(garden, herd, goat), goat, firm))
   expected = before
-    .filter(goat => not (leavers.has(goat) and goat.owner is :parish))
+    .filter(goat => not (leavers.has(goat) and goat.owner is not :firm(_)))
     .map(goat => if leavers.has(goat) { Goat { ..goat, place: :home } } else { goat })
 
   stayers = expected.filter(goat => goat.place == :garden(address))
@@ -306,7 +317,8 @@ fn ring(edit village: Village, edit rng: Rng) {
 // Makes one random move, and returns the fee that it earned. Now and then it names any goat at all.
 fn take_turn(edit village: Village, edit served: List<FirmName>, edit rng: Rng) -> Int {
   firm = players[rng.below(players.size)]
-  at_home = village.goats_of(:firm(firm)).filter(goat => goat.place is :home)
+  own = village.goats_of(:firm(firm))
+  at_home = own.filter(goat => goat.place is :home)
   for_sale = village.goats_of(:dealer)
   is_wild = rng.below(6) == 0
   anyone = all_goats(village)
@@ -318,8 +330,13 @@ fn take_turn(edit village: Village, edit served: List<FirmName>, edit rng: Rng) 
     6 | 7 => for goat in rng.sample(if is_wild { anyone } else { for_sale }, 1) {
       _ = buy(edit village, firm, goat)
     }
-    8 => for goat in rng.sample(if is_wild { anyone } else { at_home }, 1) {
+    8 => for goat in rng.sample(if is_wild { anyone } else { own }, 1) {
       sell(edit village, firm, goat)
+
+      // Sellers that never restocked would soon have no lures, and finish no jobs.
+      for other in for_sale.sorted_by(other => model_price(other)).first_items(1) {
+        _ = buy(edit village, firm, other)
+      }
     }
     9..=12 => {
       address = Address.all[rng.below(Address.all.size)]
@@ -349,8 +366,10 @@ test "random games agree with the model, and no fair move breaks a saved rule" {
     change(edit village, none, it => it.found_firm(name, [0; 32]))
   }
 
+  var has_sold_in_garden = false
   for _ in 0..750 {
     fees += take_turn(edit village, edit served, edit rng)
+    if not village.goats_of(:farm).is_empty() { has_sold_in_garden = true }
 
     // A job never outlasts its goats, even when the champion has been.
     for address in Address.all {
@@ -361,7 +380,7 @@ test "random games agree with the model, and no fair move breaks a saved rule" {
   }
 
   expect fees > 0 and fees == players.sum(name => village.firm(name).fees)
-  expect players.any(name => village.firm(name).last_hurdle is not none)
+  expect players.any(name => village.firm(name).last_hurdle is not none) and has_sold_in_garden
 }
 
 // Players know a goat only by its name, and may act on one that they read any time ago.

@@ -174,9 +174,14 @@ pub fn Village.goats_of(self, owner: Owner) -> List<Goat> {
   @goats.all_with_key(it => it.owner, owner_key(owner)).values()
 }
 
-pub fn Village.own_goat_at_home(self, firm: FirmName, name: Str) -> Goat {
+fn Village.own_goat(self, firm: FirmName, name: Str) -> Goat {
   goat = @goat_named(name) else fail Refusal.no_such_goat
   if goat.owner != :firm(firm) { fail Refusal.not_yours(goat.name) }
+  goat
+}
+
+pub fn Village.own_goat_at_home(self, firm: FirmName, name: Str) -> Goat {
+  goat = @own_goat(firm, name)
   if goat.place is not :home { fail Refusal.not_at_home(goat.name) }
   goat
 }
@@ -203,11 +208,16 @@ pub fn Village.buy_goat(edit self, name: FirmName, goat_name: Str) -> Goat {
   goat
 }
 
-// A goat that's sold leaves the village. A firm keeps its last, so that it can always earn.
+// A goat that's sold from home leaves the village. One in a garden stays there as the farm's, since
+// the gate is the only way out. A firm keeps its last, so that it can always earn.
 pub fn Village.sell_goat(edit self, name: FirmName, goat_name: Str) -> Goat {
-  goat = @own_goat_at_home(name, goat_name)
+  goat = @own_goat(name, goat_name)
   if @goats_of(:firm(name)).size == 1 { fail Refusal.last_goat }
-  @goats.remove(goat.id)
+  match goat.place {
+    :home => @goats.remove(goat.id)
+    :garden(_) => @goats.put(goat.id, Goat { ..goat, owner: :farm })
+  }
+
   @pay(goat.owner, goat.resale_price())
   goat
 }

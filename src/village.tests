@@ -7,7 +7,7 @@ fn village_with(firm_names: [FirmName]) -> Village {
 const parish = ""  // A change that's made for no firm, as the bell's is.
 
 const nature_rule = "a goat's name, age, charms and tastes never change"
-const owner_rule = "a firm's goat stays its own, unless that firm sells it from home"
+const owner_rule = "a firm's goat stays its own, unless that firm sells it"
 const stock_rule = "only the parish brings in a goat, or withdraws one of the dealer's"
 const send_rule = "only its owner sends a goat out, and only from home"
 const job_rule = "a job ends only when every goat that it names has left"
@@ -70,6 +70,35 @@ test "the rules let only its owner sell a goat" {
   })
 
   expect broken == if actor == "acme" { none } else { some(owner_rule) }
+}
+
+test "the rules let only its owner sell a goat that's out, at its price, and leave it there" {
+  village = village_with_herd([1])
+  actor = each("acme", "rival", parish)
+  place = each(Place.garden(:mill), Place.garden(:forge), Place.home)
+  coins = each(0, 30, 31)
+  broken = village.broken_by(actor, it => {
+    it.hand_over(1, :farm)
+    it.move_goat(1, place)
+    it.pay(:firm("acme"), coins)
+  })
+
+  expect broken
+    == if actor != "acme" or place != :garden(:mill) {
+      some(owner_rule)
+    } else if coins != 30 {
+      some(pay_rule)
+    } else {
+      none
+    }
+}
+
+test "the rules don't let the farm's goat be taken back, or paid for again" {
+  var village = village_with_herd([1])
+  village.hand_over(1, :farm)
+  owner = each(Owner.firm("acme"), Owner.dealer, Owner.parish)
+  expect village.broken_by(each("acme", parish), it => it.hand_over(1, owner)) == owner_rule
+  expect village.broken_by("acme", it => it.pay(:firm("acme"), 30)) == pay_rule
 }
 
 test "the rules let a firm get a goat only by founding or by buying it" {

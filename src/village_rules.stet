@@ -15,13 +15,15 @@ pub Village is saved_state.Stored {
     tx.guard_rule("a goat's name, age, charms and tastes never change", natures_last)
 
     owners_last = after.goats.all_changes(before.goats, (_, was, now) => match (was, now) {
-      (some(a), some(b)) => a.owner == b.owner or (a.owner is :dealer and b.owner == actor)
+      (some(a), some(b)) => a.owner == b.owner
+        or (a.owner is :dealer and b.owner == actor)
+        or is_sold_in_garden(a, b, actor)
       (some(a), none) => a.owner is not :firm(_) or (a.place is :home and a.owner == actor)
       (none, some(b)) => b.owner is not :firm(_) or is_starter(before, b)
       (none, none) => true
     })
 
-    tx.guard_rule("a firm's goat stays its own, unless that firm sells it from home", owners_last)
+    tx.guard_rule("a firm's goat stays its own, unless that firm sells it", owners_last)
 
     // The rule on pay counts on this, as it takes any change in the dealer's stock for a purchase.
     parish_stocks = after.goats.all_changes(before.goats, (_, was, now) => match (was, now) {
@@ -123,7 +125,7 @@ fn is_posted_fairly(before: Village, after: Village, actor: Owner, address: Addr
 // ## Money
 
 // The acting firm gets the fee for a job that it ends, pays for the dealer's goats that it takes
-// and for its hurdle, and is paid for its own goats that leave the village. No other firm's account
+// and for its hurdle, and is paid for its own goats that go to the farm. No other firm's account
 // changes.
 pub fn is_firm_paid_right(before: Village, after: Village, name: FirmName) -> Bool {
   if not after.firms.all_changes(before.firms, (changed, _, _) => changed == name) { return false }
@@ -301,6 +303,15 @@ pub fn Village.is_in_garden(self, id: GoatId, address: Address) -> Bool {
 // Who a change is made for. The parish rings the bell and registers new firms.
 pub fn actor_of(tx: saved_state.Tx) -> Owner {
   if FirmName.of(tx.user_id) is some(name) { :firm(name) } else { :parish }
+}
+
+// Whether the acting firm's own goat has become the farm's, and is still in the same garden.
+fn is_sold_in_garden(was: Goat, now: Goat, actor: Owner) -> Bool {
+  actor is :firm(_)
+    and was.owner == actor
+    and now.owner is :farm
+    and was.place is :garden(_)
+    and now.place == was.place
 }
 
 // Whether a new goat is one that a new firm finds in its yard.
