@@ -97,6 +97,33 @@ test "in a village that kept no count, the parish's goats that are there are the
   expect village.garden(:mill).phase is :removal(job) and job.named.size == 3
 }
 
+test "a sold goat clears brambles for nothing, and a restart doesn't count it as hired" {
+  var village = village_with(:brambles(5), [loner(acme)])
+  _ = village.sell_goat("acme", village.herd_at(:mill)[0].name)
+  coins = village.firm("acme").coins
+  count_earlier_hires(edit village)
+  ring_times(edit village, 1)
+  expect village.firm("acme").coins == coins
+  expect village.garden(:mill) == Garden { phase: :brambles(4), hired: 1 }
+}
+
+test "a goat that's sold before a job is posted is named in it, and counts toward its seller's fee" {
+  var village = village_with(:brambles(1), [loner(acme)])
+  _ = village.sell_goat("acme", village.herd_at(:mill)[0].name)
+  ring_times(edit village, 1)
+  expect village.garden(:mill).phase is :removal(job) and job.fee(acme, 30) == 40
+}
+
+test "a sold goat in a circle eats roses until the champion comes, and doesn't go home" {
+  var village = village_with_job(sweethearts().map(goat => Goat { ..goat, owner: acme }))
+  [sold, kept] = village.herd_at(:mill) else panic("two goats")
+  _ = village.sell_goat("acme", sold.name)
+  ring_times(edit village, 30)
+  expect village.garden(:mill) == Garden { phase: :blooming, roses: 0 }
+  expect village.goat_named(sold.name) is none
+  expect village.goat_named(kept.name) == Goat { ..kept, place: :home }
+}
+
 test "a circle eats the roses until there are none" {
   var village = village_with(:blooming, sweethearts())
   ring_times(edit village, 20)

@@ -446,19 +446,23 @@ test "the champion clears a garden that has a hurdle, and pays nobody" {
   })
 }
 
+// Sends each connection's line at the same time, and returns their replies.
+fn say_at_once(attempts: [(Text, Text)]) -> List<Text> {
+  simulate(only: [], () => tasks.map(attempts, ((who, line)) => {
+    write_bytes_until(who, "{line}\n", 5s, reply => reply.bytes().contains("\n\n"))
+      .bytes()
+      .utf8_lossy()
+  }))
+}
+
 test "when a firm asks for hurdles from two connections at once, it gets one and pays for one" {
   with_rivals((key, _) => {
     _ = send("twin", "enter acme {key}")
-    attempts = [
+    replies = say_at_once([
       ("acme", "hurdle mill fig"),
       ("twin", "hurdle vicarage ivy"),
       ("rival", "hurdle mill pudding"),
-    ]
-    replies = simulate(only: [], () => tasks.map(attempts, ((who, line)) => {
-      write_bytes_until(who, "{line}\n", 5s, reply => reply.bytes().contains("\n\n"))
-        .bytes()
-        .utf8_lossy()
-    }))
+    ])
 
     expect replies[..2].count(reply => reply.contains("You put")) == 1
     expect replies[2].contains("You put") and coins_of("acme") == 20 and coins_of("rival") == 20
@@ -544,6 +548,39 @@ test "a firm can't sell a goat in a garden that's a rival's or the parish's" {
     }
 
     for firm in ["acme", "rival"] { expect coins_of(firm) == 30 and goats_of(firm).size == 3 }
+  })
+}
+
+test "when a goat is sold from three connections as a rival leads it out, it's paid for once" {
+  with_rivals((key, _) => {
+    lure = goats_of("rival")[1]
+    _ = send("acme", "send manor hazel")
+    _ = send("rival", "send manor {lure}")
+    for i in 0..3 { _ = send("twin-{i}", "enter acme {key}") }
+    replies = say_at_once([
+      ("twin-0", "sell hazel"),
+      ("twin-1", "sell hazel"),
+      ("twin-2", "sell hazel"),
+      ("rival", "open manor"),
+    ])
+
+    expect replies.count(reply => reply.contains("You sell Hazel")) == 1
+    expect replies[3].contains("Out trot {lure} and Hazel.")
+
+    _ = receive("acme")
+    expect coins_of("acme") == 60 and goats_of("acme") == ["Queenie", "Clover"]
+    expect coins_of("rival") == 30 and goats_of("rival").size == 3
+    expect send("acme", "look manor").contains("not a goat in sight")
+  })
+}
+
+test "when a firm sells all its goats at once, it keeps one" {
+  with_rivals((key, _) => {
+    _ = send("acme", "send manor hazel queenie clover")
+    goats = goats_of("acme")
+    for goat in goats { _ = send(goat, "enter acme {key}") }
+    replies = say_at_once(goats.map(goat => (goat, "sell {goat}")))
+    expect replies.count(reply => reply.contains("You sell")) == 2 and goats_of("acme").size == 1
   })
 }
 
