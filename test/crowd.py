@@ -1,7 +1,7 @@
 #!/usr/bin/env python3
 # Runs the built server at its limits: every firm that fits, hundreds of players at once, a full
-# garden, a hurdle from every player, a flood of moves, and then a kill. The test runner sets
-# PROGRAM and PORT.
+# garden, a hurdle from every player, sales from that garden, a flood of moves, and then a kill. The
+# test runner sets PROGRAM and PORT.
 import asyncio
 import os
 import re
@@ -92,6 +92,11 @@ async def fill_the_village():
         assert "has 20 coins" in await player.say("yard")
 
     await everyone(players, put_up_hurdle)
+
+    # The goats that got into the mill are sold from there, and the rest from home.
+    sales = await everyone(players, lambda _, player: player.say(f"sell {player.goats[0]}"))
+    assert all("to a nice farm for 30 coins." in sale for sale in sales), sales
+    assert sum("stays in the mill garden" in sale for sale in sales) == MAX_HERD - 2, sales
     await everyone(players, lambda _, player: player.say("league"))
     await everyone(players, lambda _, player: player.say("open mill"))
     yards = await everyone(players, lambda _, player: player.say("yard"))
@@ -108,6 +113,7 @@ async def check_yards(enter_lines, yards):
     players, now = await come_back(enter_lines)
     assert now == yards, "a confirmed change was lost"
     assert "Behind the hurdle for 2 more bells: Waffle." in await players[0].say("look vicarage")
+    assert (await players[0].say("look mill")).count("(farm)") == MAX_HERD - 2
     replies = await everyone(players, lambda _, player: player.say("hurdle vicarage ivy"))
     assert all("you've had your hurdle" in reply for reply in replies), replies
 
