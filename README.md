@@ -62,6 +62,19 @@ Clover, who has fallen for Cecil:
 - It comes down at its second bell, once the roses are eaten, or sooner if a side is empty or the
   job ends. `look` shows who's behind it and for how long, and `yard` shows which of your goats are.
 
+## Selling a goat
+`sell GOAT` fetches half a goat's price, whether it's at home or out in a garden. The coins are yours
+at once, and don't add to your score. You can't sell your last goat.
+
+    > sell clover
+    You sell Clover to a nice farm for 25 coins.
+    Clover stays in the vicarage garden until led out.
+
+The gate is still the only way out of a garden, so a sale parts no circle and finishes no job. `look`
+shows the goat as the `(farm)`'s, and it follows and is followed as before. It earns no wages and
+comes to nobody's call, so any goats of yours that follow it wait with it. Once it's led out, it
+leaves the village.
+
 ## Commands
 | Type | To |
 |-|-|
@@ -85,7 +98,8 @@ says how many went untold.
 
 The server can't tell when several firms are one player's. Such a player can still plant goats and
 be paid for fetching them, put up a hurdle for each firm, or pack a garden with 24 goats to keep out
-every lure until its deadline.
+every lure until its deadline. Even one firm can be paid for fetching a goat that it planted, if it
+sold the goat before the job was posted.
 
 ## What's proved
 **Following**
@@ -97,11 +111,17 @@ every lure until its deadline.
 **Opening a gate**
 - With any hurdle standing, a goat leaves exactly when the one that it follows does, or when it
   follows nobody and its owner is calling. No goat in a circle leaves.
-- Those goats are then at home with the same owners, or gone if they were the parish's. Every other
-  goat is as it was.
+- Those goats are then at home with the same owners, or gone if they were the parish's or the
+  farm's. Every other goat is as it was.
 - It pays exactly when there was a job and none of its goats is left in the garden. That ends the
-  job, and the caller alone gets the fee: 10 coins for each named goat that isn't its own, up to
-  five, and 1 for each rose, or nothing if they're all its own. No fee is over 80 coins.
+  job, and the caller alone gets the fee: 10 coins for each goat that the job doesn't record as
+  its own, up to five, and 1 for each rose, or nothing if they're all its own. No fee is over 80 coins.
+
+**Selling**
+- The goat that's sold was the seller's, and is then gone from home, or is the farm's and in the same
+  garden. So it's sold only once. Every other goat is as it was.
+- The seller gets half its price, rounded down, and no score. No other firm's account changes.
+- A sale changes no job or hurdle and makes no news, and one that's refused changes nothing.
 
 **The bell**
 - Each bell brings a job's deadline one nearer. At the deadline the champion brings out the whole
@@ -110,8 +130,8 @@ every lure until its deadline.
 **Every change that's saved,** including any that's added later. These are in src/village_rules.stet.
 Each is also checked as the server runs, and nothing is saved if one is broken.
 - A goat's name, age, charms and tastes never change.
-- A firm's goat stays its own, unless that firm sells it from home. A firm gains goats only by being
-  founded or by buying them, and only it can send them out, from home.
+- A firm's goat stays its own, unless that firm sells it, and the farm's never changes owner. A firm
+  gains goats only by being founded or by buying them, and only it can send them out, from home.
 - Only the parish brings a new goat to the village, or withdraws one from the market.
 - Goats leave a garden only as they would if the acting firm opened its gate, or all together at a
   job's deadline.
@@ -123,9 +143,9 @@ Each is also checked as the server runs, and nothing is saved if one is broken.
   out of a garden, changes no owner, and leaves the other gardens alone.
 - No hurdle stands past its second bell, and none gains a goat once it's up.
 - A firm starts with 30 coins, never closes and keeps its key.
-- A goat that's sent out is home within 60 bells, whatever other firms do, hurdles included. Each
-  goat in a garden has a longest wait of 1 to 60 bells, which every bell shortens and no change
-  lengthens.
+- A goat that's sent out is home within 60 bells, or gone if it was sold, whatever other firms do,
+  hurdles included. Each goat in a garden has a longest wait of 1 to 60 bells, which every bell
+  shortens and no change lengthens.
 - Between two bells the news gains at most 30 items, besides at most two for each job that's
   finished.
 
@@ -150,6 +170,7 @@ Each is also checked as the server runs, and nothing is saved if one is broken.
 - That the goats behind a hurdle are the ones that were named is only tested. So are its refusals,
   the limit of one a bell, that it comes down when a side is empty, that a goat which comes back is
   in front, and that `look`, `yard`, `imagine` and the roses go by it.
+- That the goat that's sold is the one that was named, and that a firm keeps its last, is only tested.
 - A server that refused everything would keep the saved rules too. That fair moves are accepted is
   only tested.
 
@@ -158,9 +179,9 @@ Everything else, including what players are shown and that previews match what h
 brambles, how many goats are hired, the market's stock, that no name is used twice, the limits, and
 surviving a crash.
 - Random games are compared with a plain model, which predicts who follows whom, each refusal, fee,
-  wage, hurdle and new job, and compares each preview with what then happens.
+  wage, sale, hurdle and new job, and compares each preview with what then happens.
 - Each saved rule is shown to refuse edits that break it.
 - The whole server is run with races and disk faults. It's also run twice with different keys, to
   see that other players are sent the same. A key's saved hash is private to src/firms.stet.
 - test/crowd.py runs the real build with 10,000 firms and 200 players at once, who each put up a
-  hurdle, and floods its news.
+  hurdle and sell a goat, and floods its news.
