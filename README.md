@@ -103,25 +103,26 @@ sold the goat before the job was posted.
 
 ## What's proved
 **Following**
-- The herd that's used for a garden is all the goats in that garden and no others, once each.
+- A garden's herd is all the goats in that garden and no others, once each.
 - A goat gives 3, 2 and 1 hearts for its tastes, and follows the one other in sight that gets the
   most, with a tie going to the younger. It follows nobody exactly when none gets a heart.
 - It sees just those of the herd on its own side of any hurdle, so it never follows one across it.
 
 **Opening a gate**
-- With any hurdle standing, a goat leaves exactly when the one that it follows does, or when it
-  follows nobody and its owner is calling. No goat in a circle leaves.
+- A goat leaves exactly when the one that it follows does, or when it follows nobody and its owner
+  is calling. No goat in a circle leaves. If there's a hurdle, each goat goes by its own side.
 - Those goats are then at home with the same owners, or gone if they were the parish's or the
   farm's. Every other goat is as it was.
-- It pays exactly when there was a job and none of its goats is left in the garden. That ends the
-  job, and the caller alone gets the fee: 10 coins for each goat that the job doesn't record as
-  its own, up to five, and 1 for each rose, or nothing if they're all its own. No fee is over 80 coins.
+- A fee is paid exactly when there was a job and none of the goats that it names is left in the
+  garden. That ends the job, and only the firm that opened the gate is paid.
+- The fee is 10 coins for each named goat that the job doesn't list as that firm's, up to five, and
+  1 for each rose. It's nothing if they're all that firm's, and never over 80 coins.
 
 **Selling**
 - The goat that's sold was the seller's, and is then gone from home, or is the farm's and in the same
   garden. So it's sold only once. Every other goat is as it was.
 - The seller gets half its price, rounded down, and no score. No other firm's account changes.
-- A sale changes no job or hurdle and makes no news, and one that's refused changes nothing.
+- A sale changes no job or hurdle, and one that's refused changes nothing.
 
 **The bell**
 - Each bell brings a job's deadline one nearer. At the deadline the champion brings out the whole
@@ -132,26 +133,28 @@ Each is also checked as the server runs, and nothing is saved if one is broken.
 - A goat's name, age, charms and tastes never change.
 - A firm's goat stays its own, unless that firm sells it, and the farm's never changes owner. A firm
   gains goats only by being founded or by buying them, and only it can send them out, from home.
-- Only the parish brings a new goat to the village, or withdraws one from the market.
+- No firm's command brings a new goat to the village, or takes one off the market without buying it.
 - Goats leave a garden only as they would if the acting firm opened its gate, or all together at a
   job's deadline.
 - A job ends only when every goat that it names has left. A new one names only goats that are in the
   garden, and no firm can post one, so a job pays once.
 - A firm's score changes only by the fee for a job that it ends. Its coins change only by that fee,
-  the price of a goat that it buys or sells, 10 for a hurdle, and its goats' wages at a bell.
+  the price of a goat that it buys, half that of one it sells, 10 for a hurdle, and its goats' wages
+  at a bell.
 - A hurdle goes up only in a firm's name, and costs that firm exactly 10 coins. That takes no goat
   out of a garden, changes no owner, and leaves the other gardens alone.
 - No hurdle stands past its second bell, and none gains a goat once it's up.
-- A firm starts with 30 coins, never closes and keeps its key.
+- Every firm starts with the same coins and no score, never closes and keeps its key.
 - A goat that's sent out is home within 60 bells, or gone if it was sold, whatever other firms do,
-  hurdles included. Each goat in a garden has a longest wait of 1 to 60 bells, which every bell
-  shortens and no change lengthens.
+  hurdles included.
 - Between two bells the news gains at most 30 items, besides at most two for each job that's
   finished.
 
 **Connections**
-- `send`, `hurdle`, `open`, `buy` and `sell` run only for the connection's own firm. No line gives a
-  connection a firm unless it founds that firm and that's saved, or it passes the check of its key.
+- A connection gets a firm only by founding it, once that's saved, or by passing the check of its
+  key. The check itself is only tested.
+- A connection asks for `send`, `hurdle`, `open`, `buy` and `sell` only in its own firm's name. That
+  the change is then made in that same name is only tested.
 
 ### Where the proofs stop
 - They take the store's word for how tables, indexes and changes work, and say nothing of a command
@@ -159,18 +162,18 @@ Each is also checked as the server runs, and nothing is saved if one is broken.
 - They rely on a few facts about the village, such as that each goat is saved under its own id
   (`Village.is_valid`). Those are proved of a new village and after every change, but aren't checked
   of data that's loaded.
-- The rules know a firm by the name that a change is made in. That this is the name of the
-  connection's firm is only tested, and so is the check of a key.
-- A wage is proved to be 2 coins for each goat that's found to be working, and those are all in
-  gardens with brambles. That they're just the ones that aren't in a circle is only tested. So are
-  the dealer's prices, which goats a firm starts with, and that a new job names the whole herd with
-  the right owners.
+- That a command acts on the garden and the goats that you named is only tested.
+- Time is counted in bells. That the bell keeps ringing is only tested.
+- A wage is proved to be 2 coins, and to be earned only in a garden with brambles. That it's earned
+  by just the goats that aren't in a circle is only tested.
+- The dealer's prices, a new firm's 30 coins and three goats, and that a firm keeps its last goat are
+  only tested. So is that a new job names the whole herd, with the right owners.
 - That each item of news is one move, and that a player is sent it once, is only tested. So are the
-  limit of 6 for a firm, that a finished job is always told, and the number of untold moves.
-- That the goats behind a hurdle are the ones that were named is only tested. So are its refusals,
-  the limit of one a bell, that it comes down when a side is empty, that a goat which comes back is
-  in front, and that `look`, `yard`, `imagine` and the roses go by it.
-- That the goat that's sold is the one that was named, and that a firm keeps its last, is only tested.
+  limit of 6 for a firm, that a finished job is always told, that a sale never is, and the number of
+  untold moves.
+- A hurdle's refusals and the limit of one a bell are only tested. So is that it comes down when a
+  side is empty, that a goat which comes back is in front, and that `look`, `yard`, `imagine` and
+  the roses go by it.
 - A server that refused everything would keep the saved rules too. That fair moves are accepted is
   only tested.
 
