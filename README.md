@@ -133,7 +133,8 @@ Each is also checked as the server runs, and nothing is saved if one is broken.
 - A goat's name, age, charms and tastes never change.
 - A firm's goat stays its own, unless that firm sells it, and the farm's never changes owner. A firm
   gains goats only by being founded or by buying them, and only it can send them out, from home.
-- No firm's command brings a new goat to the village, or takes one off the market without buying it.
+- Once it's founded, a firm can't bring a new goat to the village, or take one off the market
+  without buying it.
 - Goats leave a garden only as they would if the acting firm opened its gate, or all together at a
   job's deadline.
 - A job ends only when every goat that it names has left. A new one names only goats that are in the
