@@ -40,3 +40,47 @@ All of it was on the built server.
 - **Load:** 3,000 players stayed connected through 45 seconds of one firm's flood, with another's
   slowest reply at 44 ms and 50 MB in use. Two minutes at `--bell 10ms` grew neither memory nor the
   data folder past a few MB.
+
+## 2027-01-07, at d93844b
+A second look at the same code, where the review above didn't look. No new bug was found. The one
+above is still there. Each case starts from a new village with `--seed 1`, after `found acme`.
+
+### For the owner to decide
+README.md or NOTES.md allows each of these, but they can hurt a player. Of the four above, the ticket
+at e40ae65 has already accepted planted goats (1) and packed gardens (3).
+1. **A key that's overheard can't be changed, and its use is silent.** A second connection entered
+   with acme's key and sold Hazel and Queenie. acme was connected, and was told nothing.
+2. **A newcomer's first typo hangs up on them.** On a new connection, `hello` or `?` is answered with
+   `No: that isn't a command. Type help for the list.` The connection then closes with no goodbye, so
+   `help` can't be typed. `help` itself does the same if a client's telnet negotiation comes first.
+3. **Spare firms can silence the news.** One connection founded five firms, and made six moves with
+   each. acme then heard of no more moves before the bell, not even a hurdle that replaced its own.
+4. **A spare firm can waste a player's hurdle, at no cost to its own player.** acme typed
+   `send vicarage clover` and `hurdle vicarage clover`. A new firm spent 10 of its free coins on
+   `hurdle vicarage waffle`. acme's `open vicarage` then brought out nobody, and its 10 coins were gone.
+
+These are smaller, and an owner could fairly leave them.
+- With 23 goats in a garden, sending two is refused with "no room for more goats", though one fits.
+- After one firm and 59 tries at a taken name, `found` says "too many firms have been founded".
+- With `--seed`, each restart replays the same luck, so the dealer gets the same goats under new names.
+
+### What was tried
+All of it was on the built server.
+- **News, market and hiring:** three games of 600 bells, with 2, 12 and 30 firms playing, against a
+  model written for this review. It predicted every line of news to every player, about 69,000 in
+  all, and checked hires, new jobs, the dealer's stock and prices, the chains and circles that `look`
+  draws, and `yard`. One game had 5,400 idle firms too.
+- **Upgrades:** three villages of 45 firms were played on ed6a7cb, 2e991fd, a0e234c and this build in
+  turn, some with hurdles standing. Each step kept the yards, gardens, market and league. An older
+  build that then refused a village did it no harm.
+- **Damaged data:** after a clean stop, 60 flipped bits or missing files each gave either the same
+  village or a refusal to start. When writes really failed, moves were refused, and play went on
+  once they worked again. When the folder was removed, moved or replaced in use, moves were refused
+  within two seconds. A sale just after the move was still confirmed, and wasn't in the copy that
+  replaced the folder.
+- **Connections:** thousands of lines sent at once, a client that closes its sending side, and `found`
+  followed at once by `quit`, a wrong key or too long a line all got their replies and keys. A web
+  page's POST ran nothing. Seven minutes' silence closed only the one with a line half sent.
+- **Load:** with 1,000 connections flooding moves, as one firm or as many, a 1 s bell rang 13 to 15
+  times in 15 seconds, no save failed, and a bystander's slowest reply took under a second.
+- **Options:** the largest and smallest seeds, and bad times for `--bell`.
