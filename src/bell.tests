@@ -107,11 +107,22 @@ test "a sold goat clears brambles for nothing, and a restart doesn't count it as
   expect village.garden(:mill) == Garden { phase: :brambles(4), hired: 1 }
 }
 
-test "a goat that's sold before a job is posted is named in it, and counts toward its seller's fee" {
+test "a goat that's sold before a job is posted is named in it, and earns its seller nothing" {
   var village = village_with(:brambles(1), [loner(acme)])
   _ = village.sell_goat("acme", village.herd_at(:mill)[0].name)
   ring_times(edit village, 1)
-  expect village.garden(:mill).phase is :removal(job) and job.fee(acme, 30) == 40
+  expect village.garden(:mill).phase is :removal(job)
+    and [acme, rival].map(caller => job.fee(caller, 30)) == [0, 40]
+}
+
+test "each firm's fee leaves out just the goat that it sold" {
+  var village = village_with(:blooming, [loner(acme), loner(rival)] + sweethearts())
+  herd = village.herd_at(:mill)
+  _ = village.sell_goat("acme", herd[0].name)
+  _ = village.sell_goat("rival", herd[1].name)
+  ring_times(edit village, 1)
+  expect village.garden(:mill).phase is :removal(job)
+    and [acme, rival, :firm("third")].map(caller => job.fee(caller, 12)) == [42, 42, 52]
 }
 
 test "a sold goat in a circle eats roses until the champion comes, and doesn't go home" {

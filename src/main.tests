@@ -584,6 +584,54 @@ test "when a firm sells all its goats at once, it keeps one" {
   })
 }
 
+// acme is paid for the vicarage job, and leaves Hazel behind as the farm's.
+fn plant_and_sell_hazel() {
+  for line in ["send vicarage queenie hazel", "hurdle vicarage hazel", "sell hazel"] {
+    _ = send("acme", line)
+  }
+
+  expect send("acme", "open vicarage").ends_with("pays you 62 coins.\n\n")
+}
+
+test "a firm isn't paid for fetching a goat that it sold before the job was posted" {
+  with_rivals((_, _) => {
+    plant_and_sell_hazel()
+    wait(10m)
+    for line in ["jobs", "look vicarage"] {
+      expect send("acme", line).contains("remove Hazel within 30 bells, for 0 coins")
+      for other in ["rival", "visitor"] {
+        expect send(other, line).contains("remove Hazel within 30 bells, for 32 coins")
+      }
+    }
+
+    expect send("acme", "look vicarage").contains("\nHazel  (farm)  ")
+    expect send("acme", "open vicarage").contains("Nobody stirs")
+    for verb in ["imagine", "send"] {
+      expect send("acme", "{verb} vicarage queenie").ends_with("and pay 0 coins.\n\n")
+    }
+
+    expect send("acme", "open vicarage") == """
+      You open the gate and call. Out trot Queenie and Hazel.
+      The job is done, but The Vicar won't pay you for your own goats.
+
+
+      """
+    expect coins_of("acme") == 112 and league_row("acme", "acme") == "acme 62 2"
+  })
+}
+
+test "a restart doesn't forget who sold a goat, and a rival is still paid for it" {
+  with_rivals((key, rival_key) => {
+    plant_and_sell_hazel()
+    acme = restart_as_acme(key)
+    wait(10m)
+    expect send(acme, "jobs").contains("remove Hazel within 30 bells, for 0 coins")
+
+    for line in ["enter rival {rival_key}", "send vicarage turnip"] { _ = send("rival-back", line) }
+    expect send("rival-back", "open vicarage").ends_with("pays you 32 coins.\n\n")
+  })
+}
+
 test "the league puts the best paid firm first" {
   with_server(() => {
     for firm in ["rival", "acme", "zenith"] { _ = found(firm) }
