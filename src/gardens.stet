@@ -29,7 +29,7 @@ pub data Garden {
 }
 
 pub fn Job.naming(herd: [Goat]) -> Job {
-  Job { named: herd.map(goat => NamedGoat { id: goat.id, owner: goat.owner }) }
+  Job { named: herd.map(goat => NamedGoat { id: goat.id, owner: goat.counts_for() }) }
 }
 
 pub fn Job.names(self, goat: Goat) -> Bool { @named.any(named => named.id == goat.id) }

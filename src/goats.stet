@@ -26,6 +26,13 @@ pub data Goat {
   place: Place = :home,
 }
 
+// Whose own goat it is when a fee is worked out.
+pub fn Goat.counts_for(self) -> Owner {
+  claim if @owner is not :farm { result == @owner }
+
+  @owner
+}
+
 pub type Hearts = Int where 0 <= it <= 6
 
 // Three hearts if `other` has this goat's first taste, two for its second, and one for its third.

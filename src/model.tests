@@ -15,6 +15,9 @@ import ./village { Village }
 
 const players: List<FirmName> = ["acme", "rival", "third"]
 
+// Who sold each goat, as the model itself saw it happen.
+type Sellers = Map<GoatId, Owner>
+
 fn model_hearts(admirer: Goat, other: Goat) -> Int {
   var hearts = 0
   for rank, charm in admirer.tastes {
@@ -107,12 +110,13 @@ fn buy(edit village: Village, firm: FirmName, goat: Goat) -> Bool {
   is_fair
 }
 
-fn sell(edit village: Village, firm: FirmName, goat: Goat) {
+fn sell(edit village: Village, edit sellers: Sellers, firm: FirmName, goat: Goat) {
   before = copy village
   is_fair = goat.owner == :firm(firm) and goats_owned(village, firm) > 1
   expect (run(edit village, firm, :sell(goat.name)) is not none) == is_fair
   if not is_fair { return }
 
+  sellers[goat.id] = :firm(firm)
   for name in players {
     price = if name == firm { model_price(goat) / 2 } else { 0 }
     expect village.firm(name).coins == before.firm(name).coins + price
@@ -246,9 +250,9 @@ fn open(edit village: Village, firm: FirmName, address: Address) -> Int {
 }
 
 // Checks what a bell has made of the garden's work, and that it hired a goat only for brambles.
-fn expect_work(before: Village, after: Village, address: Address, workers: Size) {
+fn expect_work(before: Village, after: Village, sellers: Sellers, address: Address, workers: Size) {
   herd = all_goats(before).filter(goat => goat.place == :garden(address))
-  named = herd.map(goat => NamedGoat { id: goat.id, owner: goat.owner })
+  named = herd.map(goat => NamedGoat { id: goat.id, owner: sellers.get(goat.id) else goat.owner })
   new_job = Phase.removal(Job { named, bells_left: 30 })
   was = before.garden(address)
   now = after.garden(address)
@@ -284,7 +288,7 @@ fn expect_work(before: Village, after: Village, address: Address, workers: Size)
 }
 
 // Rings the bell, and checks the wages, the roses, and that only a deadline moves a firm's goat.
-fn ring(edit village: Village, edit rng: Rng) {
+fn ring(edit village: Village, sellers: Sellers, edit rng: Rng) {
   before = copy village
   change(edit village, none, it => bell.ring(edit it, edit rng))
 
@@ -299,7 +303,7 @@ fn ring(edit village: Village, edit rng: Rng) {
       }
     }
 
-    expect_work(before, village, address, workers.size)
+    expect_work(before, village, sellers, address, workers.size)
     if herd.is_empty() { continue }
     expect village.garden(address).roses == max(garden.roses - (herd.size - workers.size), 0)
 
@@ -315,7 +319,12 @@ fn ring(edit village: Village, edit rng: Rng) {
 }
 
 // Makes one random move, and returns the fee that it earned. Now and then it names any goat at all.
-fn take_turn(edit village: Village, edit served: List<FirmName>, edit rng: Rng) -> Int {
+fn take_turn(
+  edit village: Village,
+  edit served: List<FirmName>,
+  edit sellers: Sellers,
+  edit rng: Rng,
+) -> Int {
   firm = players[rng.below(players.size)]
   own = village.goats_of(:firm(firm))
   at_home = own.filter(goat => goat.place is :home)
@@ -324,14 +333,14 @@ fn take_turn(edit village: Village, edit served: List<FirmName>, edit rng: Rng) 
   anyone = all_goats(village)
   match rng.below(20) {
     0..=5 => {
-      ring(edit village, edit rng)
+      ring(edit village, sellers, edit rng)
       served.clear()
     }
     6 | 7 => for goat in rng.sample(if is_wild { anyone } else { for_sale }, 1) {
       _ = buy(edit village, firm, goat)
     }
     8 => for goat in rng.sample(if is_wild { anyone } else { own }, 1) {
-      sell(edit village, firm, goat)
+      sell(edit village, edit sellers, firm, goat)
 
       // Sellers that never restocked would soon have no lures, and finish no jobs.
       for other in for_sale.sorted_by(other => model_price(other)).first_items(1) {
@@ -366,9 +375,9 @@ test "random games agree with the model, and no fair move breaks a saved rule" {
     change(edit village, none, it => it.found_firm(name, [0; 32]))
   }
 
-  var has_sold_in_garden = false
+  var has_sold_in_garden = false, sellers = Sellers()
   for _ in 0..750 {
-    fees += take_turn(edit village, edit served, edit rng)
+    fees += take_turn(edit village, edit served, edit sellers, edit rng)
     if not village.goats_of(:farm).is_empty() { has_sold_in_garden = true }
 
     // A job never outlasts its goats, even when the champion has been.
@@ -389,9 +398,9 @@ test "a name always means the same goat, however crowded the village" {
   bystanders = List.filled_by(each(0, 20, 40), i => FirmName("firm-{i}"))
   for name in players + bystanders { village.found_firm(name, [0; 32]) }
 
-  var served = List<FirmName>()
+  var served = List<FirmName>(), sellers = Sellers()
   for _ in 0..500 {
-    _ = take_turn(edit village, edit served, edit rng)
+    _ = take_turn(edit village, edit served, edit sellers, edit rng)
     for goat in all_goats(village) + bystanders.flat_map(name => village.goats_of(:firm(name))) {
       expect first_bearers.get_or_insert(goat.name.lower_ascii(), goat.id) == goat.id
     }

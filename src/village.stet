@@ -6,7 +6,7 @@ import server/store
 import ./addresses { Address }
 import ./breeds { Breed }
 import ./firms { Firm, FirmName, KeyHash }
-import ./gardens { Garden, Job, Outing }
+import ./gardens { Garden, Job, NamedGoat, Outing }
 import ./goats { Goat, GoatId, Owner, Place }
 import ./herd as following
 import ./hurdles { Hurdle }

@@ -8,12 +8,13 @@ const parish = ""  // A change that's made for no firm, as the bell's is.
 
 const nature_rule = "a goat's name, age, charms and tastes never change"
 const owner_rule = "a firm's goat stays its own, unless that firm sells it"
+const seller_rule = "a goat counts as its firm's own in a fee, even once it's sold"
 const stock_rule = "only the parish brings in a goat, or withdraws one of the dealer's"
 const send_rule = "only its owner sends a goat out, and only from home"
 const job_rule = "a job ends only when every goat that it names has left"
 const leave_rule = "a goat leaves only behind its favorite, or at its owner's call"
 const home_rule = "a goat that's sent out is home within 60 bells"
-const posting_rule = "only the parish posts a job, for goats that are in the garden"
+const posting_rule = "only the parish posts a job, which is true to the garden's goats"
 const firm_rule = "every firm starts alike, never closes, and keeps its key"
 const pay_rule = "a firm's coins and score change by just what's due"
 const hurdle_rule = "a hurdle is paid for, moves no goat, and lasts two bells at most"
@@ -99,6 +100,15 @@ test "the rules don't let the farm's goat be taken back, or paid for again" {
   owner = each(Owner.firm("acme"), Owner.dealer, Owner.parish)
   expect village.broken_by(each("acme", parish), it => it.hand_over(1, owner)) == owner_rule
   expect village.broken_by("acme", it => it.pay(:firm("acme"), 30)) == pay_rule
+}
+
+test "the rules don't let a sale forget whose goat it was" {
+  village = village_with_herd([1])
+  expect village.broken_by("acme", it => { _ = it.sell_goat("acme", names.for_id(1)) }) is none
+  expect village.broken_by("acme", it => {
+    it.hand_over(1, :farm)
+    it.pay(:firm("acme"), 30)
+  }) == seller_rule
 }
 
 test "the rules let a firm get a goat only by founding or by buying it" {
@@ -239,6 +249,14 @@ test "the rules don't let a job be paid and stay open, or come back" {
 
   village.end_job()
   expect village.broken_by(parish, it => it.put_garden(:mill, garden)) == posting_rule
+}
+
+test "the rules don't let a job list a firm's goat as anyone else's" {
+  village = village_with_herd([2])
+  owner = each(Owner.firm("acme"), Owner.firm("rival"), Owner.parish, Owner.farm)
+  garden = Garden { phase: :removal(Job { named: [NamedGoat { id: 2, owner }] }) }
+  expect village.broken_by(parish, it => it.put_garden(:mill, garden))
+    == if owner == :firm("acme") { none } else { some(posting_rule) }
 }
 
 test "the rules don't let a bell pass without bringing a goat nearer home" {

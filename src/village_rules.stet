@@ -25,6 +25,13 @@ pub Village is saved_state.Stored {
 
     tx.guard_rule("a firm's goat stays its own, unless that firm sells it", owners_last)
 
+    sales_count = after.goats.all_changes(before.goats, (_, was, now) => match (was, now) {
+      (some(a), some(b)) => a.owner is :dealer or a.counts_for() == b.counts_for()
+      else => true
+    })
+
+    tx.guard_rule("a goat counts as its firm's own in a fee, even once it's sold", sales_count)
+
     // The rule on pay counts on this, as it takes any change in the dealer's stock for a purchase.
     parish_stocks = after.goats.all_changes(before.goats, (_, was, now) => match (was, now) {
       (none, some(_)) => actor is :parish
@@ -49,7 +56,7 @@ pub Village is saved_state.Stored {
     tx.guard_rule("a job ends only when every goat that it names has left", jobs_finish)
 
     jobs_are_real = Address.all.all(address => is_posted_fairly(before, after, actor, address))
-    tx.guard_rule("only the parish posts a job, for goats that are in the garden", jobs_are_real)
+    tx.guard_rule("only the parish posts a job, which is true to the garden's goats", jobs_are_real)
 
     leave_fairly = Address.all.all(address => goats_leave_fairly(before, after, actor, address))
     tx.guard_rule("a goat leaves only behind its favorite, or at its owner's call", leave_fairly)
@@ -87,6 +94,7 @@ pub Village is saved_state.Stored {
       proved require if before.is_valid() { after.is_valid() }
       proved require if before.is_valid() { natures_last }
       proved require if before.is_valid() { owners_last }
+      proved require if before.is_valid() { sales_count }
       proved require if before.is_valid() { parish_stocks }
       proved require if before.is_valid() { owners_send }
       proved require if before.is_valid() { jobs_finish }
@@ -115,11 +123,18 @@ pub fn ends_only_when_done(before: Village, after: Village, address: Address) ->
   job.named.all(named => not after.is_in_garden(named.id, address))
 }
 
-// This is what keeps a job that has been paid for from coming back.
+// This is what keeps a job that has been paid for from coming back, and a firm from being paid for
+// a goat that counts as its own.
 fn is_posted_fairly(before: Village, after: Village, actor: Owner, address: Address) -> Bool {
   :removal(job) = after.garden(address).phase else return true
   if before.garden(address).phase is :removal(was) and was.named == job.named { return true }
-  actor is :parish and job.named.all(named => after.is_in_garden(named.id, address))
+  actor is :parish and job.named.all(named => after.has_as_named(named, address))
+}
+
+// Whether the goat is in that garden, and counts for the owner that its job lists.
+pub fn Village.has_as_named(self, named: NamedGoat, address: Address) -> Bool {
+  goat = @goats.get(named.id) else return false
+  goat.place == :garden(address) and goat.counts_for() == named.owner
 }
 
 // ## Money

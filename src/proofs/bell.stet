@@ -57,7 +57,7 @@ spec fn is_nearer_home(before: Village, after: Village, address: Address) -> Boo
 
 spec fn names_goats_there(village: Village, address: Address) -> Bool {
   if village.garden(address).phase is :removal(job) {
-    every named in job.named { village.is_in_garden(named.id, address) }
+    every named in job.named { village.has_as_named(named, address) }
   } else {
     true
   }
