@@ -1,13 +1,7 @@
 # Notes
 
 ## Open questions about the spec
-- **Should a goat that's sold in a garden leave it at once?** The ticket doesn't say, and rule 3
-  forbids it. So here it stays, as the farm's, until it's led out. If it vanished, a sale could part
-  a circle, or take away a job's last goat with no gate opened.
-- **Should a firm be paid for removing a goat that it sold?** Here a job goes by who owned each goat
-  when it was posted, as it always has. So a sale never changes a job's fee, but a goat that was sold
-  before the job counts for its seller too. One firm can thus plant a goat, sell it and be paid for
-  fetching it, as a player with two firms already can without losing the goat.
+None.
 
 ## Rules that must always hold
 1. A goat follows at most one other: its favorite among those it can see. It never follows one on
@@ -28,6 +22,7 @@
     owner.
 13. A goat is sold once, and only its owner is paid for it.
 14. A sale changes no other firm's coins, and no other goat's owner.
+15. No firm earns a fee for a goat that is its own, or that it sold.
 
 ## Other rules
 **Hearts and the gate**
@@ -64,7 +59,9 @@
 - Goats that stay behind after a job get a job of their own at the next bell.
 - A job pays 10 coins for each named goat that isn't the remover's own, up to five, and 1 for each
   rose left, or nothing if they're all its own. The firm that leads out the last named goat takes the
-  whole fee. A goat counts as its own if it was when the job was posted, even if it's since been sold.
+  whole fee. A goat that it sold counts as its own, whenever the job was posted.
+- In a village that was saved before sellers were, a goat that was already the farm's counts as
+  nobody's own, except in a job that was posted before its sale.
 - A job lasts 30 bells. Then the parish's champion leads out every goat there, and nobody is paid.
 - Goats can't be sent to a garden with no work, or so as to make more than 24 there, even as a lure.
   If one goat in a `send` is refused, none goes.

@@ -73,7 +73,7 @@ at once, and don't add to your score. You can't sell your last goat.
 The gate is still the only way out of a garden, so a sale parts no circle and finishes no job. `look`
 shows the goat as the `(farm)`'s, and it follows and is followed as before. It earns no wages and
 comes to nobody's call, so any goats of yours that follow it wait with it. Once it's led out, it
-leaves the village.
+leaves the village. In every fee it still counts as your own, so only other firms are paid for it.
 
 ## Commands
 | Type | To |
@@ -98,8 +98,7 @@ says how many went untold.
 
 The server can't tell when several firms are one player's. Such a player can still plant goats and
 be paid for fetching them, put up a hurdle for each firm, or pack a garden with 24 goats to keep out
-every lure until its deadline. Even one firm can be paid for fetching a goat that it planted, if it
-sold the goat before the job was posted.
+every lure until its deadline.
 
 ## What's proved
 **Following**
@@ -139,6 +138,8 @@ Each is also checked as the server runs, and nothing is saved if one is broken.
   job's deadline.
 - A job ends only when every goat that it names has left. A new one names only goats that are in the
   garden, and no firm can post one, so a job pays once.
+- A job lists each goat as its owner's, or as its seller's if it has been sold. So no firm earns a
+  fee for a goat that's its own or that it sold, unless it was sold before sellers were saved.
 - A firm's score changes only by the fee for a job that it ends. Its coins change only by that fee,
   the price of a goat that it buys, half that of one it sells, 10 for a hurdle, and its goats' wages
   at a bell.
@@ -168,7 +169,7 @@ Each is also checked as the server runs, and nothing is saved if one is broken.
 - A wage is proved to be 2 coins, and to be earned only in a garden with brambles. That it's earned
   by just the goats that aren't in a circle is only tested.
 - The dealer's prices, a new firm's 30 coins and three goats, and that a firm keeps its last goat are
-  only tested. So is that a new job names the whole herd, with the right owners.
+  only tested. So is that a new job names the whole herd.
 - That each item of news is one move, and that a player is sent it once, is only tested. So are the
   limit of 6 for a firm, that a finished job is always told, that a sale never is, and the number of
   untold moves.

@@ -43,6 +43,7 @@ test "a lured herd pays once, and every goat goes to its own home" {
   expect village.garden(:mill) == Garden {}
 }
 
+// This one has no seller, like a goat that was sold before sellers were saved.
 test "the farm's goat comes to nobody's call, and leaves the village once it's led out" {
   var village = village_with_job([goat(0, [], [:hat], :farm)])
   expect look.at_garden(village, :mill, "acme").contains("  (farm)  ")
@@ -195,6 +196,7 @@ test "a sale parts no circle, and changes no job, fee or hurdle" {
   _ = say(edit village, "acme", "sell {expected[at].name}")
 
   expected[at].owner = :farm
+  expected[at].seller = "acme"
   expect village.herd_at(:mill) == expected and village.garden(:mill) == before.garden(:mill)
   expect look.at_garden(village, :mill, "acme").contains("Settled: {expected[0].name} -> ")
 }

@@ -14,7 +14,7 @@ pub const max_hired = 5
 pub type Roses = Int where 0 <= it <= full_bloom
 
 // The job keeps its own record of each goat, since one that has left may be gone for good. `owner`
-// is as it was when the job was posted, so a sale doesn't change the fee.
+// is whose own it counts as, which no sale changes.
 pub data NamedGoat { id: GoatId, owner: Owner }
 
 // A hurdle is kept with the job, so that there can't be one without it.
@@ -42,7 +42,7 @@ pub fn Job.outstanding(self, herd: [Goat]) -> List<Text> {
 // The fee for each named goat that isn't the caller's own, up to five, and a coin for each rose
 // that's left.
 pub fn Job.fee(self, caller: Owner, roses: Roses) -> Size {
-  // Nobody earns anything from a job that was posted for just their own goats.
+  // Nobody earns anything from a job for just their own goats.
   claim (result == 0) == every named in @named { named.owner == caller }
   claim result == 0 or result == 10 * min(@named.count(named => named.owner != caller), 5) + roses
 

@@ -24,13 +24,16 @@ pub data Goat {
   charms: List<Charm>,
   tastes: Tastes,
   place: Place = :home,
+
+  // Who sold it to the farm. It's none for a goat that was sold before sellers were saved.
+  seller: FirmName? = none,
 }
 
-// Whose own goat it is when a fee is worked out.
+// Whose own goat it is when a fee is worked out. The farm's still counts as its seller's.
 pub fn Goat.counts_for(self) -> Owner {
   claim if @owner is not :farm { result == @owner }
 
-  @owner
+  if @owner is :farm and @seller is some(firm) { :firm(firm) } else { @owner }
 }
 
 pub type Hearts = Int where 0 <= it <= 6

@@ -126,7 +126,7 @@ fn sell(edit village: Village, edit sellers: Sellers, firm: FirmName, goat: Goat
   expect all_goats(village)
     == all_goats(before)
       .filter(other => other != goat or goat.place is not :home)
-      .map(other => if other == goat { Goat { ..goat, owner: :farm } } else { other })
+      .map(other => if other == goat { Goat { ..goat, owner: :farm, seller: firm } } else { other })
   expect Address.all.all(address => village.garden(address) == before.garden(address))
   expect village.news.latest == before.news.latest
 }

@@ -105,7 +105,7 @@ pub fn rules() -> Text {
     REMOVALS   Whoever leads out the last goat named in a job gets {gardens.fee_per_goat} coins for each
                named goat but their own, up to {gardens.max_hired} goats, and 1 for each rose that's
                left. After {gardens.bells_per_job} bells the parish champion clears the garden, and nobody
-               is paid.
+               is paid. A goat that you sold still counts as your own.
     BRAMBLES   A goat that clears them earns {gardens.wage} coins each bell, unless it settles.
                But the householder hires up to {gardens.max_hired} more goats, and yours may like them.
 

@@ -217,7 +217,11 @@ pub fn Village.sell_goat(edit self, name: FirmName, goat_name: Str) -> Goat {
     (old self).goat_with(result.id) == result
       and result.owner == :firm(name)
       and @goat_with(result.id)
-        == if result.place is :home { none } else { some(Goat { ..result, owner: :farm }) }
+        == if result.place is :home {
+          none
+        } else {
+          some(Goat { ..result, owner: :farm, seller: name })
+        }
       and @goats.differs_only_at(old @goats, result.id)
   }
 
@@ -238,7 +242,7 @@ pub fn Village.sell_goat(edit self, name: FirmName, goat_name: Str) -> Goat {
   if @goats_of(:firm(name)).size == 1 { fail Refusal.last_goat }
   match goat.place {
     :home => @goats.remove(goat.id)
-    :garden(_) => @goats.put(goat.id, Goat { ..goat, owner: :farm })
+    :garden(_) => @goats.put(goat.id, Goat { ..goat, owner: :farm, seller: name })
   }
 
   @pay(goat.owner, goat.resale_price())

@@ -53,6 +53,10 @@ fn Village.hand_over(edit self, id: GoatId, owner: Owner) {
   @alter(id, goat => { goat.owner = owner })
 }
 
+fn Village.hand_to_farm(edit self, id: GoatId, seller: FirmName?) {
+  @alter(id, goat => { goat = Goat { ..goat, owner: :farm, seller } })
+}
+
 test "the rules don't let a firm's goat change hands, or vanish from a garden" {
   var village = village_with(["acme", "rival"])
   village.move_goat(1, :garden(:mill))
@@ -79,7 +83,7 @@ test "the rules let only its owner sell a goat that's out, at its price, and lea
   place = each(Place.garden(:mill), Place.garden(:forge), Place.home)
   coins = each(0, 30, 31)
   broken = village.broken_by(actor, it => {
-    it.hand_over(1, :farm)
+    it.hand_to_farm(1, "acme")
     it.move_goat(1, place)
     it.pay(:firm("acme"), coins)
   })
@@ -103,12 +107,17 @@ test "the rules don't let the farm's goat be taken back, or paid for again" {
 }
 
 test "the rules don't let a sale forget whose goat it was" {
-  village = village_with_herd([1])
+  var village = village_with_herd([1])
   expect village.broken_by("acme", it => { _ = it.sell_goat("acme", names.for_id(1)) }) is none
+
+  seller: FirmName? = each(none, some(FirmName("rival")))
   expect village.broken_by("acme", it => {
-    it.hand_over(1, :farm)
+    it.hand_to_farm(1, seller)
     it.pay(:firm("acme"), 30)
   }) == seller_rule
+
+  village.hand_to_farm(1, "acme")
+  expect village.broken_by(each("acme", parish), it => it.hand_to_farm(1, seller)) == seller_rule
 }
 
 test "the rules let a firm get a goat only by founding or by buying it" {
