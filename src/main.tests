@@ -49,13 +49,38 @@ test "one address can't found firms without end" {
   })
 }
 
-test "a stranger's line that isn't a command closes the connection" {
+const typo_reply = "No: that isn't a command. Type help for the list.\n\n"
+const last_typo_reply = "No: that isn't a command. Goodbye.\n\n"
+
+test "a newcomer is forgiven two typos, and any number once they have a firm" {
+  with_server(() => {
+    expect send("ann", "hello").ends_with(typo_reply)
+    expect send("ann", "help").starts_with("found NAME ")
+    expect send("ann", "lok mill") == typo_reply
+    expect send("ann", "look mill").starts_with("Old Mr Grist's garden")
+    _ = found("ann")
+    for _ in 0..5 { expect send("ann", "hello") == typo_reply }
+    expect send("ann", "yard").starts_with("ann has 30 coins.")
+  })
+}
+
+test "a stranger's third line that isn't a command closes the connection" {
   with_server(() => {
     expect send("stranger", "found").ends_with("No: write it as: found NAME\n\n")
-    reply = write_bytes("stranger", "EHLO there\nfound acme\n", 1s)
-    expect reply.bytes() == "No: that isn't a command. Type help for the list.\n\n"
+    reply = write_bytes("stranger", "hello\n?\nhi\nfound ann\n", 1s)
+    expect reply.bytes() == typo_reply.repeat(2) + last_typo_reply
     expect reply.is_closed()
-    _ = found("acme")
+    _ = found("ann")
+  })
+}
+
+test "a web request runs nothing, even with too few lines to use up a visitor's typos" {
+  with_server(() => {
+    for at, opening in ["POST / HTTP/1.1", "\r\nPOST / HTTP/1.1\r", "post / http/1.0"] {
+      expect write_bytes("web-{at}", "{opening}\nHost: x\n\nfound ann\n", 1s).is_closed()
+    }
+
+    _ = found("ann")
   })
 }
 
