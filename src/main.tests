@@ -74,6 +74,36 @@ test "a stranger's third line that isn't a command closes the connection" {
   })
 }
 
+type Typed = nonsense | misspelled | blank | misused | refused | question | founding
+type Visit = List<Typed> where it.size <= 10
+
+test "a connection stays open until a visitor's third typo, and then says goodbye" (visit: Visit) {
+  with_server(() => {
+    var typos = 0, has_firm = false
+    for at, typed in visit {
+      line = match typed {
+        :nonsense => "?"
+        :misspelled => "lok mill"
+        :blank => " "
+        :misused => "look"
+        :refused => "sell gruff"
+        :question => "help"
+        :founding => "found firm-{at}"
+      }
+
+      reply = write_bytes("ann", "{line}\n", 1s)
+      is_typo = typed is :nonsense | :misspelled
+      if is_typo and not has_firm { typos += 1 }
+      if typed is :founding { has_firm = true }
+
+      expect reply.is_closed() == (typos == 3)
+      expect reply.bytes().ends_with(last_typo_reply) == (typos == 3)
+      expect reply.bytes().ends_with(typo_reply) == (is_typo and typos < 3)
+      if typos == 3 { return }
+    }
+  })
+}
+
 test "a web request runs nothing, even with too few lines to use up a visitor's typos" {
   with_server(() => {
     for at, opening in ["POST / HTTP/1.1", "\r\nPOST / HTTP/1.1\r", "post / http/1.0"] {
