@@ -92,8 +92,10 @@ None.
   every player, so it includes their own.
 
 **Connections**
-- A wrong key, a line over 256 bytes or an hour's silence closes the connection. So does an unknown
-  command, until the player has founded or entered a firm.
+- A wrong key, a line over 256 bytes or an hour's silence closes the connection. So does a visitor's
+  third unknown command on that connection, even with good ones between. Blank lines and other
+  refusals don't count, and a player who has founded or entered a firm is forgiven any number.
+- A visitor's line that begins a web request, such as `POST / HTTP/1.1`, is never forgiven.
 - A line that's left half sent for five minutes may close it too.
 - Visitors may look at anything but get no news. Players don't get news of their own firm's doings.
 - A preview holds nothing in place, so a rival or the bell may change the garden before the gate opens.

@@ -89,6 +89,11 @@ pub fn parse(line: [u8]) -> Request {
   }
 }
 
+// Whether the line is like the first of an HTTP request, as in "POST / HTTP/1.1".
+pub fn is_web_request(line: [u8]) -> Bool {
+  line.words().list() is [_, _, version] and version.lower_ascii().starts_with("http/")
+}
+
 // No goat is named Hurdle.
 fn parse_imagine(address: Address, words: [Str]) -> Request {
   at = words.find("hurdle") else return :imagine(address, names(words), [])

@@ -18,6 +18,7 @@ import ./views
 import ./village { Village, actor_of, database }
 
 const max_line_size = 256
+const typos_forgiven = 2  // For each connection, until it has a firm.
 const foundings = rate.Rate { name: "foundings", n: 60, per: 1h }  // For each address.
 
 const greeting = """
@@ -39,6 +40,7 @@ pub const options: listener.Options = listener.Options {
 type Session {
   firm: FirmName? = none,
   last_heard: Size = 0,  // The number of the latest news item that the player has been sent.
+  typos: Size = 0,       // The unknown commands that it sent as a visitor.
   is_over: Bool = false,
 }
 
@@ -49,10 +51,7 @@ pub fn handle_connection(edit connection: listener.Connection) {
     line = session.next_line(edit connection) else continue
     reply = session.respond(connection, line) catch e {
       match e {
-        Refusal(reason) => {
-          session.is_over = session.ends_after(reason)
-          "No: {reason.explain()}\n"
-        }
+        Refusal(reason) => session.refuse(line, reason)
         error.Error(failure) => explain_failed_save(failure)
       }
     }
@@ -105,10 +104,20 @@ fn explain_failed_save(failure: error.Error) -> Text {
   }
 }
 
-// A stranger may be speaking another protocol, so its later lines mustn't run. A player who has
-// entered a firm is forgiven a typing mistake.
-fn Session.ends_after(self, reason: Refusal) -> Bool {
-  reason is :wrong_key or (reason is :unknown_command and @firm is none)
+// A visitor who goes on making no sense may be speaking another protocol, so its later lines
+// mustn't run. A web request can get to its body sooner than that, and the listener only looks for
+// one at the very start of a connection.
+fn Session.refuse(edit self, line: [u8], reason: Refusal) -> Text {
+  if reason is :unknown_command and @firm is none {
+    @typos += 1
+    if @typos > typos_forgiven or protocol.is_web_request(line) {
+      @is_over = true
+      return "No: that isn't a command. Goodbye.\n"
+    }
+  }
+
+  @is_over = reason is :wrong_key
+  "No: {reason.explain()}\n"
 }
 
 fn Session.act_for(edit self, firm: FirmName) {
