@@ -309,6 +309,30 @@ fn with_rivals(scenario: fn(Str, Str)) {
   })
 }
 
+fn key_notice(firm: Str) -> Text { "* Another connection has entered {firm} with its key.\n" }
+
+test "a player is told when another connection enters their firm, even past the limits on news" {
+  with_rivals((key, rival_key) => {
+    expect send("guesser", "enter acme {rival_key}").contains("isn't the key")
+    expect receive("acme") == "" and receive("rival") == ""
+
+    shuttle("acme", "Hazel", 7)
+    _ = receive("rival")
+    expect not send("twin", "enter acme {key}").contains("Another connection")
+    expect receive("acme") == key_notice("acme")
+    for player in ["acme", "twin", "rival"] { expect receive(player) == "" }
+    for player in ["acme", "twin"] {
+      expect send(player, "yard").starts_with("acme has 30 coins.")
+    }
+
+    wait(10m)
+    for player in ["acme", "twin", "rival"] {
+      news = receive(player)
+      expect news.starts_with(untold_line(1)) and not news.contains("Another connection")
+    }
+  })
+}
+
 // Cuts the power, and returns a new connection on which acme has come back.
 fn restart_as_acme(key: Str) -> Text {
   power_loss()
