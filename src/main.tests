@@ -333,6 +333,73 @@ test "a player is told when another connection enters their firm, even past the 
   })
 }
 
+type Line = Int where 0 <= it < 4  // One of four connections.
+type Door = Int where 0 <= it < 2  // One of the two firms.
+type Call = enters(Line, Door) | guesses(Line, Door) | looks(Line) | hangs_up(Line) | fills_disk
+type Calls = List<Call> where it.size <= 10
+
+test "each entry is told to the others who are playing as that firm, and to nobody else" (
+  calls: Calls,
+) {
+  with_rivals((key, rival_key) => {
+    firms = ["acme", "rival"]
+    keys = [key, rival_key]
+    lines = ["acme", "rival", "third", "fourth"]
+    var playing: List<Door?> = [0, 1, none, none]
+    for call in calls {
+      var heard: List<Text> = ["", "", "", ""]
+      match call {
+        :enters(line, door) => {
+          heard[line] = send(lines[line], "enter {firms[door]} {keys[door]}")
+          expect heard[line].contains("Welcome back.")
+          playing[line] = door
+        }
+        :guesses(line, door) => {
+          heard[line] = send(lines[line], "enter {firms[door]} {keys[1 - door]}")
+          playing[line] = none
+        }
+        :looks(line) => heard[line] = send(lines[line], "jobs")
+        :hangs_up(line) => {
+          scenarios.close(lines[line])
+          playing[line] = none
+        }
+        :fills_disk => set_disk_fault(:full)
+      }
+
+      for at, name in lines {
+        news = (heard[at] + receive(name)).lines().filter(line => line.starts_with("* "))
+        if call is :enters(line, door) and line != at and playing[at] == door {
+          expect news == [key_notice(firms[door]).trim_end()]
+        } else {
+          expect news.is_empty()
+        }
+      }
+    }
+  })
+}
+
+test "when connections enter a firm at once, all but the last are told" {
+  with_rivals((key, _) => {
+    twins = List.filled_by(3, i => "twin-{i}")
+    for twin in twins { _ = send(twin, "") }
+    replies = say_at_once(twins.map(twin => (twin, "enter acme {key}")))
+    heard = List.filled_by(3, i => replies[i] + receive(twins[i]))
+    expect heard.count(text => text.contains(key_notice("acme"))) == 2
+    expect 1 <= receive("acme").count(key_notice("acme")) <= 3 and receive("rival") == ""
+  })
+}
+
+// Founding waits for the disk, so the entry comes while acme's connection is still acme's.
+test "a player who is moving on to another firm is still told of an entry to the last" {
+  with_rivals((key, _) => {
+    set_disk_fault(:slow(2s))
+    expect write_bytes("acme", "found next\n", 100ms).bytes() == ""
+    _ = send("twin", "enter acme {key}")
+    wait(10s)
+    expect receive("acme").starts_with("{key_notice("acme")}next is open for business.")
+  })
+}
+
 // Cuts the power, and returns a new connection on which acme has come back.
 fn restart_as_acme(key: Str) -> Text {
   power_loss()
