@@ -23,6 +23,7 @@ None.
 13. A goat is sold once, and only its owner is paid for it.
 14. A sale changes no other firm's coins, and no other goat's owner.
 15. No firm earns a fee for a goat that is its own, or that it sold.
+16. Only those who are playing as my firm are told that its key was used.
 
 ## Other rules
 **Hearts and the gate**
@@ -97,5 +98,8 @@ None.
   refusals don't count, and a player who has founded or entered a firm is forgiven any number.
 - A visitor's line that begins a web request, such as `POST / HTTP/1.1`, is never forgiven.
 - A line that's left half sent for five minutes may close it too.
-- Visitors may look at anything but get no news. Players don't get news of their own firm's doings.
+- Visitors may look at anything but get no news. Players don't get news of their own firm's moves.
+- Each `enter` with the right key is told to the firm's other connections, even if it comes from one
+  that's already playing as that firm, or the disk is full. It isn't a move, and no limit holds it
+  back. A connection that changes firm before it's told gets the line ahead of that reply.
 - A preview holds nothing in place, so a rival or the bell may change the garden before the gate opens.

@@ -89,8 +89,13 @@ leaves the village. In every fee it still counts as your own, so only other firm
 | `league`, `rules`, `help`, `quit` | The rest |
 
 Each reply ends with an empty line, and a refusal begins with `No:`. Lines that begin with `* ` are
-news, and arrive between replies. The connection isn't encrypted, so keys can be overheard, and a
-lost key can't be replaced.
+news, and arrive between replies. Until you have a firm, your third unknown command closes the
+connection.
+
+The connection isn't encrypted, so keys can be overheard. When one is used, everyone else who is
+playing as that firm is told `* Another connection has entered NAME with its key.`, and all play on.
+Entries close together may share one line. A player who isn't connected is never told. The server
+can't tell a thief from the owner, so keys can't be changed, and a lost one can't be replaced.
 
 You can send goats and open gates as often as you like. Between two bells the news tells of only 6
 moves by one firm and 30 in all, hurdles included, besides those that finish a job. The next bell
@@ -155,6 +160,8 @@ Each is also checked as the server runs, and nothing is saved if one is broken.
 **Connections**
 - A connection gets a firm only by founding it, once that's saved, or by passing the check of its
   key. The check itself is only tested.
+- Every `enter` that succeeds is counted as an entry to that firm, and nothing is counted without
+  passing the check of its key. Who is then told is only tested.
 - A connection asks for `send`, `hurdle`, `open`, `buy` and `sell` only in its own firm's name. That
   the change is then made in that same name is only tested.
 

@@ -11,6 +11,7 @@ import server/listener
 import server/rules
 import server/saved_state
 import ./bell
+import ./entries { Entries }
 import ./talk
 import ./village { database }
 
@@ -54,7 +55,7 @@ fn main() {
   system.private_file_modes()
   options = cli.read<Options>("goats")
   seed = options.seed else Random.below(Int.max_value())
-  with saved_state.Store = database.open() {
+  with saved_state.Store = database.open(), Entries = entries.new() {
     database.change(rules.no_caller(), (village, _) => {
       var rng = random.new(seed)
       bell.open_village(edit village, edit rng)

@@ -345,6 +345,7 @@ test "each entry is told to the others who are playing as that firm, and to nobo
     firms = ["acme", "rival"]
     keys = [key, rival_key]
     lines = ["acme", "rival", "third", "fourth"]
+    for name in lines { _ = send(name, "") }
     var playing: List<Door?> = [0, 1, none, none]
     for call in calls {
       var heard: List<Text> = ["", "", "", ""]
@@ -363,7 +364,10 @@ test "each entry is told to the others who are playing as that firm, and to nobo
           scenarios.close(lines[line])
           playing[line] = none
         }
-        :fills_disk => set_disk_fault(:full)
+        :fills_disk => {
+          set_disk_fault(:full)
+          expect send("spare", "found spare").contains("No: that couldn't be saved")
+        }
       }
 
       for at, name in lines {
@@ -725,6 +729,7 @@ test "when a firm sells all its goats at once, it keeps one" {
     _ = send("acme", "send manor hazel queenie clover")
     goats = goats_of("acme")
     for goat in goats { _ = send(goat, "enter acme {key}") }
+    expect receive("acme") == key_notice("acme").repeat(3)
     replies = say_at_once(goats.map(goat => (goat, "sell {goat}")))
     expect replies.count(reply => reply.contains("You sell")) == 2 and goats_of("acme").size == 1
   })

@@ -10,6 +10,7 @@ import server/rate
 import server/rules
 import server/saved_state
 import ./commands
+import ./entries { Entries }
 import ./firms { FirmName }
 import ./look
 import ./protocol
@@ -39,8 +40,9 @@ pub const options: listener.Options = listener.Options {
 
 type Session {
   firm: FirmName? = none,
-  last_heard: Size = 0,  // The number of the latest news item that the player has been sent.
-  typos: Size = 0,       // The unknown commands that it sent as a visitor.
+  last_heard: Size = 0,     // The number of the latest news item that the player has been sent.
+  entries_heard: Size = 0,  // The entries to its firm that it needn't be told of.
+  typos: Size = 0,          // The unknown commands that it sent as a visitor.
   is_over: Bool = false,
 }
 
@@ -67,20 +69,36 @@ fn Session.next_line(edit self, edit connection: listener.Connection) -> List<u8
     return connection.read_line(max_line_size)
   }
 
-  connection.send(@take_news(firm))
-  heard = @last_heard
+  connection.send(@take_news(firm) + @take_entry_notice())
+  (heard, entries_heard) = (@last_heard, @entries_heard)
   more = database.watch(village => village.news.latest > heard) catch _ {
     fail listener.EndReason.aborted
   }
 
+  _waiter = entries.wake_on_entry(firm, more.key)
   connection.mark_idle()
-  connection.read_line_or(max_line_size, more.key, () => more.is_due())
+  connection.read_line_or(
+    max_line_size,
+    more.key,
+    () => more.is_due() or Entries.count(firm) > entries_heard,
+  )
 }
 
 fn Session.take_news(edit self, firm: FirmName) -> Text {
   village = database.state()
   heard = replace(edit @last_heard, village.news.latest)
   village.news.since(heard, firm)
+}
+
+// Returns one line for all the entries to the session's firm that it has yet to be told of.
+fn Session.take_entry_notice(edit self) -> Text {
+  firm = @firm else return ""
+  heard = replace(edit @entries_heard, Entries.count(firm))
+  if @entries_heard > heard {
+    "* Another connection has entered {firm} with its key.\n"
+  } else {
+    ""
+  }
 }
 
 pub fn send_goodbye(socket: net.Conn, reason: listener.EndReason) {
@@ -120,9 +138,13 @@ fn Session.refuse(edit self, line: [u8], reason: Refusal) -> Text {
   "No: {reason.explain()}\n"
 }
 
-fn Session.act_for(edit self, firm: FirmName) {
+// Returns any notice that's still owed for the firm that it played as until now.
+fn Session.act_for(edit self, firm: FirmName) -> Text {
+  notice = @take_entry_notice()
   @firm = firm
   @last_heard = database.state().news.latest
+  @entries_heard = Entries.count(firm)
+  notice
 }
 
 fn Session.require_firm(self) -> FirmName { @firm else fail Refusal.no_firm }
@@ -136,6 +158,9 @@ fn Session.respond(edit self, connection: listener.Connection, line: [u8]) -> Te
   claim before Session.act_for(_, firm) {
     Village.found_firm(_, firm, _) returned _ or Village.is_key_of(_, firm, _) returned true
   }
+
+  // Only a firm's own key counts as an entry to it.
+  claim before Entries.record(firm) { Village.is_key_of(_, firm, _) returned true }
 
   match protocol.parse(line) {
     :blank => ""
@@ -183,22 +208,28 @@ fn Session.found(edit self, connection: listener.Connection, name: FirmName) -> 
     return "{explain_failed_save(failure)}If it was, this gets you in:\nenter {name} {key}\n"
   }
 
-  @act_for(name)
-  "{name} is open for business. Keep this line, which gets you back in:\nenter {name} {key}\n"
+  notice = @act_for(name)
+  notice
+    + "{name} is open for business. Keep this line, which gets you back in:\nenter {name} {key}\n"
     + views.yard(database.state(), name)
 }
 
 fn Session.enter(edit self, connection: listener.Connection, name: FirmName, key: Str) -> Text {
+  // Nobody gets in without that being counted.
+  claim if succeeds { Entries.record(name) called }
+
   source = auth_throttle.from_conn(connection.socket).unless_long_token_text(key)
   outcome = auth_throttle.attempt(source, () => {
     if database.state().is_key_of(name, firms.hash_key(key)) { some(name) } else { none }
   })
 
-  match outcome {
-    :valid(firm) => @act_for(firm)
+  firm = match outcome {
+    :valid(valid) => valid
     :invalid => fail Refusal.wrong_key
     :try_later => fail Refusal.try_later
   }
 
-  "Welcome back.\n{views.yard(database.state(), name)}"
+  notice = @act_for(firm)
+  @entries_heard = Entries.record(firm)
+  "{notice}Welcome back.\n{views.yard(database.state(), name)}"
 }
