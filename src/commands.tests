@@ -112,7 +112,7 @@ test "only a goat's owner can send it, from home, to a garden that wants goats" 
   expect say(edit village, "rival", "send mill {mine}") fails Refusal.not_yours(_)
   expect say(edit village, "acme", "send mill gruff") fails Refusal.no_such_goat
   expect say(edit village, "acme", "send forge {mine}") fails Refusal.no_goats_wanted(:forge)
-  expect say(edit village, "acme", "send mill {mine} {mine}") fails Refusal.not_at_home(_)
+  expect say(edit village, "acme", "send mill {mine} {mine}") fails Refusal.named_twice(_)
   expect village.goats_of(acme).all(goat => goat.place is :home)
 }
 

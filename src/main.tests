@@ -577,6 +577,20 @@ test "a hurdle is refused with the reason, and that changes nothing" {
   })
 }
 
+test "a goat that's named twice is refused as such, by send and imagine alike" {
+  with_rivals((_, _) => {
+    for party in ["manor clover clover", "manor clover hazel Clover", "school clover clover"] {
+      for verb in ["send", "imagine"] {
+        expect send("acme", "{verb} {party}") == "No: there's only one Clover.\n\n"
+      }
+    }
+
+    expect places_of("acme") == ["Hazel: home", "Queenie: home", "Clover: home"]
+    _ = send("acme", "send manor clover")
+    expect send("acme", "send manor clover") == "No: Clover is out in a garden.\n\n"
+  })
+}
+
 test "the champion clears a garden that has a hurdle, and pays nobody" {
   with_rivals((_, _) => {
     for _ in 0..27 {
