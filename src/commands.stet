@@ -6,6 +6,7 @@ import ./hurdles
 import ./look
 import ./news { News }
 import ./protocol { Command }
+import ./refusal { Refusal }
 import ./village {
   Village, are_hurdles_fair, ends_only_when_done, goats_leave_fairly, goats_near_home,
   is_firm_paid_right, is_news_limited,
@@ -61,10 +62,39 @@ fn send(edit village: Village, firm: FirmName, address: Address, names: [Text]) 
   claim if (old village).has_sound_ids() { village.has_sent(old village, firm, address) }
   claim if succeeds { village.news.has_counted_move(old village.news) }
 
+  // A refusal gives a true reason, and changes nothing.
+  claim if fails Refusal(reason) { is_true_of_send(reason, old village, firm, address, names) }
+  claim if fails { identical(village, old village) }
+
   sent = words.listing(names.map(name => village.send_goat(firm, name, address).name))
   village.news.announce_move("{firm} lets {sent} into the {address.name} garden.", firm)
   "You let {sent} into the {address.name} garden.\n"
     + look.forecast(village.garden(address), village.herd_at(address), firm)
+}
+
+spec fn is_true_of_send(
+  reason: Refusal,
+  village: Village,
+  firm: FirmName,
+  address: Address,
+  names: [Text],
+) -> Bool {
+  match reason {
+    :no_such_goat => any name in names { village.goat_named(name) is none }
+    :not_yours(said) => any name in names {
+      village.goat_named(name) is some(goat) and goat.name == said and goat.owner != :firm(firm)
+    }
+    :not_at_home(said) => any name in names {
+      village.goat_named(name) is some(goat) and goat.name == said and goat.place is :garden(_)
+    }
+    :named_twice(said) => any later in 0..names.size {
+      village.goat_named(names[later])?.name == said
+        and any earlier in 0..later { village.goat_named(names[earlier])?.name == said }
+    }
+    :no_goats_wanted(said) => said == address and village.garden(address).phase is :blooming
+    :garden_full => village.herd_at(address).size + names.size > 24
+    else => false
+  }
 }
 
 fn hurdle(edit village: Village, firm: FirmName, address: Address, names: [Text]) -> Text {

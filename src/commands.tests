@@ -116,6 +116,50 @@ test "only a goat's owner can send it, from home, to a garden that wants goats" 
   expect village.goats_of(acme).all(goat => goat.place is :home)
 }
 
+// All that could truly be said against acme's sending these goats to the mill.
+fn true_refusals(village: Village, party: [Text]) -> List<Text> {
+  var reasons = List<Text>()
+  for name in party {
+    goat = village.goat_named(name) else {
+      reasons.push("no goat in the village answers to that name.")
+      continue
+    }
+
+    if goat.owner != acme { reasons.push("{goat.name} isn't yours.") }
+    if goat.place is not :home { reasons.push("{goat.name} is out in a garden.") }
+    if party.count(other => other == name) > 1 { reasons.push("there's only one {goat.name}.") }
+  }
+
+  if village.garden(:mill).phase is :blooming {
+    reasons.push("Old Mr Grist has no work for goats just now.")
+  }
+
+  room = 24 - village.herd_at(:mill).size
+  if party.size > room { reasons.push("that garden has no room for more goats.") }
+  reasons
+}
+
+test "any send that's refused is given a true reason, and the same one as imagine" {
+  herd = [goat(0, [], [], acme)] + List.filled(each(0, 20, 21, 22, 23, 25), goat(0, [], []))
+  village = samples.village_with(each(:blooming, :brambles(3)), herd)
+
+  // Three of these are acme's and at home, one is acme's and out, one is rival's and one is no
+  // goat.
+  names = (village.goats_of(acme) + village.goats_of(rival)[..1]).map(goat => goat.name) + ["Gruff"]
+  ones: List<List<Text>> = names.map(name => [name])
+  twos = ones.flat_map(first => ones.map(next => first + next))
+  threes = twos.flat_map(first => ones.map(next => first + next))
+  for party in ones + twos + threes {
+    var draft = copy village, sent: Text? = none, imagined: Text? = none
+    _ = run(edit draft, "acme", :send(:mill, party)) catch e { sent = e.explain() }
+    _ = look.with_goats(village, :mill, "acme", party) catch e { imagined = e.explain() }
+
+    reasons = true_refusals(village, party)
+    expect if sent is some(reason) { reasons.has(reason) } else { reasons.is_empty() }
+    expect sent == imagined
+  }
+}
+
 test "a garden only holds so many goats" {
   var village = village_with_job(List.filled(23, goat(0, [], [])))
   _ = say(edit village, "acme", "send mill {charmer_of(village, "acme")}")
