@@ -24,6 +24,7 @@ None.
 14. A sale changes no other firm's coins, and no other goat's owner.
 15. No firm earns a fee for a goat that is its own, or that it sold.
 16. Only those who are playing as my firm are told that its key was used.
+17. A refusal of `send` gives a true reason, and changes nothing.
 
 ## Other rules
 **Hearts and the gate**
@@ -66,6 +67,8 @@ None.
 - A job lasts 30 bells. Then the parish's champion leads out every goat there, and nobody is paid.
 - Goats can't be sent to a garden with no work, or so as to make more than 24 there, even as a lure.
   If one goat in a `send` is refused, none goes.
+- If several things are wrong with a `send` or an `imagine`, the reason given is about the first
+  named goat that can't go. The garden's lack of work, and then of room, come after that.
 - The bell rings only while the server runs, whether or not anyone is connected. A new village
   starts with at least one removal job.
 

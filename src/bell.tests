@@ -45,7 +45,7 @@ fn lead_out_five_hires(edit village: Village) {
     ring(edit village, edit rng)
     expect village.herd_at(:mill).count(goat => goat.owner is :parish) == 1
 
-    _ = village.send_goat("acme", lure, :mill)
+    _ = village.send_goats("acme", [lure], :mill)
     _ = village.open_gate(:mill, acme)
     expect village.herd_at(:mill) == stayers
   }
@@ -53,7 +53,7 @@ fn lead_out_five_hires(edit village: Village) {
 
 test "leading out the hired goats doesn't put off the job for those that have settled" {
   var village = village_with(:brambles(9), [])
-  for goat in village.goats_of(rival)[1..] { _ = village.send_goat("rival", goat.name, :mill) }
+  for goat in village.goats_of(rival)[1..] { _ = village.send_goats("rival", [goat.name], :mill) }
   lead_out_five_hires(edit village)
 
   ring_times(edit village, 1)
@@ -87,7 +87,7 @@ test "where no hired goat is led out, the job names the five that were hired" {
 test "in a village that kept no count, the parish's goats that are there are the ones hired" {
   var village = village_with(:brambles(99), sweethearts() + [loner(acme)])
   count_earlier_hires(edit village)
-  _ = village.send_goat("acme", village.goats_of(acme)[1].name, :mill)
+  _ = village.send_goats("acme", [village.goats_of(acme)[1].name], :mill)
   _ = village.open_gate(:mill, acme)
   expect village.herd_at(:mill).is_empty()
 
@@ -181,7 +181,8 @@ test "at the deadline a hurdle comes down with no news, and the champion clears 
 
 test "a goat that's left behind by a job finished at the last moment is home at the 60th bell" {
   var village = village_with_job([loner(rival)])
-  goat = village.send_goat("acme", village.goats_of(acme)[0].name, :mill)
+  goat = village.goats_of(acme)[0]
+  _ = village.send_goats("acme", [goat.name], :mill)
   ring_times(edit village, 29)
   expect village.open_gate(:mill, rival).fee is not none
 

@@ -66,7 +66,7 @@ fn send(edit village: Village, firm: FirmName, address: Address, names: [Text]) 
   claim if fails Refusal(reason) { is_true_of_send(reason, old village, firm, address, names) }
   claim if fails { identical(village, old village) }
 
-  sent = words.listing(names.map(name => village.send_goat(firm, name, address).name))
+  sent = words.listing(village.send_goats(firm, names, address).map(goat => goat.name))
   village.news.announce_move("{firm} lets {sent} into the {address.name} garden.", firm)
   "You let {sent} into the {address.name} garden.\n"
     + look.forecast(village.garden(address), village.herd_at(address), firm)

@@ -93,7 +93,10 @@ test "a hurdle comes down with no news when either side is empty, and nobody els
 
 test "a hurdle comes down with its job, even with goats left on both sides" {
   var village = village_with_job([goat(0, [], [], acme)])
-  for stayer in village.goats_of(rival)[..2] { _ = village.send_goat("rival", stayer.name, :mill) }
+  for stayer in village.goats_of(rival)[..2] {
+    _ = village.send_goats("rival", [stayer.name], :mill)
+  }
+
   village.put_garden(:mill, village.garden(:mill).with_hurdle(Hurdle { behind: [4] }))
   expect say(edit village, "acme", "open mill").contains("The job is done")
   expect village.garden(:mill) == Garden {} and village.herd_at(:mill).size == 2

@@ -4,7 +4,6 @@ import ./firms { FirmName }
 import ./gardens { Garden }
 import ./goats { Goat, GoatId, Owner }
 import ./herd as following
-import ./refusal { Refusal }
 import ./views
 import ./village { Village }
 import ./words
@@ -34,25 +33,18 @@ pub fn with_goats(
   names: [Text],
   behind: [Text] = [],
 ) -> Text {
-  var garden = village.garden(address), herd = village.herd_at(address), party = List<Text>()
-  for name in names {
-    goat = as_if_bought(village, firm, name)
-    if party.has(goat.name) { fail Refusal.named_twice(goat.name) }
-    party.push(goat.name)
-    herd.push(goat)
-  }
-
-  herd.sort_by(goat => goat.id)
-  var deeds = List<Text>()
-  if not party.is_empty() {
-    village.check_room(address, party.size)
-    deeds.push("let {words.listing(party)} into the {address.name} garden")
+  var garden = village.garden(address), herd = village.herd_at(address), deeds = List<Text>()
+  if not names.is_empty() {
+    party = village.plan_party(address, names, name => as_if_bought(village, firm, name))
+    herd.extend(party)
+    herd.sort_by(goat => goat.id)
+    deeds.push("let {words.listing(party.map(goat => goat.name))} into the {address.name} garden")
   }
 
   if not behind.is_empty() {
     hurdle = village.plan_hurdle(address, herd, behind)
     garden = garden.with_hurdle(hurdle)
-    place = if party.is_empty() { "in the {address.name} garden" } else { "there" }
+    place = if names.is_empty() { "in the {address.name} garden" } else { "there" }
     deeds.push("put {words.listing(hurdle.names(herd))} behind a hurdle {place}")
   }
 

@@ -102,7 +102,7 @@ test "a hurdle can be imagined in a garden that's too full to send a goat to" {
 
 test "a half-done job lists just the goats that are left, at the whole fee" {
   var half_done = village_with_job(sweethearts() + [goat(0, [], [:spots])])
-  _ = half_done.send_goat("acme", "rupert", :mill)
+  _ = half_done.send_goats("acme", ["rupert"], :mill)
   _ = half_done.open_gate(:mill, :firm("acme"))
   wanted = "remove Lavinia within 30 bells, for 60 coins"
   expect at_garden(half_done, :mill, "rival").contains(wanted)

@@ -287,16 +287,35 @@ pub fn Village.herd_at(self, address: Address) -> List<Goat> {
   @goats.all_with_key(it => it.garden, address.name).to_list().map(((_, goat)) => goat)
 }
 
-pub fn Village.check_room(self, address: Address, newcomers: Size) {
+// Returns the goats that `find` gives for these names, if they could all go into the garden. Both
+// `send` and `imagine` are refused here, before any goat has moved.
+pub fn Village.plan_party(
+  self,
+  address: Address,
+  goat_names: [Text],
+  find: fn(Str) -> Goat fails Refusal,
+) -> List<Goat> {
+  var party = List<Goat>()
+  for name in goat_names {
+    goat = find(name)
+    if party.any(other => other.name == goat.name) { fail Refusal.named_twice(goat.name) }
+    party.push(goat)
+  }
+
   if @garden(address).phase is :blooming { fail Refusal.no_goats_wanted(address) }
-  if @herd_at(address).size + newcomers > max_herd { fail Refusal.garden_full }
+  if @herd_at(address).size + party.size > max_herd { fail Refusal.garden_full }
+  party
 }
 
-pub fn Village.send_goat(edit self, firm: FirmName, name: Str, address: Address) -> Goat {
-  goat = @own_goat_at_home(firm, name)
-  @check_room(address, 1)
-  @move_goat(goat.id, :garden(address))
-  goat
+pub fn Village.send_goats(
+  edit self,
+  firm: FirmName,
+  goat_names: [Text],
+  address: Address,
+) -> List<Goat> {
+  party = @plan_party(address, goat_names, name => @own_goat_at_home(firm, name))
+  for goat in party { @move_goat(goat.id, :garden(address)) }
+  party
 }
 
 // Some of the firm's goats have gone from home into that garden, and no other goat has changed.
