@@ -591,6 +591,32 @@ test "a goat that's named twice is refused as such, by send and imagine alike" {
   })
 }
 
+test "a garden that's nearly full says how many more goats would fit" {
+  with_server(() => {
+    _ = found("acme")
+    for firm in List.filled_by(10, i => "spare-{i}") {
+      _ = found(firm)
+      _ = send(firm, "send mill {goats_of(firm)[..2].join(" ")}")
+    }
+
+    _ = receive("acme")
+    for (party, room) in [
+      ("hazel queenie clover", "room for only 2 more goats"),
+      ("queenie clover", "room for only 1 more goat"),
+      ("clover", "no room for more goats"),
+    ] {
+      for verb in ["send", "imagine"] {
+        expect send("acme", "{verb} mill {party}") == "No: that garden has {room}.\n\n"
+      }
+
+      (first, rest) = party.cut(' ')
+      if rest is not none {
+        expect send("acme", "send mill {first}").starts_with("You let ")
+      }
+    }
+  })
+}
+
 test "the champion clears a garden that has a hurdle, and pays nobody" {
   with_rivals((_, _) => {
     for _ in 0..27 {
