@@ -92,7 +92,8 @@ spec fn is_true_of_send(
         and any earlier in 0..later { village.goat_named(names[earlier])?.name == said }
     }
     :no_goats_wanted(said) => said == address and village.garden(address).phase is :blooming
-    :garden_full => village.herd_at(address).size + names.size > 24
+    :garden_full => village.herd_at(address).size >= 24
+    :little_room(room) => 0 < room < names.size and village.herd_at(address).size + room == 24
     else => false
   }
 }

@@ -138,7 +138,14 @@ fn true_refusals(village: Village, party: [Text]) -> List<Text> {
   }
 
   room = 24 - village.herd_at(:mill).size
-  if party.size > room { reasons.push("that garden has no room for more goats.") }
+  if party.size > room {
+    reasons.push(match room {
+      1 => "that garden has room for only 1 more goat."
+      2 => "that garden has room for only 2 more goats."
+      else => "that garden has no room for more goats."
+    })
+  }
+
   reasons
 }
 

@@ -19,6 +19,7 @@ pub type Refusal =
   | named_twice(goat: Text)
   | no_goats_wanted(Address)
   | garden_full
+  | little_room(goats: Size)
   | no_removal(Address)
   | not_in_garden(goat: Text)
   | wrong_number_behind
@@ -47,6 +48,7 @@ pub fn Refusal.explain(self) -> Text {
     :named_twice(goat) => "there's only one {goat}."
     :no_goats_wanted(address) => "{address.householder} has no work for goats just now."
     :garden_full => "that garden has no room for more goats."
+    :little_room(goats) => "that garden has room for only {goats.with_noun("more goat", "more goats")}."
     :no_removal(address) => "the {address.name} garden has no removal job, so it takes no hurdle."
     :not_in_garden(goat) => "{goat} isn't in that garden."
     :wrong_number_behind => "only one or two goats can go behind a hurdle."
