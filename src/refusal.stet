@@ -48,7 +48,8 @@ pub fn Refusal.explain(self) -> Text {
     :named_twice(goat) => "there's only one {goat}."
     :no_goats_wanted(address) => "{address.householder} has no work for goats just now."
     :garden_full => "that garden has no room for more goats."
-    :little_room(goats) => "that garden has room for only {goats.with_noun("more goat", "more goats")}."
+    :little_room(goats) =>
+      "that garden has room for only {goats.with_noun("more goat", "more goats")}."
     :no_removal(address) => "the {address.name} garden has no removal job, so it takes no hurdle."
     :not_in_garden(goat) => "{goat} isn't in that garden."
     :wrong_number_behind => "only one or two goats can go behind a hurdle."

@@ -303,7 +303,9 @@ pub fn Village.plan_party(
   }
 
   if @garden(address).phase is :blooming { fail Refusal.no_goats_wanted(address) }
-  if @herd_at(address).size + party.size > max_herd { fail Refusal.garden_full }
+  room = max_herd - @herd_at(address).size
+  if room <= 0 { fail Refusal.garden_full }
+  if room < party.size { fail Refusal.little_room(room) }
   party
 }
 
