@@ -122,6 +122,11 @@ every lure until its deadline.
 - The fee is 10 coins for each named goat that the job doesn't list as that firm's, up to five, and
   1 for each rose. It's nothing if they're all that firm's, and never over 80 coins.
 
+**Sending**
+- A `send` that the village refuses changes nothing, and its reason is true of the goats and the
+  garden that were named. A garden is said to have no room only with 24 goats or more, and otherwise
+  the number that would fit is exact. The wording, and that `imagine` gives the same, are only tested.
+
 **Selling**
 - The goat that's sold was the seller's, and is then gone from home, or is the farm's and in the same
   garden. So it's sold only once. Every other goat is as it was.

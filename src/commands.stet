@@ -9,7 +9,7 @@ import ./protocol { Command }
 import ./refusal { Refusal }
 import ./village {
   Village, are_hurdles_fair, ends_only_when_done, goats_leave_fairly, goats_near_home,
-  is_firm_paid_right, is_news_limited,
+  is_firm_paid_right, is_news_limited, keeps_natures,
 }
 import ./words
 
@@ -44,6 +44,10 @@ pub fn run(edit village: Village, firm: FirmName, command: Command) -> Text {
 
   claim if succeeds and (old village).is_valid() {
     if are_hurdles_fair(old village, village, :firm(firm)) returns ok { ok }
+  }
+
+  claim if succeeds and (old village).is_valid() {
+    if keeps_natures(old village, village) returns ok { ok }
   }
 
   match command {

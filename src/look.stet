@@ -35,7 +35,7 @@ pub fn with_goats(
 ) -> Text {
   var garden = village.garden(address), herd = village.herd_at(address), deeds = List<Text>()
   if not names.is_empty() {
-    party = village.plan_party(address, names, name => as_if_bought(village, firm, name))
+    party = village.plan_party(firm, address, names, may_buy: true)
     herd.extend(party)
     herd.sort_by(goat => goat.id)
     deeds.push("let {words.listing(party.map(goat => goat.name))} into the {address.name} garden")
@@ -49,15 +49,6 @@ pub fn with_goats(
   }
 
   "If you {deeds.join(", and ")}:\n" + who_follows_whom(garden, herd) + forecast(garden, herd, firm)
-}
-
-// A player may imagine sending a goat from the market, before paying for it.
-fn as_if_bought(village: Village, firm: FirmName, name: Str) -> Goat {
-  if village.goat_named(name) is some(goat) and goat.owner is :dealer {
-    return Goat { ..goat, owner: :firm(firm) }
-  }
-
-  village.own_goat_at_home(firm, name)
 }
 
 fn who_follows_whom(garden: Garden, herd: [Goat]) -> Text {

@@ -6,12 +6,7 @@ pub Village is saved_state.Stored {
   fn rules(before: Village, after: Village, edit tx: saved_state.Tx) {
     actor = actor_of(tx)
 
-    natures_last = after.goats.all_changes(before.goats, (_, was, now) => match (was, now) {
-      (some(a), some(b)) =>
-        a.id == b.id and a.name == b.name and a.charms == b.charms and a.tastes == b.tastes
-      else => true
-    })
-
+    natures_last = keeps_natures(before, after)
     tx.guard_rule("a goat's name, age, charms and tastes never change", natures_last)
 
     owners_last = after.goats.all_changes(before.goats, (_, was, now) => match (was, now) {
@@ -242,6 +237,14 @@ pub fn is_news_limited(before: Village, after: Village) -> Bool {
 }
 
 // ## Goats
+
+pub fn keeps_natures(before: Village, after: Village) -> Bool {
+  after.goats.all_changes(before.goats, (_, was, now) => match (was, now) {
+    (some(a), some(b)) =>
+      a.id == b.id and a.name == b.name and a.charms == b.charms and a.tastes == b.tastes
+    else => true
+  })
+}
 
 // Either no goat leaves the garden, or just those do that come out when the acting firm calls.
 pub fn goats_leave_fairly(before: Village, after: Village, actor: Owner, address: Address) -> Bool {
