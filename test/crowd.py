@@ -1,7 +1,7 @@
 #!/usr/bin/env python3
 # Runs the built server at its limits: every firm that fits, hundreds of players at once, a full
-# garden, a hurdle from every player, sales from that garden, a flood of moves, and then a kill. The
-# test runner sets PROGRAM and PORT.
+# garden, a hurdle from every player, sales from that garden, a flood of moves, a crowd with one
+# key, and then a kill. The test runner sets PROGRAM and PORT.
 import asyncio
 import os
 import re
@@ -74,6 +74,23 @@ async def flood_the_news():
     assert len(listener.news) == MAX_TOLD < moves, listener.news
 
 
+async def share_a_key():
+    owner, rival, *others = await connect_all()
+    enter_line = (await owner.say("found acme")).splitlines()[1]
+    await rival.say("found rival")
+    notice = "* Another connection has entered acme with its key.\n"
+
+    # The owner is told without typing anything.
+    await others[0].say(enter_line)
+    assert (await owner.reader.readline()).decode() == notice
+
+    for _ in range(5):
+        await everyone(others, lambda _, player: player.say(enter_line))
+    await everyone([owner, rival, *others], lambda _, player: player.say("yard"))
+    assert all(set(player.news) == {notice} for player in [owner, *others])
+    assert len(owner.news) <= 5 * len(others) and rival.news == [], rival.news
+
+
 async def fill_the_village():
     players = await connect_all()
     await everyone(players, lambda number, player: player.found_firms(number))
@@ -140,3 +157,4 @@ enter_lines, yards = run("1h", fill_the_village())
 run("1h", check_yards(enter_lines, yards))
 run("20ms", wait_for_champion(enter_lines))
 run("1h", flood_the_news(), data="flooded")
+run("1h", share_a_key(), data="shared")
