@@ -99,8 +99,8 @@ None.
 - A wrong key, a line over 256 bytes or an hour's silence closes the connection. So does a visitor's
   third unknown command on that connection, even with good ones between. Blank lines and other
   refusals don't count, and a player who has founded or entered a firm is forgiven any number.
-- A visitor's line that begins a web request, such as `POST / HTTP/1.1`, is never forgiven.
 - A line that's left half sent for five minutes may close it too.
+- A visitor's line that begins a web request, such as `POST / HTTP/1.1`, closes it at once.
 - Visitors may look at anything but get no news. Players don't get news of their own firm's moves.
 - Each `enter` with the right key is told to the firm's other connections, even if it comes from one
   that's already playing as that firm, or the disk is full. It isn't a move, and no limit holds it

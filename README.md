@@ -125,7 +125,8 @@ every lure until its deadline.
 **Sending**
 - A `send` that the village refuses changes nothing, and its reason is true of the goats and the
   garden that were named. A garden is said to have no room only with 24 goats or more, and otherwise
-  the number that would fit is exact. The wording, and that `imagine` gives the same, are only tested.
+  the number that would fit is exact. Finding a goat by its name is only tested. So are the wording,
+  and that `imagine` gives the same reason.
 
 **Selling**
 - The goat that's sold was the seller's, and is then gone from home, or is the farm's and in the same
@@ -165,7 +166,7 @@ Each is also checked as the server runs, and nothing is saved if one is broken.
 **Connections**
 - A connection gets a firm only by founding it, once that's saved, or by passing the check of its
   key. The check itself is only tested.
-- Every `enter` that succeeds is counted as an entry to that firm, and nothing is counted without
+- Every `enter` that succeeds is counted as an entry to that firm, and no command counts one without
   passing the check of its key. Who is then told is only tested.
 - A connection asks for `send`, `hurdle`, `open`, `buy` and `sell` only in its own firm's name. That
   the change is then made in that same name is only tested.
@@ -197,8 +198,10 @@ brambles, how many goats are hired, the market's stock, that no name is used twi
 surviving a crash.
 - Random games are compared with a plain model, which predicts who follows whom, each refusal, fee,
   wage, sale, hurdle and new job, and compares each preview with what then happens.
+- Every party of up to three goats is sent and imagined, in gardens from nearly empty to overfull.
+  Random visits check when typos close a connection, and who is told that a key was used.
 - Each saved rule is shown to refuse edits that break it.
 - The whole server is run with races and disk faults. It's also run twice with different keys, to
   see that other players are sent the same. A key's saved hash is private to src/firms.stet.
 - test/crowd.py runs the real build with 10,000 firms and 200 players at once, who each put up a
-  hurdle and sell a goat, and floods its news.
+  hurdle and sell a goat. It also floods the news, and has them share one key.
