@@ -6,23 +6,16 @@ import server/scenarios {
 }
 import ./addresses { Address }
 import ./gardens { Garden }
+import ./scenes/players {
+  coins_of, find_work, first_column, found, goats_of, key_notice, league_row, places_of,
+  ready_to_open, receive, restart_as_acme, say_at_once, send, shuttle, untold_line, with_rivals,
+}
 
 with scenarios
 
 const settings: List<Str> = ["--listen", "127.0.0.1:8090", "--bell", "10m", "--seed", "1"]
 
-fn with_server(scenario: fn()) { scenarios.run(main, settings: settings, scenario) }
-
-// Sends a line on the named connection, which stays open, and returns all that comes back.
-fn send(connection: Str, line: Str) -> Text {
-  write_bytes(connection, "{line}\n", 5s).bytes().utf8_lossy()
-}
-
-// Founds a firm on a connection of the same name, and returns its key.
-fn found(name: Str) -> Text {
-  reply = send(name, "found {name}")
-  reply.words().first_where(word => word.size == 32) else panic("no key in {reply}")
-}
+pub fn with_server(scenario: fn()) { scenarios.run(main, settings: settings, scenario) }
 
 test "a firm's name stays taken after a power failure, and its key isn't saved" {
   with_server(() => {
@@ -175,26 +168,6 @@ test "a village that was saved with five hired goats in a garden hires no sixth"
   })
 }
 
-fn receive(connection: Str) -> Text { write_bytes(connection, "", 1s).bytes().utf8_lossy() }
-
-// The first words of the rows of a table, such as the names of goats.
-fn first_column(table: Str) -> List<Text> {
-  table.lines().filter_map(line => line.words().first().map(word => copy word))
-}
-
-fn goats_of(firm: Str) -> List<Text> { copy first_column(send(firm, "yard"))[2..] }
-
-// Returns a garden, and one of the firm's goats that would finish its job.
-fn find_work(firm: Str) -> (Text, Text) {
-  for garden in first_column(send(firm, "jobs"))[1..] {
-    for goat in goats_of(firm) {
-      if send(firm, "imagine {garden} {goat}").ends_with("coins.\n\n") { return (garden, goat) }
-    }
-  }
-
-  panic("the tests need a seed that gives an easy job")
-}
-
 test "players hear of their rivals' doings and of new jobs, and visitors don't" {
   with_server(() => {
     _ = found("acme")
@@ -212,23 +185,6 @@ test "players hear of their rivals' doings and of new jobs, and visitors don't" 
     expect news.contains(" wants ") and receive("acme") == news
     expect receive("visitor") == ""
   })
-}
-
-// Sends a goat into the empty manor garden and fetches it back, in turn, for this many moves.
-fn shuttle(connection: Str, goat: Str, moves: Size) {
-  for move in 0..moves {
-    (line, reply) = if move % 2 == 0 {
-      ("send manor {goat}", "You let {goat} into the manor garden.")
-    } else {
-      ("open manor", "You open the gate and call. Out trots {goat}.")
-    }
-
-    expect send(connection, line).lines().has(reply)
-  }
-}
-
-fn untold_line(moves: Size) -> Text {
-  "* Moves not told since the last bell: {moves}. Type jobs to catch up.\n"
 }
 
 test "a rival hears six moves of a firm's flood, the job that it finishes, and how many it missed" {
@@ -299,17 +255,6 @@ test "when firms flood the news at once, thirty moves are told and the rest are 
     expect receive("listener").starts_with(untold_line(18))
   })
 }
-
-// Sets up the village in which hurdles and sales are tried, and gives the scenario acme's and
-// rival's keys.
-fn with_rivals(scenario: fn(Str, Str)) {
-  with_server(() => {
-    key = found("acme")
-    scenario(key, found("rival"))
-  })
-}
-
-fn key_notice(firm: Str) -> Text { "* Another connection has entered {firm} with its key.\n" }
 
 test "a player is told when another connection enters their firm, even past the limits on news" {
   with_rivals((key, rival_key) => {
@@ -402,14 +347,6 @@ test "a player who is moving on to another firm is still told of an entry to the
     wait(10s)
     expect receive("acme").starts_with("{key_notice("acme")}next is open for business.")
   })
-}
-
-// Cuts the power, and returns a new connection on which acme has come back.
-fn restart_as_acme(key: Str) -> Text {
-  power_loss()
-  start([])
-  expect send("back", "enter acme {key}").contains("Welcome back.")
-  "back"
 }
 
 // Each row of a garden's table, as "Cecil: Hazel (1)" or "Hazel: nobody".
@@ -636,15 +573,6 @@ test "the champion clears a garden that has a hurdle, and pays nobody" {
   })
 }
 
-// Sends each connection's line at the same time, and returns their replies.
-fn say_at_once(attempts: [(Text, Text)]) -> List<Text> {
-  simulate(only: [], () => tasks.map(attempts, ((who, line)) => {
-    write_bytes_until(who, "{line}\n", 5s, reply => reply.bytes().contains("\n\n"))
-      .bytes()
-      .utf8_lossy()
-  }))
-}
-
 test "when a firm asks for hurdles from two connections at once, it gets one and pays for one" {
   with_rivals((key, _) => {
     _ = send("twin", "enter acme {key}")
@@ -657,12 +585,6 @@ test "when a firm asks for hurdles from two connections at once, it gets one and
     expect replies[..2].count(reply => reply.contains("You put")) == 1
     expect replies[2].contains("You put") and coins_of("acme") == 20 and coins_of("rival") == 20
   })
-}
-
-fn league_row(connection: Str, firm: Str) -> Text {
-  table = send(connection, "league")
-  row = table.lines().first_where(line => line.starts_with("{firm} ")) else panic("no {firm}")
-  row.words().list().join(" ")
 }
 
 test "a goat that's out is sold at once, with no news, and stays sold through a restart" {
@@ -694,13 +616,6 @@ test "the coins from a goat that's out can be spent on the spot" {
     _ = send("acme", "sell clover")
     expect send("acme", "buy doris").starts_with("You buy Doris") and coins_of("acme") == 10
   })
-}
-
-// Each row of a firm's yard, as "Hazel: manor".
-fn places_of(firm: Str) -> List<Text> {
-  send(firm, "yard")
-    .lines()[2..]
-    .filter_map(row => { some("{try row.words().first()}: {try row.words().last()}") })
 }
 
 test "a sold goat earns no wage, and the firm's other goats stay at work" {
@@ -909,18 +824,6 @@ test "nothing that others are sent depends on a firm's key" {
   (other_key, other_heard) = overheard(1)
   expect key != other_key and heard == other_heard
   expect heard.contains("* acme lets") and heard.count("that isn't the key") == 2
-}
-
-fn coins_of(connection: Str) -> Int {
-  line = send(connection, "yard").lines().first_where(line => line.ends_with(" coins."))
-  line?.words().get(2)?.to_int() else panic("the yard has no coins")
-}
-
-// Gets one of acme's goats ready to finish a job. Returns the garden and the fee.
-fn ready_to_open() -> (Text, Int) {
-  (garden, goat) = find_work("acme")
-  words = send("acme", "send {garden} {goat}").words().map(word => copy word)
-  (garden, words[words.size - 2].to_int() else panic("no fee was promised"))
 }
 
 test "when a firm opens a gate from three connections at once, it's paid once" {
