@@ -30,7 +30,9 @@ test "a firm's name stays taken after a power failure, and its key isn't saved" 
 
 test "of those who ask for a name at once, one gets it" {
   with_server(() => {
-    replies = simulate(only: [], () => tasks.map_index(3, i => send("player-{i}", "found acme")))
+    players = List.filled_by(3, i => "player-{i}")
+    for player in players { _ = send(player, "") }
+    replies = say_at_once(players.map(player => (player, "found acme")))
     expect replies.count(reply => reply.contains("open for business")) == 1
   })
 }
@@ -238,15 +240,12 @@ test "when firms flood the news at once, thirty moves are told and the rest are 
   with_server(() => {
     firms = List.filled_by(6, i => "firm-{i}")
     for firm in firms { _ = found(firm) }
-    floods = firms.map(firm => "send manor {goats_of(firm)[0]}\nopen manor\n".repeat(4))
+    floods = firms.map(firm => {
+      (firm, List.filled(4, "send manor {goats_of(firm)[0]}\nopen manor").join("\n"))
+    })
+
     _ = found("listener")
-    replies = simulate(only: [], () => tasks.map_index(6, i => {
-      write_bytes_until(firms[i], floods[i], 5s, reply => {
-        reply.bytes().utf8_lossy().count("You open the gate") == 4
-      })
-        .bytes()
-        .utf8_lossy()
-    }))
+    replies = say_at_once(floods)
 
     expect replies.all(reply => reply.count("You let ") == 4 and reply.count("Out trots") == 4)
     heard = receive("listener")
@@ -417,7 +416,7 @@ test "an imagined hurdle is free, and the real one does the same" {
     expect send("acme", "open vicarage")
       .contains("Out trot Hazel, Cecil, Queenie, Waffle, Olive and Ivy.\n")
     expect coins_of("acme") == 82
-    expect send("acme", "league").lines()[1].words().list() == ["acme", "62", "3"]
+    expect league_row("acme", place: 1) == "acme 62 3"
   })
 }
 
@@ -592,7 +591,7 @@ test "a goat that's out is sold at once, with no news, and stays sold through a 
     _ = send("acme", "send manor clover")
     expect send("acme", "sell clover").starts_with("You sell Clover to a nice farm for 25 coins.\n")
     expect coins_of("acme") == 55 and goats_of("acme") == ["Hazel", "Queenie"]
-    expect league_row("acme", "acme") == "acme 0 2"
+    expect league_row("acme", place: 1) == "acme 0 2"
     expect receive("rival") == "* acme lets Clover into the manor garden.\n"
 
     acme = restart_as_acme(key)
@@ -722,7 +721,7 @@ test "a firm isn't paid for fetching a goat that it sold before the job was post
 
 
       """
-    expect coins_of("acme") == 112 and league_row("acme", "acme") == "acme 62 2"
+    expect coins_of("acme") == 112 and league_row("acme", place: 1) == "acme 62 2"
   })
 }
 
@@ -764,7 +763,7 @@ test "twenty planted goats pay 80 coins, and every view of the job says so" {
     expect send("acme", "imagine manor queenie").ends_with("and pay 80 coins.\n\n")
     expect send("acme", "send manor queenie").ends_with("and pay 80 coins.\n\n")
     expect send("acme", "open manor").ends_with("pays you 80 coins.\n\n")
-    expect send("acme", "league").lines()[1].words().list() == ["acme", "80", "3"]
+    expect league_row("acme", place: 1) == "acme 80 3"
     expect send("acme", "rules").contains("up to 5 goats")
   })
 }
@@ -831,7 +830,7 @@ test "when a firm opens a gate from three connections at once, it's paid once" {
     key = found("acme")
     (garden, fee) = ready_to_open()
     for i in 0..3 { _ = send("twin-{i}", "enter acme {key}") }
-    replies = simulate(only: [], () => tasks.map_index(3, i => send("twin-{i}", "open {garden}")))
+    replies = say_at_once(List.filled_by(3, i => ("twin-{i}", "open {garden}")))
     expect replies.count(reply => reply.contains("The job is done!")) == 1
     expect coins_of("acme") == 30 + fee
   })
@@ -841,11 +840,10 @@ test "when rivals race for a job, one is paid, and each keeps its goats" {
   with_server(() => {
     rivals = ["acme", "rival"]
     for firm in rivals { _ = found(firm) }
-    plans = rivals.map(firm => find_work(firm))
     herds = rivals.map(firm => goats_of(firm))
-    _ = simulate(only: [], () => tasks.map_index(2, i => {
-      (garden, goat) = plans[i]
-      send(rivals[i], "send {garden} {goat}\nopen {garden}")
+    _ = say_at_once(rivals.map(firm => {
+      (garden, goat) = find_work(firm)
+      (firm, "send {garden} {goat}\nopen {garden}")
     }))
 
     expect rivals.count(firm => coins_of(firm) > 30) == 1
@@ -862,7 +860,7 @@ test "when rivals bid for a goat at once, one gets it and only that one pays" {
     }
 
     goat = first_column(send("acme", "market"))[1]
-    _ = simulate(only: [], () => tasks.map(rivals, firm => send(firm, "buy {goat}")))
+    _ = say_at_once(rivals.map(firm => (firm, "buy {goat}")))
     outcomes = rivals.map(firm => (goats_of(firm).has(goat), coins_of(firm) < 85))
     expect outcomes.sorted() == [(false, false), (true, true)]
   })

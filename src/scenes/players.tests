@@ -13,10 +13,14 @@ pub fn send(connection: Str, line: Str) -> Text {
 
 pub fn receive(connection: Str) -> Text { write_bytes(connection, "", 1s).bytes().utf8_lossy() }
 
-// Sends each connection's line at the same time, and returns their replies.
+// Sends each connection's lines at the same time, and returns all that comes back on each once
+// every line has its reply. The connections have to be open already, or a greeting would count as
+// one.
 pub fn say_at_once(attempts: [(Text, Text)]) -> List<Text> {
-  simulate(only: [], () => tasks.map(attempts, ((who, line)) => {
-    write_bytes_until(who, "{line}\n", 5s, reply => reply.bytes().contains("\n\n"))
+  simulate(only: [], () => tasks.map(attempts, ((who, lines)) => {
+    write_bytes_until(who, "{lines}\n", 5s, reply => {
+      reply.bytes().utf8_lossy().count("\n\n") >= lines.lines().size
+    })
       .bytes()
       .utf8_lossy()
   }))
@@ -98,10 +102,9 @@ pub fn places_of(firm: Str) -> List<Text> {
     .filter_map(row => { some("{try row.words().first()}: {try row.words().last()}") })
 }
 
-pub fn league_row(connection: Str, firm: Str) -> Text {
-  table = send(connection, "league")
-  row = table.lines().first_where(line => line.starts_with("{firm} ")) else panic("no {firm}")
-  row.words().list().join(" ")
+// The league's row for this place, counting from 1, as "acme 62 3".
+pub fn league_row(connection: Str, place: Size) -> Text {
+  send(connection, "league").lines()[place].words().list().join(" ")
 }
 
 pub fn untold_line(moves: Size) -> Text {
