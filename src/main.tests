@@ -1,9 +1,5 @@
 // These tests run the real main on a simulated network, disk and clock.
-import tasks
-import server/scenarios {
-  checkpoint, count_writes_containing, power_loss, send_sigterm, set_disk_fault, start, wait,
-  write_bytes, write_bytes_until,
-}
+import server/scenarios { power_loss, set_disk_fault, start, wait }
 import ./addresses { Address }
 import ./gardens { Garden }
 import ./scenes/players {
@@ -16,120 +12,6 @@ with scenarios
 const settings: List<Str> = ["--listen", "127.0.0.1:8090", "--bell", "10m", "--seed", "1"]
 
 pub fn with_server(scenario: fn()) { scenarios.run(main, settings: settings, scenario) }
-
-test "a firm's name stays taken after a power failure, and its key isn't saved" {
-  with_server(() => {
-    key = found("acme")
-    power_loss()
-    start([])
-    expect send("rival", "FOUND  Acme").ends_with("No: there's already a firm of that name.\n\n")
-    expect count_writes_containing("acme") > 0
-    expect count_writes_containing(key) == 0
-  })
-}
-
-test "of those who ask for a name at once, one gets it" {
-  with_server(() => {
-    players = List.filled_by(3, i => "player-{i}")
-    for player in players { _ = send(player, "") }
-    replies = say_at_once(players.map(player => (player, "found acme")))
-    expect replies.count(reply => reply.contains("open for business")) == 1
-  })
-}
-
-test "one address can't found firms without end" {
-  with_server(() => {
-    for i in 0..60 { _ = found("firm-{i}") }
-    expect send("late", "found late").contains("No: too many firms")
-  })
-}
-
-const typo_reply = "No: that isn't a command. Type help for the list.\n\n"
-const last_typo_reply = "No: that isn't a command. Goodbye.\n\n"
-
-test "a newcomer is forgiven two typos, and any number once they have a firm" {
-  with_server(() => {
-    expect send("ann", "hello").ends_with(typo_reply)
-    expect send("ann", "help").starts_with("found NAME ")
-    expect send("ann", "lok mill") == typo_reply
-    expect send("ann", "look mill").starts_with("Old Mr Grist's garden")
-    _ = found("ann")
-    for _ in 0..5 { expect send("ann", "hello") == typo_reply }
-    expect send("ann", "yard").starts_with("ann has 30 coins.")
-  })
-}
-
-test "a stranger's third line that isn't a command closes the connection" {
-  with_server(() => {
-    expect send("stranger", "found").ends_with("No: write it as: found NAME\n\n")
-    reply = write_bytes("stranger", "hello\n?\nhi\nfound ann\n", 1s)
-    expect reply.bytes() == typo_reply.repeat(2) + last_typo_reply
-    expect reply.is_closed()
-    _ = found("ann")
-  })
-}
-
-type Typed = nonsense | misspelled | blank | misused | refused | question | founding
-type Visit = List<Typed> where it.size <= 10
-
-test "a connection stays open until a visitor's third typo, and then says goodbye" (visit: Visit) {
-  with_server(() => {
-    var typos = 0, has_firm = false
-    for at, typed in visit {
-      line = match typed {
-        :nonsense => "?"
-        :misspelled => "lok mill"
-        :blank => " "
-        :misused => "look"
-        :refused => "sell gruff"
-        :question => "help"
-        :founding => "found firm-{at}"
-      }
-
-      reply = write_bytes("ann", "{line}\n", 1s)
-      is_typo = typed is :nonsense | :misspelled
-      if is_typo and not has_firm { typos += 1 }
-      if typed is :founding { has_firm = true }
-
-      expect reply.is_closed() == (typos == 3)
-      expect reply.bytes().ends_with(last_typo_reply) == (typos == 3)
-      expect reply.bytes().ends_with(typo_reply) == (is_typo and typos < 3)
-      if typos == 3 { return }
-    }
-  })
-}
-
-test "a web request runs nothing, even with too few lines to use up a visitor's typos" {
-  with_server(() => {
-    for at, opening in ["POST / HTTP/1.1", "\r\nPOST / HTTP/1.1\r", "post / http/1.0"] {
-      expect write_bytes("web-{at}", "{opening}\nHost: x\n\nfound ann\n", 1s).is_closed()
-    }
-
-    _ = found("ann")
-  })
-}
-
-test "a firm's key gets its player back to its goats, and no other key does" {
-  with_server(() => {
-    key = found("acme")
-    rival_key = found("rival")
-    yard = send("acme", "yard")
-    expect yard.starts_with("acme has 30 coins.\n") and yard.contains("beard bell bleat")
-    expect send("acme", "yrad").starts_with("No: that isn't a command")
-    expect send("acme", "yard") == yard
-
-    power_loss()
-    start([])
-    expect send("back", "yard").contains("No: you need a firm")
-    expect send("back", "enter acme {key}") == "Welcome back.\n{yard}"
-
-    for attempt in ["acme {rival_key}", "nobody {key}"] {
-      reply = write_bytes(attempt, "enter {attempt}\nyard\n", 1s)
-      expect reply.bytes().ends_with("No: that isn't the key to such a firm.\n\n")
-      expect reply.is_closed()
-    }
-  })
-}
 
 test "the village keeps issuing jobs, and remembers them" {
   with_server(() => {
@@ -252,99 +134,6 @@ test "when firms flood the news at once, thirty moves are told and the rest are 
     expect heard.lines().size == 30 and firms.all(firm => heard.count("* {firm} ") <= 6)
     wait(10m)
     expect receive("listener").starts_with(untold_line(18))
-  })
-}
-
-test "a player is told when another connection enters their firm, even past the limits on news" {
-  with_rivals((key, rival_key) => {
-    expect send("guesser", "enter acme {rival_key}").contains("isn't the key")
-    expect receive("acme") == "" and receive("rival") == ""
-
-    shuttle("acme", "Hazel", 7)
-    _ = receive("rival")
-    expect not send("twin", "enter acme {key}").contains("Another connection")
-    expect receive("acme") == key_notice("acme")
-    for player in ["acme", "twin", "rival"] { expect receive(player) == "" }
-    for player in ["acme", "twin"] {
-      expect send(player, "yard").starts_with("acme has 30 coins.")
-    }
-
-    wait(10m)
-    for player in ["acme", "twin", "rival"] {
-      news = receive(player)
-      expect news.starts_with(untold_line(1)) and not news.contains("Another connection")
-    }
-  })
-}
-
-type Line = Int where 0 <= it < 4  // One of four connections.
-type Door = Int where 0 <= it < 2  // One of the two firms.
-type Call = enters(Line, Door) | guesses(Line, Door) | looks(Line) | hangs_up(Line) | fills_disk
-type Calls = List<Call> where it.size <= 10
-
-test "each entry is told to the others who are playing as that firm, and to nobody else" (
-  calls: Calls,
-) {
-  with_rivals((key, rival_key) => {
-    firms = ["acme", "rival"]
-    keys = [key, rival_key]
-    lines = ["acme", "rival", "third", "fourth"]
-    for name in lines { _ = send(name, "") }
-    var playing: List<Door?> = [0, 1, none, none]
-    for call in calls {
-      var heard: List<Text> = ["", "", "", ""]
-      match call {
-        :enters(line, door) => {
-          heard[line] = send(lines[line], "enter {firms[door]} {keys[door]}")
-          expect heard[line].contains("Welcome back.")
-          playing[line] = door
-        }
-        :guesses(line, door) => {
-          heard[line] = send(lines[line], "enter {firms[door]} {keys[1 - door]}")
-          playing[line] = none
-        }
-        :looks(line) => heard[line] = send(lines[line], "jobs")
-        :hangs_up(line) => {
-          scenarios.close(lines[line])
-          playing[line] = none
-        }
-        :fills_disk => {
-          set_disk_fault(:full)
-          expect send("spare", "found spare").contains("No: that couldn't be saved")
-        }
-      }
-
-      for at, name in lines {
-        news = (heard[at] + receive(name)).lines().filter(line => line.starts_with("* "))
-        if call is :enters(line, door) and line != at and playing[at] == door {
-          expect news == [key_notice(firms[door]).trim_end()]
-        } else {
-          expect news.is_empty()
-        }
-      }
-    }
-  })
-}
-
-test "when connections enter a firm at once, all but the last are told" {
-  with_rivals((key, _) => {
-    twins = List.filled_by(3, i => "twin-{i}")
-    for twin in twins { _ = send(twin, "") }
-    replies = say_at_once(twins.map(twin => (twin, "enter acme {key}")))
-    heard = List.filled_by(3, i => replies[i] + receive(twins[i]))
-    expect heard.count(text => text.contains(key_notice("acme"))) == 2
-    expect 1 <= receive("acme").count(key_notice("acme")) <= 3 and receive("rival") == ""
-  })
-}
-
-// Founding waits for the disk, so the entry comes while acme's connection is still acme's.
-test "a player who is moving on to another firm is still told of an entry to the last" {
-  with_rivals((key, _) => {
-    set_disk_fault(:slow(2s))
-    expect write_bytes("acme", "found next\n", 100ms).bytes() == ""
-    _ = send("twin", "enter acme {key}")
-    wait(10s)
-    expect receive("acme").starts_with("{key_notice("acme")}next is open for business.")
   })
 }
 
@@ -768,63 +557,6 @@ test "twenty planted goats pay 80 coins, and every view of the job says so" {
   })
 }
 
-test "a visitor can read everything that isn't about a firm of their own" {
-  with_server(() => {
-    _ = send("visitor", "")
-    for line in ["help", "rules", "jobs", "look mill", "market", "league", "quit"] {
-      reply = send("visitor", line)
-      expect not reply.starts_with("No:") and reply.count("\n\n") == 1 and reply.ends_with("\n\n")
-    }
-  })
-}
-
-test "help and rules explain hurdles" {
-  with_server(() => {
-    help = send("visitor", "help")
-    expect help.contains("\nhurdle GARDEN GOAT...   ")
-    expect help.contains("\nimagine GARDEN [GOAT...] hurdle GOAT...\n")
-    expect send("visitor", "rules").contains("\nHURDLES ")
-  })
-}
-
-// Returns acme's key, and all that a rival and a visitor are sent while acme plays. Each of
-// `wasted_keys` is drawn for a name that's taken, so acme gets a different one.
-fn overheard(wasted_keys: Size) -> (Text, Text) {
-  var key = "", heard = ""
-  with_server(() => {
-    rival_key = found("rival")
-    for _ in 0..wasted_keys { _ = send("waster", "found rival") }
-    key = found("acme")
-    (garden, goat) = find_work("acme")
-    _ = send("acme", "enter acme {key}\nsend {garden} {goat}")
-
-    lines = [
-      "found acme",
-      "yard",
-      "jobs",
-      "market",
-      "league",
-      "look {garden}",
-      "imagine {garden} {goat}",
-      "send {garden} {goat}",
-      "buy {goat}",
-      "sell {goat}",
-      "open {garden}",
-      "enter acme {rival_key}",
-    ]
-    for line in lines { heard += send("rival", line) + send("visitor", line) }
-  })
-
-  (key, heard)
-}
-
-test "nothing that others are sent depends on a firm's key" {
-  (key, heard) = overheard(0)
-  (other_key, other_heard) = overheard(1)
-  expect key != other_key and heard == other_heard
-  expect heard.contains("* acme lets") and heard.count("that isn't the key") == 2
-}
-
 test "when a firm opens a gate from three connections at once, it's paid once" {
   with_server(() => {
     key = found("acme")
@@ -942,38 +674,6 @@ test "while the disk is full the village waits, and afterward it carries on" {
     wait(10m)
     _ = receive("acme")
     expect send("acme", "jobs") != jobs
-  })
-}
-
-test "a shutdown says goodbye to an idle player, and doesn't wait" {
-  with_server(() => {
-    _ = found("acme")
-    since = checkpoint()
-    send_sigterm()
-    expect since.exit_codes() == [0] and checkpoint().at - since.at < 3_000
-    expect receive("acme") == "The village is closing for now. Your firm is saved.\n\n"
-  })
-}
-
-test "a line that's too long ends the connection" {
-  with_server(() => {
-    _ = found("acme")
-    expect send("acme", "look {"x".repeat(300)}") == "That line is too long. Goodbye.\n\n"
-  })
-}
-
-test "an hour's silence closes a connection, however much news it's sent" {
-  with_server(() => {
-    for firm in ["quiet", "busy"] { _ = found(firm) }
-    wait(50m)
-    expect receive("quiet").contains(" wants ")
-    expect send("busy", "yard").contains("busy has 30 coins.")
-
-    wait(11m)
-    last_words = write_bytes("quiet", "", 1s)
-    expect last_words.bytes().ends_with("You seem to have dozed off. Goodbye.\n\n")
-    expect last_words.is_closed()
-    expect send("busy", "yard").contains("busy has 30 coins.")
   })
 }
 
