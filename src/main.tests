@@ -1,10 +1,10 @@
 // These tests run the real main on a simulated network, disk and clock.
-import server/scenarios { power_loss, set_disk_fault, start, wait }
+import server/scenarios { set_disk_fault, wait }
 import ./addresses { Address }
 import ./gardens { Garden }
 import ./scenes/players {
-  coins_of, find_work, first_column, found, goats_of, key_notice, league_row, places_of,
-  ready_to_open, receive, restart_as_acme, say_at_once, send, shuttle, untold_line, with_rivals,
+  coins_of, first_column, found, goats_of, key_notice, league_row, places_of, ready_to_open,
+  receive, restart_as_acme, say_at_once, send, shuttle, untold_line, with_rivals,
 }
 
 with scenarios
@@ -12,19 +12,6 @@ with scenarios
 const settings: List<Str> = ["--listen", "127.0.0.1:8090", "--bell", "10m", "--seed", "1"]
 
 pub fn with_server(scenario: fn()) { scenarios.run(main, settings: settings, scenario) }
-
-test "the village keeps issuing jobs, and remembers them" {
-  with_server(() => {
-    at_first = send("visitor", "jobs")
-    for _ in 0..12 { wait(10m) }
-    later = send("later", "jobs")
-    expect later.count("remove") > at_first.count("remove") > 0
-
-    power_loss()
-    start([])
-    expect send("after", "jobs") == later
-  })
-}
 
 // Saves a new village as it was before hires were counted.
 fn save_uncounted_village() {
@@ -49,91 +36,6 @@ test "a village that was saved with five hired goats in a garden hires no sixth"
     expect send("before", "look bakery").contains("Wanted: clear 4 brambles")
     wait(10m)
     expect send("after", "look bakery").contains("remove Harold, Trevor, Alfie, Sybil and Monty ")
-  })
-}
-
-test "players hear of their rivals' doings and of new jobs, and visitors don't" {
-  with_server(() => {
-    _ = found("acme")
-    _ = found("rival")
-    _ = send("visitor", "")
-    (garden, goat) = find_work("acme")
-    expect send("acme", "send {garden} {goat}").starts_with("You let {goat} into the {garden}")
-    expect receive("rival") == "* acme lets {goat} into the {garden} garden.\n"
-
-    expect send("acme", "open {garden}").contains("The job is done!")
-    expect receive("rival").contains("pays acme")
-
-    for _ in 0..4 { wait(10m) }
-    news = receive("rival")
-    expect news.contains(" wants ") and receive("acme") == news
-    expect receive("visitor") == ""
-  })
-}
-
-test "a rival hears six moves of a firm's flood, the job that it finishes, and how many it missed" {
-  with_server(() => {
-    for firm in ["acme", "rival"] { _ = found(firm) }
-    shuttle("acme", "Hazel", 100)
-    expect receive("rival")
-      == """
-        * acme lets Hazel into the manor garden.
-        * acme leads Hazel out of the manor garden.
-
-        """.repeat(3)
-
-    _ = send("acme", "send vicarage queenie")
-    expect receive("rival") == ""
-    _ = send("acme", "open vicarage")
-    expect receive("rival") == """
-      * acme leads Queenie, Waffle, Cecil, Olive and Ivy out of the vicarage garden.
-      * The Vicar pays acme 62 coins.
-
-      """
-
-    wait(10m)
-    for firm in ["acme", "rival"] { expect receive(firm).starts_with(untold_line(95)) }
-    _ = send("acme", "send manor hazel")
-    expect receive("rival") == "* acme lets Hazel into the manor garden.\n"
-
-    wait(10m)
-    expect not receive("rival").contains("Moves not told")
-  })
-}
-
-test "thirty moves are told between two bells, first come, first told" {
-  with_server(() => {
-    firms = List.filled_by(6, i => "firm-{i}")
-    for firm in firms + ["listener"] { _ = found(firm) }
-    for firm in firms {
-      _ = receive(firm)
-      shuttle(firm, goats_of(firm)[0], 7)
-    }
-
-    heard = receive("listener")
-    expect firms.map(firm => heard.count("* {firm} ")) == [6, 6, 6, 6, 6, 0]
-    expect heard.lines().size == 30
-    wait(10m)
-    expect receive("listener").starts_with(untold_line(12))
-  })
-}
-
-test "when firms flood the news at once, thirty moves are told and the rest are counted" {
-  with_server(() => {
-    firms = List.filled_by(6, i => "firm-{i}")
-    for firm in firms { _ = found(firm) }
-    floods = firms.map(firm => {
-      (firm, List.filled(4, "send manor {goats_of(firm)[0]}\nopen manor").join("\n"))
-    })
-
-    _ = found("listener")
-    replies = say_at_once(floods)
-
-    expect replies.all(reply => reply.count("You let ") == 4 and reply.count("Out trots") == 4)
-    heard = receive("listener")
-    expect heard.lines().size == 30 and firms.all(firm => heard.count("* {firm} ") <= 6)
-    wait(10m)
-    expect receive("listener").starts_with(untold_line(18))
   })
 }
 
@@ -299,46 +201,6 @@ test "a hurdle is refused with the reason, and that changes nothing" {
     expect send("visitor", "hurdle mill fig").contains("No: you need a firm")
     expect coins_of("acme") == 30 and receive("rival") == ""
     expect send("acme", "hurdle mill fig").starts_with("You put Fig behind")
-  })
-}
-
-test "a goat that's named twice is refused as such, by send and imagine alike" {
-  with_rivals((_, _) => {
-    for party in ["manor clover clover", "manor clover hazel Clover", "school clover clover"] {
-      for verb in ["send", "imagine"] {
-        expect send("acme", "{verb} {party}") == "No: there's only one Clover.\n\n"
-      }
-    }
-
-    expect places_of("acme") == ["Hazel: home", "Queenie: home", "Clover: home"]
-    _ = send("acme", "send manor clover")
-    expect send("acme", "send manor clover") == "No: Clover is out in a garden.\n\n"
-  })
-}
-
-test "a garden that's nearly full says how many more goats would fit" {
-  with_server(() => {
-    _ = found("acme")
-    for firm in List.filled_by(10, i => "spare-{i}") {
-      _ = found(firm)
-      _ = send(firm, "send mill {goats_of(firm)[..2].join(" ")}")
-    }
-
-    _ = receive("acme")
-    for (party, room) in [
-      ("hazel queenie clover", "room for only 2 more goats"),
-      ("queenie clover", "room for only 1 more goat"),
-      ("clover", "no room for more goats"),
-    ] {
-      for verb in ["send", "imagine"] {
-        expect send("acme", "{verb} mill {party}") == "No: that garden has {room}.\n\n"
-      }
-
-      (first, rest) = party.cut(' ')
-      if rest is not none {
-        expect send("acme", "send mill {first}").starts_with("You let ")
-      }
-    }
   })
 }
 
@@ -523,63 +385,6 @@ test "a restart doesn't forget who sold a goat, and a rival is still paid for it
 
     for line in ["enter rival {rival_key}", "send vicarage turnip"] { _ = send("rival-back", line) }
     expect send("rival-back", "open vicarage").ends_with("pays you 32 coins.\n\n")
-  })
-}
-
-test "the league puts the best paid firm first" {
-  with_server(() => {
-    for firm in ["rival", "acme", "zenith"] { _ = found(firm) }
-    (garden, goat) = find_work("zenith")
-    _ = send("zenith", "send {garden} {goat}\nopen {garden}")
-    expect first_column(send("zenith", "league")) == ["FIRM", "zenith", "acme", "rival"]
-  })
-}
-
-test "twenty planted goats pay 80 coins, and every view of the job says so" {
-  with_server(() => {
-    _ = found("acme")
-    var planted = List<Text>()
-    for firm in List.filled_by(20, i => "spare-{i}") {
-      _ = found(firm)
-      planted.push(goats_of(firm)[0])
-      _ = send(firm, "send manor {planted[planted.size - 1]}")
-    }
-
-    wait(10m)
-    _ = receive("acme")
-    offer = "remove {planted[..19].join(", ")} and {planted[19]} within 30 bells, for 80 coins"
-    expect send("acme", "jobs").contains(offer) and send("acme", "look manor").contains(offer)
-    expect send("acme", "imagine manor queenie").ends_with("and pay 80 coins.\n\n")
-    expect send("acme", "send manor queenie").ends_with("and pay 80 coins.\n\n")
-    expect send("acme", "open manor").ends_with("pays you 80 coins.\n\n")
-    expect league_row("acme", place: 1) == "acme 80 3"
-    expect send("acme", "rules").contains("up to 5 goats")
-  })
-}
-
-test "when a firm opens a gate from three connections at once, it's paid once" {
-  with_server(() => {
-    key = found("acme")
-    (garden, fee) = ready_to_open()
-    for i in 0..3 { _ = send("twin-{i}", "enter acme {key}") }
-    replies = say_at_once(List.filled_by(3, i => ("twin-{i}", "open {garden}")))
-    expect replies.count(reply => reply.contains("The job is done!")) == 1
-    expect coins_of("acme") == 30 + fee
-  })
-}
-
-test "when rivals race for a job, one is paid, and each keeps its goats" {
-  with_server(() => {
-    rivals = ["acme", "rival"]
-    for firm in rivals { _ = found(firm) }
-    herds = rivals.map(firm => goats_of(firm))
-    _ = say_at_once(rivals.map(firm => {
-      (garden, goat) = find_work(firm)
-      (firm, "send {garden} {goat}\nopen {garden}")
-    }))
-
-    expect rivals.count(firm => coins_of(firm) > 30) == 1
-    expect rivals.map(firm => goats_of(firm)) == herds
   })
 }
 

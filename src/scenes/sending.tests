@@ -1,0 +1,46 @@
+// Which goats can be sent into a garden, and what a refusal says.
+import server/scenarios
+import ../main { with_server }
+import ./players { found, goats_of, places_of, receive, send, with_rivals }
+
+with scenarios
+
+test "a goat that's named twice is refused as such, by send and imagine alike" {
+  with_rivals((_, _) => {
+    for party in ["manor clover clover", "manor clover hazel Clover", "school clover clover"] {
+      for verb in ["send", "imagine"] {
+        expect send("acme", "{verb} {party}") == "No: there's only one Clover.\n\n"
+      }
+    }
+
+    expect places_of("acme") == ["Hazel: home", "Queenie: home", "Clover: home"]
+    _ = send("acme", "send manor clover")
+    expect send("acme", "send manor clover") == "No: Clover is out in a garden.\n\n"
+  })
+}
+
+test "a garden that's nearly full says how many more goats would fit" {
+  with_server(() => {
+    _ = found("acme")
+    for firm in List.filled_by(10, i => "spare-{i}") {
+      _ = found(firm)
+      _ = send(firm, "send mill {goats_of(firm)[..2].join(" ")}")
+    }
+
+    _ = receive("acme")
+    for (party, room) in [
+      ("hazel queenie clover", "room for only 2 more goats"),
+      ("queenie clover", "room for only 1 more goat"),
+      ("clover", "no room for more goats"),
+    ] {
+      for verb in ["send", "imagine"] {
+        expect send("acme", "{verb} mill {party}") == "No: that garden has {room}.\n\n"
+      }
+
+      (first, rest) = party.cut(' ')
+      if rest is not none {
+        expect send("acme", "send mill {first}").starts_with("You let ")
+      }
+    }
+  })
+}
