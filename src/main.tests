@@ -1,4 +1,6 @@
-// These tests run the real main on a simulated network, disk and clock.
+// A scene is a test that runs the real main on a simulated network, disk and clock. This file
+// starts the server for them all, and has the scenes on saving. scenes/ has a file for each other
+// subject, and the helpers that they share are in scenes/players.tests.
 import server/scenarios { set_disk_fault, wait }
 import ./addresses { Address }
 import ./gardens { Garden }
@@ -9,6 +11,8 @@ with scenarios
 const settings: List<Str> = ["--listen", "127.0.0.1:8090", "--bell", "10m", "--seed", "1"]
 
 pub fn with_server(scenario: fn()) { scenarios.run(main, settings: settings, scenario) }
+
+// ## A village that an earlier build saved
 
 // Saves a new village as it was before hires were counted.
 fn save_uncounted_village() {
@@ -35,6 +39,8 @@ test "a village that was saved with five hired goats in a garden hires no sixth"
     expect send("after", "look bakery").contains("remove Harold, Trevor, Alfie, Sybil and Monty ")
   })
 }
+
+// ## Faults
 
 fn expect_whole_or_nothing(key: Str, garden: Str, fee: Int, reply: Str) {
   is_confirmed = reply.contains("The job is done!")
