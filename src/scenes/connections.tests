@@ -1,7 +1,7 @@
 // What a connection is told, and when it closes.
 import server/scenarios { checkpoint, send_sigterm, wait, write_bytes }
 import ../main { with_server }
-import ./players { found, receive, send }
+import ./players { coins_of, found, goats_of, receive, send, with_rivals }
 
 with scenarios
 
@@ -26,10 +26,24 @@ test "help and rules explain hurdles" {
   })
 }
 
-// ## Typos
+// ## Mistakes and typos
 
 const typo_reply = "No: that isn't a command. Type help for the list.\n\n"
 const last_typo_reply = "No: that isn't a command. Goodbye.\n\n"
+
+test "a mistake is explained, and only help ignores extra words" {
+  with_rivals((_, _) => {
+    for (line, reason) in [
+      ("look moon", "the gardens are bakery, forge, manor, mill, school, vicarage."),
+      ("found a", "a firm's name is 2 to 16 letters, digits or hyphens."),
+      ("quit now", "write it as: quit"),
+    ] {
+      expect send("acme", line) == "No: {reason}\n\n"
+    }
+
+    expect send("acme", "help me") == send("acme", "help")
+  })
+}
 
 test "a newcomer is forgiven two typos, and any number once they have a firm" {
   with_server(() => {
@@ -94,6 +108,28 @@ test "a web request runs nothing, even with too few lines to use up a visitor's 
 }
 
 // ## Other goodbyes
+
+test "quit closes the connection, and a line that's sent with it doesn't run" {
+  with_rivals((key, _) => {
+    reply = write_bytes("acme", "quit\nsell hazel\n", 1s)
+    expect reply.bytes() == "Mind the gate on your way out.\n\n" and reply.is_closed()
+
+    _ = send("back", "enter acme {key}")
+    expect goats_of("back").has("Hazel") and coins_of("back") == 30
+  })
+}
+
+test "a line may have 256 bytes, not counting its ending" {
+  ending = each("\n", "\r\n")
+  with_rivals((_, _) => {
+    jobs = send("acme", "jobs")
+    longest = write_bytes("acme", "jobs".pad_end(256) + ending, 1s)
+    expect longest.bytes() == jobs and not longest.is_closed()
+
+    too_long = write_bytes("acme", "jobs".pad_end(257) + ending, 1s)
+    expect too_long.bytes() == "That line is too long. Goodbye.\n\n" and too_long.is_closed()
+  })
+}
 
 test "a line that's too long ends the connection" {
   with_server(() => {

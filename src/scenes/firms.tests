@@ -184,6 +184,20 @@ test "when connections enter a firm at once, all but the last are told" {
   })
 }
 
+test "a connection that enters another firm acts and hears as that firm alone" {
+  with_rivals((key, rival_key) => {
+    _ = send("acme", "enter rival {rival_key}")
+    expect send("acme", "send manor hazel") == "No: Hazel isn't yours.\n\n"
+    expect send("acme", "send manor leonard").starts_with("You let Leonard into the manor garden.")
+    expect receive("rival") == key_notice("rival")
+
+    for line in ["enter acme {key}", "send manor hazel"] { _ = send("third", line) }
+    for player in ["acme", "rival"] {
+      expect receive(player) == "* acme lets Hazel into the manor garden.\n"
+    }
+  })
+}
+
 // Founding waits for the disk, so the entry comes while acme's connection is still acme's.
 test "a player who is moving on to another firm is still told of an entry to the last" {
   with_rivals((key, _) => {

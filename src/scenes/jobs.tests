@@ -3,7 +3,7 @@ import server/scenarios { power_loss, start, wait }
 import ../main { with_server }
 import ./players {
   coins_of, find_work, first_column, found, goats_of, league_row, ready_to_open, receive,
-  say_at_once, send,
+  say_at_once, send, with_rivals,
 }
 
 with scenarios
@@ -79,5 +79,15 @@ test "the league puts the best paid firm first" {
     (garden, goat) = find_work("zenith")
     _ = send("zenith", "send {garden} {goat}\nopen {garden}")
     expect first_column(send("zenith", "league")) == ["FIRM", "zenith", "acme", "rival"]
+  })
+}
+
+test "the league lists just ten firms, with ties in the order of their names" {
+  with_rivals((_, _) => {
+    for firm in ["kk", "jj", "ii", "hh", "gg", "ff", "ee", "dd", "cc", "zz"] { _ = found(firm) }
+    _ = send("zz", "send vicarage joan")
+    expect send("zz", "open vicarage").ends_with("pays you 62 coins.\n\n")
+    expect first_column(send("zz", "league"))[1..]
+      == ["zz", "acme", "cc", "dd", "ee", "ff", "gg", "hh", "ii", "jj"]
   })
 }

@@ -10,6 +10,27 @@ with scenarios
 
 // ## Buying
 
+test "the dealer's goats can't be sent, and once they're all bought there are none until the bell" {
+  with_rivals((_, _) => {
+    market = send("acme", "market")
+    stock = copy first_column(market)[1..]
+    expect stock == ["Doris", "Mildred", "Lavinia", "Duchess"]
+    expect market.lines()[1..].filter_map(row => row.words().last()) == ["45", "55", "45", "55"]
+    expect send("acme", "send mill doris") == "No: Doris isn't yours.\n\n"
+
+    for firm in ["third", "fourth"] { _ = found(firm) }
+    for at, firm in ["acme", "rival", "third", "fourth"] {
+      _ = send(firm, "sell {goats_of(firm)[0]}")
+      expect send(firm, "buy {stock[at]}").starts_with("You buy {stock[at]} ")
+    }
+
+    expect send("acme", "market") == "The dealer is sold out until the next bell.\n\n"
+    wait(10m)
+    _ = receive("acme")
+    expect first_column(send("acme", "market"))[1..].size == 4
+  })
+}
+
 test "when rivals bid for a goat at once, one gets it and only that one pays" {
   with_server(() => {
     rivals = ["acme", "rival"]

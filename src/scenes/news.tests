@@ -1,7 +1,9 @@
 // Who hears the news, and how many moves it tells of.
 import server/scenarios { wait }
 import ../main { with_server }
-import ./players { find_work, found, goats_of, receive, say_at_once, send, shuttle, untold_line }
+import ./players {
+  find_work, found, goats_of, receive, say_at_once, send, shuttle, untold_line, with_rivals,
+}
 
 with scenarios
 
@@ -21,6 +23,26 @@ test "players hear of their rivals' doings and of new jobs, and visitors don't" 
     news = receive("rival")
     expect news.contains(" wants ") and receive("acme") == news
     expect receive("visitor") == ""
+  })
+}
+
+test "every player hears of new brambles, at the bell that they grow" {
+  with_rivals((_, _) => {
+    item = "* Brambles at the school! Miss Chalk wants goats.\n"
+    for _ in 0..20 {
+      wait(10m)
+      heard = ["acme", "rival"].map(firm => send(firm, "jobs"))
+      row = heard[0].lines().first_where(line => line.starts_with("school ")) else panic("no row")
+      has_grown = not row.ends_with("nothing, thank you")
+      expect heard.all(text => text.contains(item) == has_grown)
+      if not has_grown { continue }
+
+      expect row.words().list() is ["school", "0", "30", "clear", count, "brambles,", ..]
+        and count.to_int() is some(3..=9)
+      return
+    }
+
+    panic("the test needs a seed that grows brambles at the school")
   })
 }
 

@@ -44,3 +44,28 @@ test "a garden that's nearly full says how many more goats would fit" {
     }
   })
 }
+
+test "a refusal is about the first goat that can't go, and only then about the garden" {
+  with_rivals((_, _) => {
+    for (party, reason) in [
+      ("leonard gruff", "Leonard isn't yours."),
+      ("hazel leonard", "Leonard isn't yours."),
+      ("gruff leonard", "no goat in the village answers to that name."),
+      ("hazel", "Miss Chalk has no work for goats just now."),
+    ] {
+      for verb in ["send", "imagine"] {
+        expect send("acme", "{verb} school {party}") == "No: {reason}\n\n"
+      }
+    }
+  })
+}
+
+test "once the plain names run out, a goat answers only to its name and number" {
+  with_rivals((_, _) => {
+    for i in 1..=25 { _ = found("firm-{i}") }
+    expect goats_of("firm-25") == ["Iris97", "Rupert98", "Doris99"]
+    expect send("firm-25", "send manor doris99")
+      .starts_with("You let Doris99 into the manor garden.\n")
+    expect send("firm-25", "send manor doris") == "No: Doris isn't yours.\n\n"
+  })
+}
