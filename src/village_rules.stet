@@ -126,12 +126,6 @@ fn is_posted_fairly(before: Village, after: Village, actor: Owner, address: Addr
   actor is :parish and job.named.all(named => after.has_as_named(named, address))
 }
 
-// Whether the goat is in that garden, and counts for the owner that its job lists.
-pub fn Village.has_as_named(self, named: NamedGoat, address: Address) -> Bool {
-  goat = @goats.get(named.id) else return false
-  goat.place == :garden(address) and goat.counts_for() == named.owner
-}
-
 // ## Money
 
 // The acting firm gets the fee for a job that it ends, pays for the dealer's goats that it takes
@@ -312,10 +306,6 @@ pub fn goats_near_home(before: Village, after: Village, address: Address) -> Boo
     not after.is_in_garden(goat.id, address)
       or longest_wait(now, goat.id) <= longest_wait(was, goat.id) - bells
   })
-}
-
-pub fn Village.is_in_garden(self, id: GoatId, address: Address) -> Bool {
-  @goats.get(id)?.place == :garden(address)
 }
 
 // Who a change is made for. The parish rings the bell and registers new firms.
