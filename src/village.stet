@@ -1,5 +1,5 @@
 // The saved state, and the changes that can be made to it.
-part village_rules, proofs/village
+part village/accounts, village/market, village_rules, proofs/village
 
 import server/saved_state
 import server/store
@@ -14,8 +14,6 @@ import ./names
 import ./news { News }
 import ./refusal { Refusal }
 
-const max_firms = 10_000
-const max_goats_per_firm = 8
 const max_herd = 24  // A garden with this many goats takes no more from firms.
 
 data FirmIndexes { rank: store.Index<(Int, Text)> }
@@ -66,63 +64,6 @@ pub fn Village.new() -> Village {
   Village {}
 }
 
-// ## Firms
-
-pub fn Village.found_firm(edit self, name: FirmName, key_hash: KeyHash) {
-  if @firms.has(name) { fail Refusal.name_taken }
-  if @firms.size() >= max_firms { fail Refusal.village_full }
-  @firms.insert(name, Firm(key_hash))
-  for breed in breeds.starters { @add_goat(breed, :firm(name), :home) }
-}
-
-pub fn Village.is_key_of(self, name: FirmName, key_hash: KeyHash) -> Bool {
-  @firms.get(name) is some(firm) and firm.has_key(key_hash)
-}
-
-pub fn Village.firm(self, name: FirmName) -> Firm {
-  @firms.get(name) else panic("a firm is never removed")
-}
-
-// Returns the firms that have earned the most from removals, with ties in the order of their names.
-pub fn Village.top_firms(self, count: Size) -> List<(FirmName, Firm)> {
-  @firms.all_by(it => it.rank).limit(count).to_list()
-}
-
-// Only firms keep accounts, so the parish's goats and the farm's work for nothing.
-pub fn Village.pay(edit self, owner: Owner, coins: Size) {
-  :firm(name) = owner else return
-  var firm = @firm(name)
-  firm.coins += coins
-  @firms.put(name, firm)
-}
-
-pub fn Village.pay_wages(edit self) {
-  claim @has_paid_wages(old self, (old self).workers())
-
-  workers = @workers()
-  for goat in workers { @pay(goat.owner, gardens.wage) }
-}
-
-// Returns the goats that are clearing brambles.
-pub fn Village.workers(self) -> List<Goat> {
-  claim if @has_sound_ids() {
-    every goat in result {
-      @goat_with(goat.id) == goat
-        and goat.place is :garden(address)
-        and @garden(address).phase is :brambles(_)
-    }
-  }
-
-  var found = List<Goat>()
-  for address in Address.all {
-    if @garden(address).phase is :brambles(_) {
-      found.append(following.roaming(@herd_at(address), []))
-    }
-  }
-
-  found
-}
-
 // ## Goats
 
 pub fn Village.goat_named(self, name: Str) -> Goat? {
@@ -160,66 +101,6 @@ pub fn Village.add_goat(edit self, breed: Breed, owner: Owner, place: Place) {
   id = @last_goat_id
   name = names.for_id(id)
   @goats.insert(id, Goat { id, name, owner, charms: breed.charms, tastes: breed.tastes, place })
-}
-
-// ## The market
-
-pub fn Village.buy_goat(edit self, name: FirmName, goat_name: Str) -> Goat {
-  goat = @goat_named(goat_name) else fail Refusal.no_such_goat
-  if goat.owner is not :dealer { fail Refusal.not_for_sale(goat.name) }
-  if @goats_of(:firm(name)).size >= max_goats_per_firm { fail Refusal.yard_full }
-
-  var firm = @firm(name)
-  if firm.coins < goat.price() { fail Refusal.too_dear(goat.price(), firm.coins) }
-  firm.coins -= goat.price()
-  @firms.put(name, firm)
-  @goats.put(goat.id, Goat { ..goat, owner: :firm(name) })
-  goat
-}
-
-// A goat that's sold from home leaves the village. One in a garden stays there as the farm's, since
-// the gate is the only way out. A firm keeps its last, so that it can always earn.
-pub fn Village.sell_goat(edit self, name: FirmName, goat_name: Str) -> Goat {
-  // The goat was the seller's, and is now no firm's, so it can't be sold again. Every other goat is
-  // as it was.
-  claim if succeeds and (old self).has_sound_ids() {
-    (old self).goat_with(result.id) == result
-      and result.owner == :firm(name)
-      and @goat_with(result.id)
-        == if result.place is :home {
-          none
-        } else {
-          some(Goat { ..result, owner: :farm, seller: name })
-        }
-      and @goats.differs_only_at(old @goats, result.id)
-  }
-
-  // The seller gets half its price and no score, and nobody else gets anything.
-  claim if succeeds {
-    (old @firms).row(name) is some(was)
-      and @firms.row(name) is some(now)
-      and now.coins == was.coins + result.price() / 2
-      and now.fees == was.fees
-      and @firms.differs_only_at(old @firms, name)
-  }
-
-  // It changes no job or hurdle and makes no news, and a refusal changes nothing.
-  claim identical(@gardens, old @gardens) and identical(@news, old @news)
-  claim if fails { identical(self, old self) }
-
-  goat = @own_goat(name, goat_name)
-  if @goats_of(:firm(name)).size == 1 { fail Refusal.last_goat }
-  match goat.place {
-    :home => @goats.remove(goat.id)
-    :garden(_) => @goats.put(goat.id, Goat { ..goat, owner: :farm, seller: name })
-  }
-
-  @pay(goat.owner, goat.resale_price())
-  goat
-}
-
-pub fn Village.withdraw_oldest_from_market(edit self) {
-  if @goats_of(:dealer).first() is some(goat) { @goats.remove(goat.id) }
 }
 
 // ## Gardens
@@ -420,14 +301,6 @@ fn Village.send_home(edit self, id: GoatId) {
 
 fn Village.move_goat(edit self, id: GoatId, place: Place) {
   if not @goats.update(id, goat => { goat.place = place }) { panic("the goat was just found") }
-}
-
-fn Village.pay_fee(edit self, caller: Owner, fee: Size) {
-  :firm(name) = caller else return
-  var firm = @firm(name)
-  firm.coins += fee
-  firm.fees += fee
-  @firms.put(name, firm)
 }
 
 // ## Hurdles
