@@ -138,7 +138,7 @@ every lure until its deadline.
 - Each bell brings a job's deadline one nearer. At the deadline the champion brings out the whole
   herd, and no fee is paid. Otherwise a bell moves no firm's goat.
 
-**Every change that's saved,** including any that's added later. These are in src/village_rules.stet.
+**Every change that's saved,** including any that's added later. These are in src/village/rules.stet.
 Each is also checked as the server runs, and nothing is saved if one is broken.
 - A goat's name, age, charms and tastes never change.
 - A firm's goat stays its own, unless that firm sells it, and the farm's never changes owner. A firm
