@@ -26,20 +26,16 @@ pub fn Village.top_firms(self, count: Size) -> List<(FirmName, Firm)> {
 // ## Payments
 
 // Only firms keep accounts, so the parish's goats and the farm's work for nothing.
-pub fn Village.pay(edit self, owner: Owner, coins: Size) {
+pub fn Village.pay(edit self, owner: Owner, coins: Size, score: Size = 0) {
   :firm(name) = owner else return
   var firm = @firm(name)
   firm.coins += coins
+  firm.fees += score
   @firms.put(name, firm)
 }
 
-fn Village.pay_fee(edit self, caller: Owner, fee: Size) {
-  :firm(name) = caller else return
-  var firm = @firm(name)
-  firm.coins += fee
-  firm.fees += fee
-  @firms.put(name, firm)
-}
+// A removal's fee is the only payment that adds to a firm's score.
+fn Village.pay_fee(edit self, caller: Owner, fee: Size) { @pay(caller, fee, score: fee) }
 
 pub fn Village.pay_wages(edit self) {
   claim @has_paid_wages(old self, (old self).workers())
