@@ -35,7 +35,7 @@ pub fn with_goats(
 ) -> Text {
   var garden = village.garden(address), herd = village.herd_at(address), deeds = List<Text>()
   if not names.is_empty() {
-    party = village.plan_party(firm, address, names, may_buy: true)
+    party = village.party_to_imagine(firm, address, names)
     herd.extend(party)
     herd.sort_by(goat => goat.id)
     deeds.push("let {words.listing(party.map(goat => goat.name))} into the {address.name} garden")
