@@ -1,4 +1,5 @@
-// The rules that every change to the village has to follow.
+// The rules that every change to the village has to follow. Each is a function of the village
+// before and after, and is followed here by its helpers.
 part of village
 
 pub Village is saved_state.Stored {
@@ -9,42 +10,19 @@ pub Village is saved_state.Stored {
     natures_last = keeps_natures(before, after)
     tx.guard_rule("a goat's name, age, charms and tastes never change", natures_last)
 
-    owners_last = after.goats.all_changes(before.goats, (_, was, now) => match (was, now) {
-      (some(a), some(b)) => a.owner == b.owner
-        or (a.owner is :dealer and b.owner == actor)
-        or is_sold_in_garden(a, b, actor)
-      (some(a), none) => a.owner is not :firm(_) or (a.place is :home and a.owner == actor)
-      (none, some(b)) => b.owner is not :firm(_) or is_starter(before, b)
-      (none, none) => true
-    })
-
+    owners_last = keeps_owners(before, after, actor)
     tx.guard_rule("a firm's goat stays its own, unless that firm sells it", owners_last)
 
-    sales_count = after.goats.all_changes(before.goats, (_, was, now) => match (was, now) {
-      (some(a), some(b)) => a.owner is :dealer or a.counts_for() == b.counts_for()
-      else => true
-    })
-
+    sales_count = remembers_sellers(before, after)
     tx.guard_rule("a goat counts as its firm's own in a fee, even once it's sold", sales_count)
 
-    // The rule on pay counts on this, as it takes any change in the dealer's stock for a purchase.
-    parish_stocks = after.goats.all_changes(before.goats, (_, was, now) => match (was, now) {
-      (none, some(_)) => actor is :parish
-      (some(a), none) => a.owner is not :dealer or actor is :parish
-      else => true
-    })
-
+    parish_stocks = only_parish_stocks(before, after, actor)
     tx.guard_rule(
       "only the parish brings in a goat, or withdraws one of the dealer's",
       parish_stocks,
     )
 
-    owners_send = after.goats.all_changes(before.goats, (_, was, now) => match (was, now) {
-      (some(a), some(b)) if a.place != b.place and b.place is :garden(_) =>
-        a.place is :home and a.owner == actor
-      else => true
-    })
-
+    owners_send = only_owners_send(before, after, actor)
     tx.guard_rule("only its owner sends a goat out, and only from home", owners_send)
 
     jobs_finish = Address.all.all(address => ends_only_when_done(before, after, address))
@@ -59,19 +37,10 @@ pub Village is saved_state.Stored {
     home_in_time = Address.all.all(address => goats_near_home(before, after, address))
     tx.guard_rule("a goat that's sent out is home within 60 bells", home_in_time)
 
-    firms_last = after.firms.all_changes(before.firms, (_, was, now) => match (was, now) {
-      (some(a), some(b)) => b.has_key_of(a)
-      (none, some(b)) => b.coins == firms.starting_coins and b.fees == 0
-      (_, none) => false
-    })
-
+    firms_last = keeps_firms(before, after)
     tx.guard_rule("every firm starts alike, never closes, and keeps its key", firms_last)
 
-    is_paid_right = match actor {
-      :firm(name) => is_firm_paid_right(before, after, name)
-      else => are_wages_right(before, after)
-    }
-
+    is_paid_right = are_accounts_right(before, after, actor)
     tx.guard_rule("a firm's coins and score change by just what's due", is_paid_right)
 
     hurdles_are_fair = are_hurdles_fair(before, after, actor)
@@ -104,18 +73,85 @@ pub Village is saved_state.Stored {
   }
 }
 
+// Who a change is made for. The parish rings the bell and registers new firms.
+pub fn actor_of(tx: saved_state.Tx) -> Owner {
+  if FirmName.of(tx.user_id) is some(name) { :firm(name) } else { :parish }
+}
+
+// ## Goats and their owners
+
+pub fn keeps_natures(before: Village, after: Village) -> Bool {
+  after.goats.all_changes(before.goats, (_, was, now) => match (was, now) {
+    (some(a), some(b)) =>
+      a.id == b.id and a.name == b.name and a.charms == b.charms and a.tastes == b.tastes
+    else => true
+  })
+}
+
+// A goat changes hands only when the acting firm buys or sells it, and a new one is a firm's only
+// if that firm is new too.
+fn keeps_owners(before: Village, after: Village, actor: Owner) -> Bool {
+  after.goats.all_changes(before.goats, (_, was, now) => match (was, now) {
+    (some(a), some(b)) => a.owner == b.owner
+      or (a.owner is :dealer and b.owner == actor)
+      or is_sold_in_garden(a, b, actor)
+    (some(a), none) => a.owner is not :firm(_) or (a.place is :home and a.owner == actor)
+    (none, some(b)) => b.owner is not :firm(_) or is_starter(before, b)
+    (none, none) => true
+  })
+}
+
+// Whether the acting firm's own goat has become the farm's, and is still in the same garden.
+fn is_sold_in_garden(was: Goat, now: Goat, actor: Owner) -> Bool {
+  actor is :firm(_)
+    and was.owner == actor
+    and now.owner is :farm
+    and was.place is :garden(_)
+    and now.place == was.place
+}
+
+// Whether a new goat is one that a new firm finds in its yard.
+fn is_starter(before: Village, goat: Goat) -> Bool {
+  goat.place is :home and goat.owner is :firm(name) and not before.firms.has(name)
+}
+
+// Only a purchase changes whose own a goat counts as.
+fn remembers_sellers(before: Village, after: Village) -> Bool {
+  after.goats.all_changes(before.goats, (_, was, now) => match (was, now) {
+    (some(a), some(b)) => a.owner is :dealer or a.counts_for() == b.counts_for()
+    else => true
+  })
+}
+
+// The rule on pay counts on this, as it takes any change in the dealer's stock for a purchase.
+fn only_parish_stocks(before: Village, after: Village, actor: Owner) -> Bool {
+  after.goats.all_changes(before.goats, (_, was, now) => match (was, now) {
+    (none, some(_)) => actor is :parish
+    (some(a), none) => a.owner is not :dealer or actor is :parish
+    else => true
+  })
+}
+
+fn only_owners_send(before: Village, after: Village, actor: Owner) -> Bool {
+  after.goats.all_changes(before.goats, (_, was, now) => match (was, now) {
+    (some(a), some(b)) if a.place != b.place and b.place is :garden(_) =>
+      a.place is :home and a.owner == actor
+    else => true
+  })
+}
+
 // ## Jobs
+
+pub fn ends_only_when_done(before: Village, after: Village, address: Address) -> Bool {
+  job = ended_job(before, after, address) else return true
+  job.named.all(named => not after.is_in_garden(named.id, address))
+}
 
 // Returns the garden's job if this change ends it, or replaces it with one for other goats.
 fn ended_job(before: Village, after: Village, address: Address) -> Job? {
   :removal(job) = before.garden(address).phase else return none
   if after.garden(address).phase is :removal(now) and now.named == job.named { return none }
   job
-}
-
-pub fn ends_only_when_done(before: Village, after: Village, address: Address) -> Bool {
-  job = ended_job(before, after, address) else return true
-  job.named.all(named => not after.is_in_garden(named.id, address))
 }
 
 // This is what keeps a job that has been paid for from coming back, and a firm from being paid for
@@ -126,7 +162,92 @@ fn is_posted_fairly(before: Village, after: Village, actor: Owner, address: Addr
   actor is :parish and job.named.all(named => after.has_as_named(named, address))
 }
 
-// ## Money
+// ## Leaving a garden
+
+// Either no goat leaves the garden, or just those do that come out when the acting firm calls.
+pub fn goats_leave_fairly(before: Village, after: Village, actor: Owner, address: Address) -> Bool {
+  // The three ways to pass.
+  claim if before.has_sound_ids()
+      and (every id: GoatId {
+        if before.is_in_garden(id, address) { after.is_in_garden(id, address) }
+      }) {
+    result
+  }
+
+  claim if before.has_sound_ids()
+      and actor is :parish
+      and before.garden(address).is_out_of_time()
+      and (every id: GoatId { not after.is_in_garden(id, address) }) {
+    result
+  }
+
+  claim if actor is not :parish and before.has_sound_ids() {
+    seen = before.herd_at(address)
+    line = following.procession(seen, before.garden(address).behind_hurdle(), actor)
+    if after.has_let_out(before, seen, line) { result }
+  }
+
+  // This spares most changes from reading the herd.
+  if after.goats.all_old_rows(before.goats, goat => goat.place != :garden(address)) { return true }
+
+  herd = before.herd_at(address)
+  if herd.all(goat => after.is_in_garden(goat.id, address)) { return true }
+
+  // The champion comes and goes within one change, so all that shows is a herd that has left.
+  if actor is :parish {
+    return before.garden(address).is_out_of_time()
+      and herd.all(goat => not after.is_in_garden(goat.id, address))
+  }
+
+  leavers = following.procession(herd, before.garden(address).behind_hurdle(), actor)
+  for at, goat in herd {
+    if after.is_in_garden(goat.id, address) == leavers.has(at) { return false }
+  }
+
+  true
+}
+
+// Each bell takes at least one off the wait of a goat that stays, and nothing adds to it.
+pub fn goats_near_home(before: Village, after: Village, address: Address) -> Bool {
+  (was, now) = (before.garden(address), after.garden(address))
+  bells = after.bells_rung - before.bells_rung
+  if bells < 0 { return false }
+  if bells == 0 and now == was { return true }
+
+  before.herd_at(address).all(goat => {
+    not after.is_in_garden(goat.id, address)
+      or longest_wait(now, goat.id) <= longest_wait(was, goat.id) - bells
+  })
+}
+
+// The most bells that a goat in this garden may have to wait, whatever the firms do. A job that
+// doesn't name it may be finished just before its deadline, and the next then runs in full.
+pub fn longest_wait(garden: Garden, id: GoatId) -> Int {
+  claim if garden.has_sound_deadline() { 1 <= result <= 60 }
+
+  match garden.phase {
+    :blooming => 1 + 30
+    :brambles(_) => max(5 - garden.hired, 0) + 1 + 30
+    :removal(job) => job.bells_left + if job.named.any(named => named.id == id) { 0 } else { 30 }
+  }
+}
+
+// ## Firms and their money
+
+fn keeps_firms(before: Village, after: Village) -> Bool {
+  after.firms.all_changes(before.firms, (_, was, now) => match (was, now) {
+    (some(a), some(b)) => b.has_key_of(a)
+    (none, some(b)) => b.coins == firms.starting_coins and b.fees == 0
+    (_, none) => false
+  })
+}
+
+fn are_accounts_right(before: Village, after: Village, actor: Owner) -> Bool {
+  match actor {
+    :firm(name) => is_firm_paid_right(before, after, name)
+    else => are_wages_right(before, after)
+  }
+}
 
 // The acting firm gets the fee for a job that it ends, pays for the dealer's goats that it takes
 // and for its hurdle, and is paid for its own goats that go to the farm. No other firm's account
@@ -228,101 +349,4 @@ pub fn is_news_limited(before: Village, after: Village) -> Bool {
   }
 
   items == counted and (counted == 0 or (counted == 1 and after.news.told_moves.size <= 30))
-}
-
-// ## Goats
-
-pub fn keeps_natures(before: Village, after: Village) -> Bool {
-  after.goats.all_changes(before.goats, (_, was, now) => match (was, now) {
-    (some(a), some(b)) =>
-      a.id == b.id and a.name == b.name and a.charms == b.charms and a.tastes == b.tastes
-    else => true
-  })
-}
-
-// Either no goat leaves the garden, or just those do that come out when the acting firm calls.
-pub fn goats_leave_fairly(before: Village, after: Village, actor: Owner, address: Address) -> Bool {
-  // The three ways to pass.
-  claim if before.has_sound_ids()
-      and (every id: GoatId {
-        if before.is_in_garden(id, address) { after.is_in_garden(id, address) }
-      }) {
-    result
-  }
-
-  claim if before.has_sound_ids()
-      and actor is :parish
-      and before.garden(address).is_out_of_time()
-      and (every id: GoatId { not after.is_in_garden(id, address) }) {
-    result
-  }
-
-  claim if actor is not :parish and before.has_sound_ids() {
-    seen = before.herd_at(address)
-    line = following.procession(seen, before.garden(address).behind_hurdle(), actor)
-    if after.has_let_out(before, seen, line) { result }
-  }
-
-  // This spares most changes from reading the herd.
-  if after.goats.all_old_rows(before.goats, goat => goat.place != :garden(address)) { return true }
-
-  herd = before.herd_at(address)
-  if herd.all(goat => after.is_in_garden(goat.id, address)) { return true }
-
-  // The champion comes and goes within one change, so all that shows is a herd that has left.
-  if actor is :parish {
-    return before.garden(address).is_out_of_time()
-      and herd.all(goat => not after.is_in_garden(goat.id, address))
-  }
-
-  leavers = following.procession(herd, before.garden(address).behind_hurdle(), actor)
-  for at, goat in herd {
-    if after.is_in_garden(goat.id, address) == leavers.has(at) { return false }
-  }
-
-  true
-}
-
-// The most bells that a goat in this garden may have to wait, whatever the firms do. A job that
-// doesn't name it may be finished just before its deadline, and the next then runs in full.
-pub fn longest_wait(garden: Garden, id: GoatId) -> Int {
-  claim if garden.has_sound_deadline() { 1 <= result <= 60 }
-
-  match garden.phase {
-    :blooming => 1 + 30
-    :brambles(_) => max(5 - garden.hired, 0) + 1 + 30
-    :removal(job) => job.bells_left + if job.named.any(named => named.id == id) { 0 } else { 30 }
-  }
-}
-
-// Each bell takes at least one off the wait of a goat that stays, and nothing adds to it.
-pub fn goats_near_home(before: Village, after: Village, address: Address) -> Bool {
-  (was, now) = (before.garden(address), after.garden(address))
-  bells = after.bells_rung - before.bells_rung
-  if bells < 0 { return false }
-  if bells == 0 and now == was { return true }
-
-  before.herd_at(address).all(goat => {
-    not after.is_in_garden(goat.id, address)
-      or longest_wait(now, goat.id) <= longest_wait(was, goat.id) - bells
-  })
-}
-
-// Who a change is made for. The parish rings the bell and registers new firms.
-pub fn actor_of(tx: saved_state.Tx) -> Owner {
-  if FirmName.of(tx.user_id) is some(name) { :firm(name) } else { :parish }
-}
-
-// Whether the acting firm's own goat has become the farm's, and is still in the same garden.
-fn is_sold_in_garden(was: Goat, now: Goat, actor: Owner) -> Bool {
-  actor is :firm(_)
-    and was.owner == actor
-    and now.owner is :farm
-    and was.place is :garden(_)
-    and now.place == was.place
-}
-
-// Whether a new goat is one that a new firm finds in its yard.
-fn is_starter(before: Village, goat: Goat) -> Bool {
-  goat.place is :home and goat.owner is :firm(name) and not before.firms.has(name)
 }
