@@ -252,6 +252,10 @@ fn are_accounts_right(before: Village, after: Village, actor: Owner) -> Bool {
 // The acting firm gets the fee for a job that it ends, pays for the dealer's goats that it takes
 // and for its hurdle, and is paid for its own goats that go to the farm. No other firm's account
 // changes.
+//
+// Trades aren't listed, but read from two totals over all the goats. A purchase lowers the total of
+// `asking_price` by what it cost, and a sale lowers that of `farm_price` by what it fetched.
+// Nothing else that a firm may do changes either.
 pub fn is_firm_paid_right(before: Village, after: Village, name: FirmName) -> Bool {
   if not after.firms.all_changes(before.firms, (changed, _, _) => changed == name) { return false }
 
@@ -281,10 +285,14 @@ fn fees_due(before: Village, after: Village, name: FirmName) -> Size {
   total
 }
 
+// What the dealer wants for the goat, which is 0 once it has been bought.
 fn asking_price(goat: Goat) -> Int {
   if goat.owner is :dealer { goat.price() } else { 0 }
 }
 
+// What the farm may yet pay for the goat. It's 0 for the farm's own, so a sale counts at once even
+// in a garden, and doesn't count again when the goat is led out. The parish's are never sold, and
+// leave the same way. It isn't 0 for the dealer's, or buying one would look like a sale in reverse.
 fn farm_price(goat: Goat) -> Int {
   if goat.owner is :parish | :farm { 0 } else { goat.resale_price() }
 }
