@@ -17,14 +17,12 @@ pub fn new() -> Register { Register {} }
 
 fn Register.count(self, firm: FirmName) -> Size { @counts.get(firm) else 0 }
 
-// Wakes the firm's waiters, and returns its new count.
-fn Register.record(edit self, firm: FirmName) -> Size {
+// Counts an entry, and wakes the firm's waiters.
+fn Register.record(edit self, firm: FirmName) {
   @counts.get_or_insert(firm, 0) += 1
   if @waiters.get(firm) is some(keys) {
     for _, key in keys { key.wake_all() }
   }
-
-  @count(firm)
 }
 
 // A connection can wait on only one key, and the news has chosen that. So an entry to the firm

@@ -11,6 +11,7 @@ import server/rules
 import server/saved_state
 import ./commands
 import ./entries { Entries }
+import ./feed { Feed }
 import ./firms { FirmName }
 import ./look
 import ./protocol
@@ -39,12 +40,14 @@ pub const options: listener.Options = listener.Options {
 }
 
 type Session {
-  firm: FirmName? = none,
-  last_heard: Size = 0,     // The number of the latest news item that the player has been sent.
-  entries_heard: Size = 0,  // The entries to its firm that it needn't be told of.
-  typos: Size = 0,          // The unknown commands that it sent as a visitor.
+  feed: Feed? = none,  // That of the firm that it plays as. A visitor has none.
+  typos: Size = 0,     // The unknown commands that it sent as a visitor.
   is_over: Bool = false,
 }
+
+fn Session.firm(self) -> FirmName? { @feed?.firm }
+
+fn Session.require_firm(self) -> FirmName { @firm() else fail Refusal.no_firm }
 
 pub fn handle_connection(edit connection: listener.Connection) {
   var session = Session {}
@@ -64,41 +67,13 @@ pub fn handle_connection(edit connection: listener.Connection) {
 
 // Passes on any news, and waits for a line. Returns none if more news comes first.
 fn Session.next_line(edit self, edit connection: listener.Connection) -> List<u8>? {
-  firm = @firm else {
+  edit feed = @feed else {
     connection.mark_idle()
     return connection.read_line(max_line_size)
   }
 
-  connection.send(@take_news(firm) + @take_entry_notice())
-  (heard, entries_heard) = (@last_heard, @entries_heard)
-  more = database.watch(village => village.news.latest > heard) catch _ {
-    fail listener.EndReason.aborted
-  }
-
-  _waiter = entries.wake_on_entry(firm, more.key)
-  connection.mark_idle()
-  connection.read_line_or(
-    max_line_size,
-    more.key,
-    () => more.is_due() or Entries.count(firm) > entries_heard,
-  )
-}
-
-fn Session.take_news(edit self, firm: FirmName) -> Text {
-  village = database.state()
-  heard = replace(edit @last_heard, village.news.latest)
-  village.news.since(heard, firm)
-}
-
-// Returns one line for all the entries to the session's firm that it has yet to be told of.
-fn Session.take_entry_notice(edit self) -> Text {
-  firm = @firm else return ""
-  heard = replace(edit @entries_heard, Entries.count(firm))
-  if @entries_heard > heard {
-    "* Another connection has entered {firm} with its key.\n"
-  } else {
-    ""
-  }
+  connection.send(feed.take_lines())
+  feed.read_line(edit connection, max_line_size)
 }
 
 pub fn send_goodbye(socket: net.Conn, reason: listener.EndReason) {
@@ -126,7 +101,7 @@ fn explain_failed_save(failure: error.Error) -> Text {
 // mustn't run. A web request can get to its body sooner than that, and the listener only looks for
 // one at the very start of a connection.
 fn Session.refuse(edit self, line: [u8], reason: Refusal) -> Text {
-  if reason is :unknown_command and @firm is none {
+  if reason is :unknown_command and @firm() is none {
     @typos += 1
     if @typos > typos_forgiven or protocol.is_web_request(line) {
       @is_over = true
@@ -138,23 +113,12 @@ fn Session.refuse(edit self, line: [u8], reason: Refusal) -> Text {
   "No: {reason.explain()}\n"
 }
 
-// Returns any notice that's still owed for the firm that it played as until now.
-fn Session.act_for(edit self, firm: FirmName) -> Text {
-  notice = @take_entry_notice()
-  @firm = firm
-  @last_heard = database.state().news.latest
-  @entries_heard = Entries.count(firm)
-  notice
-}
-
-fn Session.require_firm(self) -> FirmName { @firm else fail Refusal.no_firm }
-
 fn Session.respond(edit self, connection: listener.Connection, line: [u8]) -> Text {
   // A command runs only for the session's own firm.
-  claim before run_as(firm, _) { old @firm == firm }
+  claim before run_as(firm, _) { (old self).firm() == firm }
 
   // A session becomes a firm's only by founding it, or by giving its key.
-  claim @firm == old @firm or (@firm is some(firm) and Session.act_for(_, firm) called)
+  claim @firm() == (old self).firm() or (@firm() is some(firm) and Session.act_for(_, firm) called)
   claim before Session.act_for(_, firm) {
     Village.found_firm(_, firm, _) returned _ or Village.is_key_of(_, firm, _) returned true
   }
@@ -174,8 +138,8 @@ fn Session.respond(edit self, connection: listener.Connection, line: [u8]) -> Te
     :market => views.market(database.state())
     :league => views.league(database.state())
     :rules => views.rules()
-    :jobs => views.jobs(database.state(), @firm)
-    :look(address) => look.at_garden(database.state(), address, @firm)
+    :jobs => views.jobs(database.state(), @firm())
+    :look(address) => look.at_garden(database.state(), address, @firm())
     :imagine(address, names, behind) =>
       look.with_goats(database.state(), address, @require_firm(), names, behind)
     :command(command) => run_as(@require_firm(), command)
@@ -208,7 +172,8 @@ fn Session.found(edit self, connection: listener.Connection, name: FirmName) -> 
     return "{explain_failed_save(failure)}If it was, this gets you in:\nenter {name} {key}\n"
   }
 
-  notice = @act_for(name)
+  notice = @take_entry_notice()
+  @act_for(name)
   notice
     + "{name} is open for business. Keep this line, which gets you back in:\nenter {name} {key}\n"
     + views.yard(database.state(), name)
@@ -229,7 +194,17 @@ fn Session.enter(edit self, connection: listener.Connection, name: FirmName, key
     :try_later => fail Refusal.try_later
   }
 
-  notice = @act_for(firm)
-  @entries_heard = Entries.record(firm)
+  // The entry is counted before the new feed starts, so this connection isn't told of its own.
+  notice = @take_entry_notice()
+  Entries.record(firm)
+  @act_for(firm)
   "{notice}Welcome back.\n{views.yard(database.state(), name)}"
 }
+
+// A session that's about to change firm may still be owed a notice for the one that it leaves.
+fn Session.take_entry_notice(edit self) -> Text {
+  edit feed = @feed else return ""
+  feed.take_entry_notice()
+}
+
+fn Session.act_for(edit self, firm: FirmName) { @feed = Feed(firm) }
