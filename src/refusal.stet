@@ -4,6 +4,7 @@ import ./words
 
 pub type Refusal =
   | unknown_command
+  | last_typo
   | usage(form: Text)
   | bad_firm_name
   | name_taken
@@ -33,6 +34,7 @@ pub type Refusal =
 pub fn Refusal.explain(self) -> Text {
   match self {
     :unknown_command => "that isn't a command. Type help for the list."
+    :last_typo => "that isn't a command. Goodbye."
     :usage(form) => "write it as: {form}"
     :bad_firm_name => "a firm's name is 2 to 16 letters, digits or hyphens."
     :name_taken => "there's already a firm of that name."

@@ -14,7 +14,7 @@ import ./entries { Entries }
 import ./feed { Feed }
 import ./firms { FirmName }
 import ./look
-import ./protocol
+import ./protocol { Command, Request }
 import ./refusal { Refusal }
 import ./views
 import ./village { Village, actor_of, database }
@@ -42,26 +42,23 @@ pub const options: listener.Options = listener.Options {
 type Session {
   feed: Feed? = none,  // That of the firm that it plays as. A visitor has none.
   typos: Size = 0,     // The unknown commands that it sent as a visitor.
-  is_over: Bool = false,
 }
 
 fn Session.firm(self) -> FirmName? { @feed?.firm }
 
 fn Session.require_firm(self) -> FirmName { @firm() else fail Refusal.no_firm }
 
+// The connection closes once a reply that `is_last` has been sent.
+data Reply { text: Text, is_last: Bool }
+
 pub fn handle_connection(edit connection: listener.Connection) {
   var session = Session {}
   connection.send("{greeting}\n")
-  while not session.is_over {
+  loop {
     line = session.next_line(edit connection) else continue
-    reply = session.respond(connection, line) catch e {
-      match e {
-        Refusal(reason) => session.refuse(line, reason)
-        error.Error(failure) => explain_failed_save(failure)
-      }
-    }
-
-    connection.send("{reply}\n")
+    reply = session.reply_to(connection, line)
+    connection.send("{reply.text}\n")
+    if reply.is_last { return }
   }
 }
 
@@ -76,6 +73,25 @@ fn Session.next_line(edit self, edit connection: listener.Connection) -> List<u8
   feed.read_line(edit connection, max_line_size)
 }
 
+// ## When a connection closes
+
+// A line closes it only here: if it's `quit`, has a wrong key, or is a visitor's last typo.
+fn Session.reply_to(edit self, connection: listener.Connection, line: [u8]) -> Reply {
+  {
+    request = @parse(line)
+    Reply { text: @respond(connection, request), is_last: request is :quit }
+  } catch e {
+    match e {
+      Refusal(reason) => Reply {
+        text: "No: {reason.explain()}\n",
+        is_last: reason is :wrong_key | :last_typo,
+      }
+      error.Error(failure) => Reply { text: explain_failed_save(failure), is_last: false }
+    }
+  }
+}
+
+// The listener closes it for these other reasons.
 pub fn send_goodbye(socket: net.Conn, reason: listener.EndReason) {
   message = match reason {
     :full => "The village is crowded. Try later."
@@ -88,32 +104,23 @@ pub fn send_goodbye(socket: net.Conn, reason: listener.EndReason) {
   _ = Net.write(socket, "{message}\n\n")
 }
 
-fn explain_failed_save(failure: error.Error) -> Text {
-  Log.line("can't save a change: {failure}")
-  if failure.had_no_effect() {
-    "No: that couldn't be saved, so it didn't happen. Try later.\n"
-  } else {
-    "Trouble: that may or may not have been saved. Look before you try again.\n"
-  }
-}
-
 // A visitor who goes on making no sense may be speaking another protocol, so its later lines
 // mustn't run. A web request can get to its body sooner than that, and the listener only looks for
 // one at the very start of a connection.
-fn Session.refuse(edit self, line: [u8], reason: Refusal) -> Text {
-  if reason is :unknown_command and @firm() is none {
-    @typos += 1
-    if @typos > typos_forgiven or protocol.is_web_request(line) {
-      @is_over = true
-      return "No: that isn't a command. Goodbye.\n"
+fn Session.parse(edit self, line: [u8]) -> Request {
+  protocol.parse(line) catch reason {
+    if reason is :unknown_command and @firm() is none {
+      @typos += 1
+      if @typos > typos_forgiven or protocol.is_web_request(line) { fail Refusal.last_typo }
     }
-  }
 
-  @is_over = reason is :wrong_key
-  "No: {reason.explain()}\n"
+    fail reason
+  }
 }
 
-fn Session.respond(edit self, connection: listener.Connection, line: [u8]) -> Text {
+// ## Requests
+
+fn Session.respond(edit self, connection: listener.Connection, request: Request) -> Text {
   // A command runs only for the session's own firm.
   claim before run_as(firm, _) { (old self).firm() == firm }
 
@@ -126,13 +133,10 @@ fn Session.respond(edit self, connection: listener.Connection, line: [u8]) -> Te
   // Only a firm's own key counts as an entry to it.
   claim before Entries.record(firm) { Village.is_key_of(_, firm, _) returned true }
 
-  match protocol.parse(line) {
+  match request {
     :blank => ""
     :help => protocol.help()
-    :quit => {
-      @is_over = true
-      "Mind the gate on your way out.\n"
-    }
+    :quit => "Mind the gate on your way out.\n"
     :found(name) => @found(connection, name)
     :enter(name, key) => @enter(connection, name, key)
     :market => views.market(database.state())
@@ -149,13 +153,24 @@ fn Session.respond(edit self, connection: listener.Connection, line: [u8]) -> Te
 
 // Makes the change in the firm's name, so that the village's rules know who is acting. The session
 // has already checked the firm's key.
-fn run_as(firm: FirmName, command: protocol.Command) -> Text {
+fn run_as(firm: FirmName, command: Command) -> Text {
   proof_of_name = auth.any_sign_in_as(firm) else panic("a firm's name is a valid user's")
   database.change(rules.verified_user(proof_of_name.with_stamp("")), (village, tx) => {
     :firm(actor) = actor_of(tx) else panic("the change is made for a firm")
     commands.run(edit village, actor, command)
   })
 }
+
+fn explain_failed_save(failure: error.Error) -> Text {
+  Log.line("can't save a change: {failure}")
+  if failure.had_no_effect() {
+    "No: that couldn't be saved, so it didn't happen. Try later.\n"
+  } else {
+    "Trouble: that may or may not have been saved. Look before you try again.\n"
+  }
+}
+
+// ## Taking on a firm
 
 fn Session.found(edit self, connection: listener.Connection, name: FirmName) -> Text {
   // Until the firm is saved, someone else may still take its name.
