@@ -1,7 +1,9 @@
 import ./breeds { Breed }
 import ./goats { Charm, Owner }
 import ./hurdles { Hurdle }
-import ./samples { acme, rival, sweethearts, village_with, village_with_hurdle, village_with_job }
+import ./samples {
+  acme, rival, set_hurdle, sweethearts, village_with, village_with_hurdle, village_with_job,
+}
 import ./views
 
 fn ring_times(edit village: Village, count: Size) {
@@ -170,8 +172,7 @@ test "a hurdle comes down at its second bell, once the roses are eaten" {
 test "at the deadline a hurdle comes down with no news, and the champion clears both sides" {
   var village = village_with_job(sweethearts() + [samples.goat(0, [:hat], [:musk], acme)])
   ring_times(edit village, 29)
-  hurdle = Hurdle { behind: [7, 8], bells_left: each(1, 2) }
-  village.put_garden(:mill, village.garden(:mill).with_hurdle(hurdle))
+  set_hurdle(edit village, :mill, Hurdle { behind: [7, 8], bells_left: each(1, 2) })
 
   ring_times(edit village, 1)
   expect village.herd_at(:mill).is_empty()

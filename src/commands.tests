@@ -1,9 +1,10 @@
-import ./breeds { Breed }
 import ./gardens { Garden }
 import ./goats { GoatId }
 import ./hurdles { Hurdle }
 import ./refusal { Refusal }
-import ./samples { acme, goat, rival, sweethearts, village_with_hurdle, village_with_job }
+import ./samples {
+  acme, goat, rival, set_hurdle, stock, sweethearts, village_with_hurdle, village_with_job,
+}
 
 // Runs a line as a firm's player would. A refusal leaves the village as it was.
 fn say(edit village: Village, firm: FirmName, line: Str) -> Text {
@@ -97,7 +98,7 @@ test "a hurdle comes down with its job, even with goats left on both sides" {
     _ = village.send_goats("rival", [stayer.name], :mill)
   }
 
-  village.put_garden(:mill, village.garden(:mill).with_hurdle(Hurdle { behind: [4] }))
+  set_hurdle(edit village, :mill, Hurdle { behind: [4] })
   expect say(edit village, "acme", "open mill").contains("The job is done")
   expect village.garden(:mill) == Garden {} and village.herd_at(:mill).size == 2
 }
@@ -196,12 +197,6 @@ test "a hurdle takes a firm's last 10 coins, and none of its score" {
       """
     expect village.firm("acme").coins == 0 and village.firm("acme").fees == 0
   }
-}
-
-// Puts a goat on sale for 40 coins, and returns its name.
-fn stock(edit village: Village) -> Text {
-  village.add_goat(Breed { charms: [:hat], tastes: [:musk] }, :dealer, :home)
-  village.goats_of(:dealer).last()?.name else panic("it was just added")
 }
 
 test "a goat is bought once, by a firm that can afford it" {

@@ -1,5 +1,4 @@
-import ./breeds { Breed }
-import ./samples { goat, rival, sweethearts, village_with_hurdle, village_with_job }
+import ./samples { goat, rival, stock, sweethearts, village_with_hurdle, village_with_job }
 
 fn village() -> Village {
   village_with_job(sweethearts() + [goat(0, [:spots], [:beard], rival)])
@@ -71,9 +70,8 @@ test "imagining is refused for goats that couldn't be sent" {
 
 test "a goat from the market can be imagined before it's bought" {
   var stocked = village()
-  stocked.add_goat(Breed { charms: [:hat], tastes: [:musk] }, :dealer, :home)
-  expect with_goats(stocked, :mill, "acme", [stocked.goats_of(:dealer)[0].name])
-    .ends_with("and pay 60 coins.\n")
+  name = stock(edit stocked)
+  expect with_goats(stocked, :mill, "acme", [name]).ends_with("and pay 60 coins.\n")
 }
 
 test "imagining allows for a hurdle that's standing, unless it imagines another" {
@@ -87,7 +85,7 @@ test "imagining allows for a hurdle that's standing, unless it imagines another"
 
 test "a goat from the market can be imagined behind a hurdle, but only if it's imagined in" {
   var stocked = village()
-  stocked.add_goat(Breed { charms: [:hat], tastes: [:musk] }, :dealer, :home)
+  expect stock(edit stocked) == "Trevor"
   expect with_goats(stocked, :mill, "acme", ["trevor"], behind: ["trevor", "cecil"])
     .ends_with("would bring out Trevor and Cecil, and pay nothing.\n")
   expect with_goats(stocked, :mill, "acme", [], behind: ["trevor"]) fails :not_in_garden("Trevor")

@@ -1,4 +1,5 @@
 // Goats and villages for other modules' tests.
+import ./addresses { Address }
 import ./breeds { Breed }
 import ./gardens { Garden, Job, Phase }
 import ./goats { Charm, Goat, GoatId, Owner, Tastes }
@@ -41,6 +42,17 @@ pub fn village_with_job(herd: [Goat]) -> Village {
 // The same, with a hurdle. The herd's ids begin at 7.
 pub fn village_with_hurdle(herd: [Goat], behind: List<GoatId>) -> Village {
   var village = village_with_job(herd)
-  village.put_garden(:mill, village.garden(:mill).with_hurdle(Hurdle { behind }))
+  set_hurdle(edit village, :mill, Hurdle { behind })
   village
+}
+
+// Stands a hurdle in a garden that has a job, or takes it down, for free and with no news.
+pub fn set_hurdle(edit village: Village, address: Address, hurdle: Hurdle?) {
+  village.put_garden(address, village.garden(address).with_hurdle(hurdle))
+}
+
+// Puts a goat on sale for 40 coins, and returns its name.
+pub fn stock(edit village: Village) -> Text {
+  village.add_goat(Breed { charms: [:hat], tastes: [:musk] }, :dealer, :home)
+  village.goats_of(:dealer).last()?.name else panic("it was just added")
 }

@@ -1,3 +1,5 @@
+import ./samples { set_hurdle }
+
 fn village_with(firm_names: [FirmName]) -> Village {
   var village = Village.new()
   for name in firm_names { village.found_firm(name, firms.hash_key(name)) }
@@ -195,13 +197,9 @@ fn Village.end_job(edit self) {
   @put_garden(:mill, Garden {})
 }
 
-fn Village.set_hurdle(edit self, address: Address, hurdle: Hurdle?) {
-  @put_garden(address, @garden(address).with_hurdle(hurdle))
-}
-
 test "the rules don't let a goat follow another out from the far side of a hurdle" {
   var village = village_with_job()
-  village.set_hurdle(:mill, Hurdle { behind: [4] })
+  set_hurdle(edit village, :mill, Hurdle { behind: [4] })
   expect village.broken_by("acme", it => it.fetch([2, 4])) == leave_rule
 }
 
@@ -371,14 +369,15 @@ fn Village.charge_for_hurdle(edit self, coins: Size) {
 test "the rules want exactly 10 coins for a hurdle, and allow a firm one between two bells" {
   var village = village_with_job()
   hurdle = Hurdle { behind: [2] }
-  expect village.broken_by(each("acme", parish), it => it.set_hurdle(:mill, hurdle)) == hurdle_rule
+  expect village.broken_by(each("acme", parish), it => set_hurdle(edit it, :mill, hurdle))
+    == hurdle_rule
 
   is_second = each(false, true)
   if is_second { village.charge_for_hurdle(0) }
   coins = each(0, 9, 10, 11)
   broken = village.broken_by("acme", it => {
     it.charge_for_hurdle(coins)
-    it.set_hurdle(:mill, hurdle)
+    set_hurdle(edit it, :mill, hurdle)
   })
 
   expect (broken is none) == (coins == 10 and not is_second)
@@ -391,7 +390,7 @@ test "the rules let a hurdle's 10 coins buy one hurdle, and move no goat" {
   leavers: List<GoatId> = each([], [2, 4])
   broken = village.broken_by("acme", it => {
     it.charge_for_hurdle(10)
-    for address in hurdled { it.set_hurdle(address, Hurdle { behind: [2] }) }
+    for address in hurdled { set_hurdle(edit it, address, Hurdle { behind: [2] }) }
     it.fetch(leavers)
   })
 
@@ -408,7 +407,7 @@ test "the rules don't let a hurdle sit out a bell, or gain a goat" {
     (Hurdle { behind: [2], bells_left: 1 }, none, true),
   )
 
-  village.set_hurdle(:mill, was)
+  set_hurdle(edit village, :mill, was)
   broken = village.broken_by(parish, it => {
     it.bells_rung += 1
     it.put_garden(:mill, village_with_job(bells_left: 29).garden(:mill).with_hurdle(now))
