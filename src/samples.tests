@@ -1,6 +1,7 @@
 // Goats and villages for other modules' tests.
 import ./addresses { Address }
 import ./breeds { Breed }
+import ./firms { FirmName }
 import ./gardens { Garden, Job, Phase }
 import ./goats { Charm, Goat, GoatId, Owner, Tastes }
 import ./hurdles { Hurdle }
@@ -8,6 +9,7 @@ import ./village { Village }
 
 pub const acme = Owner.firm("acme")
 pub const rival = Owner.firm("rival")
+pub const parish = Owner.parish
 
 pub fn goat(id: GoatId, charms: List<Charm>, tastes: Tastes, owner: Owner = :parish) -> Goat {
   Goat { id, name: "Goat{id}", owner, charms, tastes }
@@ -18,12 +20,17 @@ pub fn sweethearts() -> List<Goat> {
   [goat(1, [:beard], [:hat, :bell]), goat(2, [:bell], [:hat, :beard])]
 }
 
+// A village with nothing in it but these firms, whose goats are at home and have ids from 1.
+pub fn village_of(firm_names: [FirmName]) -> Village {
+  var village = Village.new()
+  for name in firm_names { village.found_firm(name, firms.hash_key(name)) }
+  village
+}
+
 // A village with the firms acme and rival, whose goats have the ids 1 to 6, and goats like these at
 // the mill.
 pub fn village_with(phase: Phase, herd: [Goat]) -> Village {
-  var village = Village.new()
-  village.found_firm("acme", [0; 32])
-  village.found_firm("rival", [1; 32])
+  var village = village_of(["acme", "rival"])
   village.put_garden(:mill, Garden { phase })
   for each in herd {
     village.add_goat(Breed { charms: each.charms, tastes: each.tastes }, each.owner, :garden(:mill))

@@ -1,12 +1,4 @@
-import ./samples { set_hurdle }
-
-fn village_with(firm_names: [FirmName]) -> Village {
-  var village = Village.new()
-  for name in firm_names { village.found_firm(name, firms.hash_key(name)) }
-  village
-}
-
-const parish = ""  // A change that's made for no firm, as the bell's is.
+import ./samples { acme, parish, rival, set_hurdle, village_of }
 
 const nature_rule = "a goat's name, age, charms and tastes never change"
 const owner_rule = "a firm's goat stays its own, unless that firm sells it"
@@ -24,31 +16,39 @@ const news_rule = "the news tells of 30 moves between bells, and of finished job
 
 // Returns the first rule that `actor` would break by this edit. The tests break each on purpose,
 // which the commands never do.
-fn Village.broken_by<E>(self, actor: Str, make_edit: fn(edit Village) fails E) -> Text? {
-  var after = copy self, tx = saved_state.fake_tx(actor, Moment.epoch())
+fn Village.broken_by<E>(self, actor: Owner, make_edit: fn(edit Village) fails E) -> Text? {
+  // The parish's changes are made for no user.
+  user: Str = if actor is :firm(name) { name } else { "" }
+  var after = copy self, tx = saved_state.fake_tx(user, Moment.epoch())
+  expect actor_of(tx) == actor
   make_edit(edit after)
   saved_state.run_rules(self, after, edit tx)
   tx.broken_rule.map(failure => "{failure.text()}")
 }
 
+// ## Villages to start from
+
+// A village with these goats in the mill garden. Goats 1 to 3 are acme's: 1 admires 2, and 2 and 3
+// admire each other. Goats 4 to 6 are rival's, and are just like them.
+fn starters_at_mill(ids: [GoatId]) -> Village {
+  var village = village_of(["acme", "rival"])
+  for id in ids { village.move_goat(id, :garden(:mill)) }
+  village
+}
+
+// A village with a job at the mill, where acme's goat 2 can lead rival's goat 4 out for a fee
+// of 40.
+fn chain_at_mill(bells_left: Size = 30) -> Village {
+  var village = starters_at_mill([2, 4])
+  job = Job { ..Job.naming(village.herd_at(:mill)), bells_left }
+  village.put_garden(:mill, Garden { phase: :removal(job) })
+  village
+}
+
+// ## Edits that skip the commands' checks
+
 fn Village.alter(edit self, id: GoatId, make_edit: fn(edit Goat)) {
   expect @goats.update(id, goat => make_edit(edit goat))
-}
-
-test "every goat has a name of its own, even once the plain names run out" {
-  village = village_with(List.filled_by(50, i => FirmName("firm-{i}")))
-  for goat in village.goats.all().values() { expect village.goat_named(goat.name) == goat }
-  expect village.goats.size() == 150
-}
-
-test "the rules don't let a goat's nature change" {
-  village = village_with(["acme"])
-  actor = each("acme", parish)
-  expect village.broken_by(actor, it => it.alter(1, goat => { goat.id = 1 })) is none
-  expect village.broken_by(actor, it => it.alter(1, goat => { goat.name = "Gruff" })) == nature_rule
-  expect village.broken_by(actor, it => it.alter(1, goat => { goat.tastes = [] })) == nature_rule
-  expect village.broken_by(actor, it => it.alter(1, goat => { goat.charms = [] })) == nature_rule
-  expect village.broken_by(actor, it => it.alter(1, goat => { goat.id = 9 })) == nature_rule
 }
 
 fn Village.hand_over(edit self, id: GoatId, owner: Owner) {
@@ -59,39 +59,74 @@ fn Village.hand_to_farm(edit self, id: GoatId, seller: FirmName?) {
   @alter(id, goat => { goat = Goat { ..goat, owner: :farm, seller } })
 }
 
+fn Village.fetch(edit self, ids: [GoatId]) {
+  for id in ids { @move_goat(id, :home) }
+}
+
+fn Village.end_job(edit self) {
+  @fetch([2, 4])
+  @put_garden(:mill, Garden {})
+}
+
+// Takes coins from acme, and marks its hurdle for this bell as used.
+fn Village.charge_for_hurdle(edit self, coins: Size) {
+  var firm = @firm("acme")
+  firm.coins -= coins
+  firm.last_hurdle = @bells_rung
+  @firms.put("acme", firm)
+}
+
+// ## Tests
+
+test "every goat has a name of its own, even once the plain names run out" {
+  village = village_of(List.filled_by(50, i => FirmName("firm-{i}")))
+  for goat in village.goats.all().values() { expect village.goat_named(goat.name) == goat }
+  expect village.goats.size() == 150
+}
+
+test "the rules don't let a goat's nature change" {
+  village = village_of(["acme"])
+  actor = each(acme, parish)
+  expect village.broken_by(actor, it => it.alter(1, goat => { goat.id = 1 })) is none
+  expect village.broken_by(actor, it => it.alter(1, goat => { goat.name = "Gruff" })) == nature_rule
+  expect village.broken_by(actor, it => it.alter(1, goat => { goat.tastes = [] })) == nature_rule
+  expect village.broken_by(actor, it => it.alter(1, goat => { goat.charms = [] })) == nature_rule
+  expect village.broken_by(actor, it => it.alter(1, goat => { goat.id = 9 })) == nature_rule
+}
+
 test "the rules don't let a firm's goat change hands, or vanish from a garden" {
-  var village = village_with(["acme", "rival"])
+  var village = village_of(["acme", "rival"])
   village.move_goat(1, :garden(:mill))
-  actor = each("acme", "rival", parish)
-  expect village.broken_by(actor, it => it.hand_over(1, :firm("rival"))) == owner_rule
+  actor = each(acme, rival, parish)
+  expect village.broken_by(actor, it => it.hand_over(1, rival)) == owner_rule
   expect village.broken_by(actor, it => it.hand_over(2, :dealer)) == owner_rule
   expect village.broken_by(actor, it => it.goats.remove(1)) == owner_rule
 }
 
 test "the rules let only its owner sell a goat" {
-  village = village_with(["acme", "rival"])
-  actor = each("acme", "rival", parish)
+  village = village_of(["acme", "rival"])
+  actor = each(acme, rival, parish)
   broken = village.broken_by(actor, it => {
     it.goats.remove(1)
-    it.pay(:firm("acme"), 30)
+    it.pay(acme, 30)
   })
 
-  expect broken == if actor == "acme" { none } else { some(owner_rule) }
+  expect broken == if actor == acme { none } else { some(owner_rule) }
 }
 
 test "the rules let only its owner sell a goat that's out, at its price, and leave it there" {
-  village = village_with_herd([1])
-  actor = each("acme", "rival", parish)
+  village = starters_at_mill([1])
+  actor = each(acme, rival, parish)
   place = each(Place.garden(:mill), Place.garden(:forge), Place.home)
   coins = each(0, 30, 31)
   broken = village.broken_by(actor, it => {
     it.hand_to_farm(1, "acme")
     it.move_goat(1, place)
-    it.pay(:firm("acme"), coins)
+    it.pay(acme, coins)
   })
 
   expect broken
-    == if actor != "acme" or place != :garden(:mill) {
+    == if actor != acme or place != :garden(:mill) {
       some(owner_rule)
     } else if coins != 30 {
       some(pay_rule)
@@ -101,118 +136,92 @@ test "the rules let only its owner sell a goat that's out, at its price, and lea
 }
 
 test "the rules don't let the farm's goat be taken back, or paid for again" {
-  var village = village_with_herd([1])
+  var village = starters_at_mill([1])
   village.hand_over(1, :farm)
-  owner = each(Owner.firm("acme"), Owner.dealer, Owner.parish)
-  expect village.broken_by(each("acme", parish), it => it.hand_over(1, owner)) == owner_rule
-  expect village.broken_by("acme", it => it.pay(:firm("acme"), 30)) == pay_rule
+  owner = each(acme, Owner.dealer, parish)
+  expect village.broken_by(each(acme, parish), it => it.hand_over(1, owner)) == owner_rule
+  expect village.broken_by(acme, it => it.pay(acme, 30)) == pay_rule
 }
 
 test "the rules don't let a sale forget whose goat it was" {
-  var village = village_with_herd([1])
-  expect village.broken_by("acme", it => { _ = it.sell_goat("acme", names.for_id(1)) }) is none
+  var village = starters_at_mill([1])
+  expect village.broken_by(acme, it => { _ = it.sell_goat("acme", names.for_id(1)) }) is none
 
   seller: FirmName? = each(none, some(FirmName("rival")))
-  expect village.broken_by("acme", it => {
+  expect village.broken_by(acme, it => {
     it.hand_to_farm(1, seller)
-    it.pay(:firm("acme"), 30)
+    it.pay(acme, 30)
   }) == seller_rule
 
   village.hand_to_farm(1, "acme")
-  expect village.broken_by(each("acme", parish), it => it.hand_to_farm(1, seller)) == seller_rule
+  expect village.broken_by(each(acme, parish), it => it.hand_to_farm(1, seller)) == seller_rule
 }
 
 test "the rules let a firm get a goat only by founding or by buying it" {
-  var village = village_with(["acme", "rival"])
+  var village = village_of(["acme", "rival"])
   village.add_goat(Breed { charms: [], tastes: [:hat, :bell, :musk] }, :dealer, :home)
-  expect village.broken_by("rival", it => it.hand_over(7, :firm("rival"))) is none
-  expect village.broken_by("acme", it => it.hand_over(7, :firm("rival"))) == owner_rule
+  expect village.broken_by(rival, it => it.hand_over(7, rival)) is none
+  expect village.broken_by(acme, it => it.hand_over(7, rival)) == owner_rule
   expect village.broken_by(parish, it => it.found_firm("third", [0; 32])) is none
-  expect village.broken_by("acme", it => it.add_goat(breeds.champion, :firm("acme"), :home))
-    == owner_rule
+  expect village.broken_by(acme, it => it.add_goat(breeds.champion, acme, :home)) == owner_rule
 }
 
 test "the rules let only its owner send a goat out, and not from one garden to another" {
-  var village = village_with(["acme", "rival"])
+  var village = village_of(["acme", "rival"])
   village.move_goat(1, :garden(:forge))
-  actor = each("acme", "rival", parish)
+  actor = each(acme, rival, parish)
   broken = village.broken_by(actor, it => it.move_goat(2, :garden(:mill)))
-  expect broken == if actor == "acme" { none } else { some(send_rule) }
+  expect broken == if actor == acme { none } else { some(send_rule) }
   expect village.broken_by(actor, it => it.move_goat(1, :garden(:mill))) == send_rule
 }
 
-// Puts these goats in the mill garden. Goats 1 to 3 are acme's: 1 admires 2, and 2 and 3 admire
-// each other. Goats 4 to 6 are rival's, and are just like them.
-fn village_with_herd(ids: [GoatId]) -> Village {
-  var village = village_with(["acme", "rival"])
-  for id in ids { village.move_goat(id, :garden(:mill)) }
-  village
-}
-
-fn Village.fetch(edit self, ids: [GoatId]) {
-  for id in ids { @move_goat(id, :home) }
-}
-
 test "the rules let a chain leave only whole, and at the call of its leader's owner" {
-  village = village_with_herd([2, 4])
-  expect village.broken_by("acme", it => it.fetch([2, 4])) is none
-  expect village.broken_by("acme", it => it.fetch([each(2, 4)])) == leave_rule
-  expect village.broken_by(each("rival", parish), it => it.fetch([2, 4])) == leave_rule
+  village = starters_at_mill([2, 4])
+  expect village.broken_by(acme, it => it.fetch([2, 4])) is none
+  expect village.broken_by(acme, it => it.fetch([each(2, 4)])) == leave_rule
+  expect village.broken_by(each(rival, parish), it => it.fetch([2, 4])) == leave_rule
 }
 
 test "the rules don't let a circle leave, even together" {
-  village = village_with_herd([2, 3])
-  actor = each("acme", parish)
+  village = starters_at_mill([2, 3])
+  actor = each(acme, parish)
   expect village.broken_by(actor, it => it.fetch([2])) == leave_rule
   expect village.broken_by(actor, it => it.fetch([2, 3])) == leave_rule
 }
 
 test "the rules don't let a goat of the parish's or the farm's wander off" {
-  var village = village_with_herd([])
-  village.add_goat(breeds.starters[0], each(Owner.parish, Owner.farm), :garden(:mill))
-  expect village.broken_by(each("acme", parish), it => it.goats.remove(7)) == leave_rule
+  var village = starters_at_mill([])
+  village.add_goat(breeds.starters[0], each(parish, Owner.farm), :garden(:mill))
+  expect village.broken_by(each(acme, parish), it => it.goats.remove(7)) == leave_rule
 }
 
 test "the rules let the parish clear a garden only at the deadline, and then wholly" {
-  var village = village_with_herd([2, 3])
+  var village = starters_at_mill([2, 3])
   bells_left = each(1, 2)
   job = Job { ..Job.naming(village.herd_at(:mill)), bells_left }
   village.put_garden(:mill, Garden { phase: :removal(job) })
   broken = village.broken_by(parish, it => it.fetch([2, 3]))
   expect broken == if bells_left == 1 { none } else { some(leave_rule) }
   expect village.broken_by(parish, it => it.fetch([2])) == leave_rule
-  expect village.broken_by("acme", it => it.fetch([2, 3])) == leave_rule
-}
-
-// Acme's goat 2 can lead rival's goat 4 out of the mill, for a fee of 40.
-fn village_with_job(bells_left: Size = 30) -> Village {
-  var village = village_with_herd([2, 4])
-  job = Job { ..Job.naming(village.herd_at(:mill)), bells_left }
-  village.put_garden(:mill, Garden { phase: :removal(job) })
-  village
-}
-
-fn Village.end_job(edit self) {
-  @fetch([2, 4])
-  @put_garden(:mill, Garden {})
+  expect village.broken_by(acme, it => it.fetch([2, 3])) == leave_rule
 }
 
 test "the rules don't let a goat follow another out from the far side of a hurdle" {
-  var village = village_with_job()
+  var village = chain_at_mill()
   set_hurdle(edit village, :mill, Hurdle { behind: [4] })
-  expect village.broken_by("acme", it => it.fetch([2, 4])) == leave_rule
+  expect village.broken_by(acme, it => it.fetch([2, 4])) == leave_rule
 }
 
 test "the rules don't let a job end or pay while a named goat is in the garden" {
-  village = village_with_job()
-  expect village.broken_by("acme", it => it.pay_fee(:firm("acme"), 40)) == pay_rule
-  expect village.broken_by("acme", it => it.pay(:firm("acme"), 40)) == pay_rule
+  village = chain_at_mill()
+  expect village.broken_by(acme, it => it.pay_fee(acme, 40)) == pay_rule
+  expect village.broken_by(acme, it => it.pay(acme, 40)) == pay_rule
 
   leavers: List<GoatId> = each([], [2], [2, 4])
-  broken = village.broken_by("acme", it => {
+  broken = village.broken_by(acme, it => {
     it.fetch(leavers)
     it.put_garden(:mill, Garden {})
-    it.pay_fee(:firm("acme"), 40)
+    it.pay_fee(acme, 40)
   })
 
   expect broken == if leavers.size == 2 { none } else { some(job_rule) }
@@ -220,11 +229,11 @@ test "the rules don't let a job end or pay while a named goat is in the garden" 
 
 test "the rules want a job to pay its exact fee, in coins and score, to the remover alone" {
   fee = each(0, 39, 40, 41)
-  (tipped, tip) = each(("acme", 0), ("acme", 1), ("rival", 40))
-  broken = village_with_job().broken_by("acme", it => {
+  (tipped, tip) = each((acme, 0), (acme, 1), (rival, 40))
+  broken = chain_at_mill().broken_by(acme, it => {
     it.end_job()
-    it.pay_fee(:firm("acme"), fee)
-    it.pay(:firm(FirmName(tipped)), tip)
+    it.pay_fee(acme, fee)
+    it.pay(tipped, tip)
   })
 
   expect broken == if fee == 40 and tip == 0 { none } else { some(pay_rule) }
@@ -232,42 +241,42 @@ test "the rules want a job to pay its exact fee, in coins and score, to the remo
 
 test "the rules let nobody be paid at the deadline" {
   (fee, coins) = each((0, 0), (40, 0), (0, 40), (0, 2))
-  broken = village_with_job(bells_left: 1).broken_by(parish, it => {
+  broken = chain_at_mill(bells_left: 1).broken_by(parish, it => {
     it.bells_rung += 1
     it.end_job()
-    it.pay_fee(:firm("acme"), fee)
-    it.pay(:firm("acme"), coins)
+    it.pay_fee(acme, fee)
+    it.pay(acme, coins)
   })
 
   expect broken == if fee + coins == 0 { none } else { some(pay_rule) }
 }
 
 test "the rules don't let a job be paid and stay open, or come back" {
-  var village = village_with_job()
+  var village = chain_at_mill()
   garden = village.garden(:mill)
-  expect village.broken_by("acme", it => {
+  expect village.broken_by(acme, it => {
     it.fetch([2, 4])
-    it.pay_fee(:firm("acme"), 40)
+    it.pay_fee(acme, 40)
   }) == pay_rule
 
   village.put_garden(:mill, Garden {})
   expect village.broken_by(parish, it => it.put_garden(:mill, garden)) is none
-  expect village.broken_by("acme", it => it.put_garden(:mill, garden)) == posting_rule
+  expect village.broken_by(acme, it => it.put_garden(:mill, garden)) == posting_rule
 
   village.end_job()
   expect village.broken_by(parish, it => it.put_garden(:mill, garden)) == posting_rule
 }
 
 test "the rules don't let a job list a firm's goat as anyone else's" {
-  village = village_with_herd([2])
-  owner = each(Owner.firm("acme"), Owner.firm("rival"), Owner.parish, Owner.farm)
+  village = starters_at_mill([2])
+  owner = each(acme, rival, parish, Owner.farm)
   garden = Garden { phase: :removal(Job { named: [NamedGoat { id: 2, owner }] }) }
   expect village.broken_by(parish, it => it.put_garden(:mill, garden))
-    == if owner == :firm("acme") { none } else { some(posting_rule) }
+    == if owner == acme { none } else { some(posting_rule) }
 }
 
 test "the rules don't let a bell pass without bringing a goat nearer home" {
-  var village = village_with_herd([2, 3])
+  var village = starters_at_mill([2, 3])
   job = Job.naming(village.herd_at(:mill))
   half_job = Job.naming(village.herd_at(:mill)[..1])
   (was, now, is_nearer) = each(
@@ -291,53 +300,53 @@ test "the rules don't let a bell pass without bringing a goat nearer home" {
 }
 
 test "the rules don't let a firm put off a deadline" {
-  village = village_with_job(bells_left: 29)
-  later = village_with_job().garden(:mill)
-  expect village.broken_by("acme", it => it.put_garden(:mill, later)) == home_rule
+  village = chain_at_mill(bells_left: 29)
+  later = chain_at_mill().garden(:mill)
+  expect village.broken_by(acme, it => it.put_garden(:mill, later)) == home_rule
 }
 
 test "the rules allow a wage only at a bell, for a goat that's clearing brambles" {
-  var village = village_with_herd([1, 2, 3])
+  var village = starters_at_mill([1, 2, 3])
   village.put_garden(:mill, Garden { phase: :brambles(5) })
   bells = each(0, 1)
   coins = each(1, 2, 6)
   broken = village.broken_by(parish, it => {
     it.bells_rung += bells
     it.put_garden(:mill, Garden { phase: :brambles(5), hired: bells })
-    it.pay(:firm("acme"), coins)
+    it.pay(acme, coins)
   })
 
   expect broken == if bells == 1 and coins == 2 { none } else { some(pay_rule) }
 }
 
 test "the rules don't let a goat be bought or sold at the wrong price" {
-  var village = village_with(["acme"])
+  var village = village_of(["acme"])
   village.add_goat(Breed { charms: [:hat], tastes: [:hat, :bell, :musk] }, :dealer, :home)
-  expect village.broken_by("acme", it => it.hand_over(4, :firm("acme"))) == pay_rule
-  expect village.broken_by("acme", it => it.goats.remove(1)) == pay_rule
+  expect village.broken_by(acme, it => it.hand_over(4, acme)) == pay_rule
+  expect village.broken_by(acme, it => it.goats.remove(1)) == pay_rule
 
   names = village.goats.all().values().map(goat => goat.name)
   tip = each(0, 1)
   is_buying = each(true, false)
-  broken = village.broken_by("acme", it => {
+  broken = village.broken_by(acme, it => {
     _ = if is_buying { it.buy_goat("acme", names[3]) } else { it.sell_goat("acme", names[0]) }
-    it.pay(:firm("acme"), tip)
+    it.pay(acme, tip)
   })
 
   expect broken == if tip == 0 { none } else { some(pay_rule) }
 }
 
 test "the rules let only the parish stock the market, so that no firm is paid for doing so" {
-  var village = village_with(["acme"])
+  var village = village_of(["acme"])
   village.add_goat(breeds.starters[0], :dealer, :home)
-  actor = each("acme", parish)
+  actor = each(acme, parish)
   expected = if actor == parish { none } else { some(stock_rule) }
 
   // The goat costs 60 and sells for 30, and the firm's coins move by the difference.
   difference = if actor == parish { 0 } else { 30 }
   expect village.broken_by(actor, it => {
     it.add_goat(breeds.starters[0], :dealer, :home)
-    it.pay(:firm("acme"), difference)
+    it.pay(acme, difference)
   }) == expected
 
   expect village.broken_by(actor, it => {
@@ -349,33 +358,25 @@ test "the rules let only the parish stock the market, so that no firm is paid fo
 }
 
 test "the rules don't let a firm close, change its key or start rich" {
-  village = village_with(["acme"])
+  village = village_of(["acme"])
   expect village.broken_by(parish, it => it.firms.remove("acme")) == firm_rule
-  expect village.broken_by("acme", it => it.firms.put("acme", Firm([7; 32]))) == firm_rule
+  expect village.broken_by(acme, it => it.firms.put("acme", Firm([7; 32]))) == firm_rule
   expect village.broken_by(parish, it => {
     it.found_firm("rich", [7; 32])
     it.pay(:firm("rich"), 1)
   }) == firm_rule
 }
 
-// Takes coins from acme, and marks its hurdle for this bell as used.
-fn Village.charge_for_hurdle(edit self, coins: Size) {
-  var firm = @firm("acme")
-  firm.coins -= coins
-  firm.last_hurdle = @bells_rung
-  @firms.put("acme", firm)
-}
-
 test "the rules want exactly 10 coins for a hurdle, and allow a firm one between two bells" {
-  var village = village_with_job()
+  var village = chain_at_mill()
   hurdle = Hurdle { behind: [2] }
-  expect village.broken_by(each("acme", parish), it => set_hurdle(edit it, :mill, hurdle))
+  expect village.broken_by(each(acme, parish), it => set_hurdle(edit it, :mill, hurdle))
     == hurdle_rule
 
   is_second = each(false, true)
   if is_second { village.charge_for_hurdle(0) }
   coins = each(0, 9, 10, 11)
-  broken = village.broken_by("acme", it => {
+  broken = village.broken_by(acme, it => {
     it.charge_for_hurdle(coins)
     set_hurdle(edit it, :mill, hurdle)
   })
@@ -384,11 +385,11 @@ test "the rules want exactly 10 coins for a hurdle, and allow a firm one between
 }
 
 test "the rules let a hurdle's 10 coins buy one hurdle, and move no goat" {
-  var village = village_with_job()
+  var village = chain_at_mill()
   village.put_garden(:forge, village.garden(:mill))
   hurdled: List<Address> = each([], [:mill], [:mill, :forge])
   leavers: List<GoatId> = each([], [2, 4])
-  broken = village.broken_by("acme", it => {
+  broken = village.broken_by(acme, it => {
     it.charge_for_hurdle(10)
     for address in hurdled { set_hurdle(edit it, address, Hurdle { behind: [2] }) }
     it.fetch(leavers)
@@ -398,7 +399,7 @@ test "the rules let a hurdle's 10 coins buy one hurdle, and move no goat" {
 }
 
 test "the rules don't let a hurdle sit out a bell, or gain a goat" {
-  var village = village_with_job()
+  var village = chain_at_mill()
   (was, now, is_fair): (Hurdle, Hurdle?, Bool) = each(
     (Hurdle { behind: [2] }, Hurdle { behind: [2], bells_left: 1 }, true),
     (Hurdle { behind: [2] }, Hurdle { behind: [4], bells_left: 1 }, false),
@@ -410,16 +411,16 @@ test "the rules don't let a hurdle sit out a bell, or gain a goat" {
   set_hurdle(edit village, :mill, was)
   broken = village.broken_by(parish, it => {
     it.bells_rung += 1
-    it.put_garden(:mill, village_with_job(bells_left: 29).garden(:mill).with_hurdle(now))
+    it.put_garden(:mill, chain_at_mill(bells_left: 29).garden(:mill).with_hurdle(now))
   })
 
   expect broken == if is_fair { none } else { some(hurdle_rule) }
 }
 
 test "the rules let no news slip past the count of moves, and only a bell reset it" {
-  var village = village_with(["acme"])
-  expect village.broken_by("acme", it => it.news.announce_move("a move", "acme")) is none
-  expect village.broken_by(each("acme", parish), it => it.news.announce("a move")) == news_rule
+  var village = village_of(["acme"])
+  expect village.broken_by(acme, it => it.news.announce_move("a move", "acme")) is none
+  expect village.broken_by(each(acme, parish), it => it.news.announce("a move")) == news_rule
 
   village.news.announce_move("a move", "acme")
   bells = each(0, 1)
@@ -433,8 +434,8 @@ test "the rules let no news slip past the count of moves, and only a bell reset 
 
 test "the rules let a finished job have two items of news, and no more" {
   items = each(2, 3)
-  broken = village_with_job().broken_by("acme", it => {
-    _ = it.open_gate(:mill, :firm("acme"))
+  broken = chain_at_mill().broken_by(acme, it => {
+    _ = it.open_gate(:mill, acme)
     for _ in 0..items { it.news.announce("done", "acme") }
   })
 
