@@ -6,10 +6,9 @@ import ./hurdles { Hurdle }
 pub const full_bloom = 30  // The roses in a garden that no goat has settled in.
 pub const wage = 2         // For each goat that's clearing brambles when the bell rings.
 pub const fee_per_goat = 10
+pub const max_goats_in_fee = 5
 pub const bells_per_job = 30
-
-// A householder gives up on the brambles after this many parish goats, and a fee counts no more.
-pub const max_hired = 5
+pub const max_hired = 5  // A householder gives up on the brambles after this many parish goats.
 
 pub type Roses = Int where 0 <= it <= full_bloom
 
@@ -49,7 +48,7 @@ pub fn Job.fee(self, caller: Owner, roses: Roses) -> Size {
   // However many goats are planted in a garden, no job pays more than this.
   claim result <= 80
 
-  heads = min(@named.count(named => named.owner != caller), max_hired)
+  heads = min(@named.count(named => named.owner != caller), max_goats_in_fee)
   if heads == 0 { 0 } else { heads * fee_per_goat + roses }
 }
 

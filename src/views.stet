@@ -103,7 +103,7 @@ pub fn rules() -> Text {
                each with its chain of followers. All go home to their own owners.
                A goat that's following another won't come, even if it's yours.
     REMOVALS   Whoever leads out the last goat named in a job gets {gardens.fee_per_goat} coins for each
-               named goat but their own, up to {gardens.max_hired} goats, and 1 for each rose that's
+               named goat but their own, up to {gardens.max_goats_in_fee} goats, and 1 for each rose that's
                left. After {gardens.bells_per_job} bells the parish champion clears the garden, and nobody
                is paid. A goat that you sold still counts as your own.
     BRAMBLES   A goat that clears them earns {gardens.wage} coins each bell, unless it settles.
