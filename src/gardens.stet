@@ -48,8 +48,18 @@ pub fn Job.fee(self, caller: Owner, roses: Roses) -> Size {
   // However many goats are planted in a garden, no job pays more than this.
   claim result <= 80
 
-  heads = min(@named.count(named => named.owner != caller), max_goats_in_fee)
-  if heads == 0 { 0 } else { heads * fee_per_goat + roses }
+  fee_for(@named.count(named => named.owner != caller), roses)
+}
+
+// The fee for a firm that has none of the named goats.
+pub fn Job.full_fee(self, roses: Roses) -> Size {
+  claim result == if @named.is_empty() { 0 } else { 10 * min(@named.size, 5) + roses }
+
+  fee_for(@named.size, roses)
+}
+
+fn fee_for(heads: Size, roses: Roses) -> Size {
+  if heads == 0 { 0 } else { min(heads, max_goats_in_fee) * fee_per_goat + roses }
 }
 
 // Whether the next bell is the last of this garden's job.

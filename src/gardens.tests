@@ -25,6 +25,7 @@ test "a fee counts at most five goats, after leaving out the remover's own" {
   owners: List<Owner> = [:parish, :parish, :parish, acme, acme, acme, rival]
   job = Job.naming(List.filled_by(7, at => goat(at, [], [], owners[at])))
   expect [acme, rival, :firm("third")].map(caller => job.fee(caller, 12)) == [52, 62, 62]
+  expect job.full_fee(12) == 62
 }
 
 test "a job doesn't pay after five goats, while a sixth that it names stays" {

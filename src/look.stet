@@ -14,7 +14,7 @@ pub fn at_garden(village: Village, address: Address, firm: FirmName?) -> Text {
   roses = garden.roses.with_noun("rose", "roses")
   heading = """
     {address.householder}'s garden at the {address.name} has {roses}.
-    Wanted: {views.need(garden, herd, views.viewer(firm))}.
+    Wanted: {views.need(garden, herd, firm)}.
 
     """
   if herd.is_empty() { return "{heading}There's not a goat in sight.\n" }

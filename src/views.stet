@@ -3,7 +3,7 @@ import unicode
 import ./addresses { Address }
 import ./firms { FirmName }
 import ./gardens { Garden }
-import ./goats { Goat, Owner }
+import ./goats { Goat }
 import ./herd as following
 import ./hurdles
 import ./words
@@ -35,19 +35,20 @@ pub fn yard(village: Village, name: FirmName) -> Text {
   "{name} has {words.coins(village.firm(name).coins)}.\n{table(rows)}"
 }
 
-// A visitor is shown the fees that a firm with no goats in the gardens would get.
-pub fn viewer(firm: FirmName?) -> Owner {
-  if firm is some(name) { :firm(name) } else { :dealer }
-}
-
-pub fn need(garden: Garden, herd: [Goat], caller: Owner) -> Text {
+// A firm is shown the fee that it would get, and a visitor the full fee.
+pub fn need(garden: Garden, herd: [Goat], firm: FirmName?) -> Text {
   match garden.phase {
     :blooming => "nothing, thank you"
     :brambles(left) => "clear {left.with_noun("bramble", "brambles")}, for {words.coins(gardens.wage)} a goat each bell"
     :removal(job) => {
       named = words.listing(job.outstanding(herd))
       time = job.bells_left.with_noun("bell", "bells")
-      "remove {named} within {time}, for {words.coins(job.fee(caller, garden.roses))}"
+      fee = match firm {
+        some(name) => job.fee(:firm(name), garden.roses)
+        none => job.full_fee(garden.roses)
+      }
+
+      "remove {named} within {time}, for {words.coins(fee)}"
     }
   }
 }
@@ -57,7 +58,7 @@ pub fn jobs(village: Village, firm: FirmName?) -> Text {
   for address in Address.all {
     garden = village.garden(address)
     herd = village.herd_at(address)
-    rows.push([address.name, "{herd.size}", "{garden.roses}", need(garden, herd, viewer(firm))])
+    rows.push([address.name, "{herd.size}", "{garden.roses}", need(garden, herd, firm)])
   }
 
   table(rows)
