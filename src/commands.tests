@@ -163,7 +163,7 @@ test "any send that's refused is given a true reason, and the same one as imagin
   for party in ones + twos + threes {
     var draft = copy village, sent: Text? = none, imagined: Text? = none
     _ = run(edit draft, "acme", :send(:mill, party)) catch e { sent = e.explain() }
-    _ = look.with_goats(village, :mill, "acme", party) catch e { imagined = e.explain() }
+    _ = look.imagine(village, :mill, "acme", party) catch e { imagined = e.explain() }
 
     reasons = true_refusals(village, party)
     expect if sent is some(reason) { reasons.has(reason) } else { reasons.is_empty() }
@@ -188,7 +188,7 @@ test "a hurdle takes a firm's last 10 coins, and none of its score" {
   _ = say(edit village, "acme", "buy {stock(edit village)}")
   if coins == 9 {
     expect say(edit village, "acme", "hurdle mill cecil") fails Refusal.too_dear(10, 9)
-    expect look.with_goats(village, :mill, "acme", [], ["cecil"]).starts_with("If you put Cecil")
+    expect look.imagine(village, :mill, "acme", [], ["cecil"]).starts_with("If you put Cecil")
   } else {
     expect say(edit village, "acme", "hurdle mill cecil") == """
       You put Cecil behind a hurdle in the mill garden, for 10 coins.

@@ -24,18 +24,18 @@ pub fn at_garden(village: Village, address: Address, firm: FirmName?) -> Text {
     + (firm.map(name => forecast(garden, herd, name)) else "")
 }
 
-// Shows the garden as it would be if the firm sent in the goats in `names`, if any, and then put
-// any in `behind` behind a new hurdle.
-pub fn with_goats(
+// Shows the garden as it would be if the firm sent in the goats in `to_send`, and then put those in
+// `behind` behind a new hurdle. Either list may be empty, but not both.
+pub fn imagine(
   village: Village,
   address: Address,
   firm: FirmName,
-  names: [Text],
+  to_send: [Text],
   behind: [Text] = [],
 ) -> Text {
   var garden = village.garden(address), herd = village.herd_at(address), deeds = List<Text>()
-  if not names.is_empty() {
-    party = village.party_to_imagine(firm, address, names)
+  if not to_send.is_empty() {
+    party = village.party_to_imagine(firm, address, to_send)
     herd.extend(party)
     herd.sort_by(goat => goat.id)
     deeds.push("let {words.listing(party.map(goat => goat.name))} into the {address.name} garden")
@@ -44,7 +44,7 @@ pub fn with_goats(
   if not behind.is_empty() {
     hurdle = village.plan_hurdle(address, herd, behind)
     garden = garden.with_hurdle(hurdle)
-    place = if names.is_empty() { "in the {address.name} garden" } else { "there" }
+    place = if to_send.is_empty() { "in the {address.name} garden" } else { "there" }
     deeds.push("put {words.listing(hurdle.names(herd))} behind a hurdle {place}")
   }
 

@@ -48,7 +48,7 @@ test "a visitor sees the same, without the gate" {
 }
 
 test "imagining shows the garden as it would be" {
-  expect with_goats(village(), :mill, "acme", ["rupert"]) == """
+  expect imagine(village(), :mill, "acme", ["rupert"]) == """
     If you let Rupert into the mill garden:
     GOAT     OWNER     HAS              ADMIRES      FOLLOWS
     Rupert   acme      curls hat horns  musk         nobody
@@ -63,39 +63,39 @@ test "imagining shows the garden as it would be" {
 }
 
 test "imagining is refused for goats that couldn't be sent" {
-  expect with_goats(village(), :mill, "rival", ["rupert"]) fails :not_yours(_)
-  expect with_goats(village(), :mill, "acme", ["rupert", "rupert"]) fails :named_twice(_)
-  expect with_goats(village(), :forge, "acme", ["rupert"]) fails :no_goats_wanted(_)
+  expect imagine(village(), :mill, "rival", ["rupert"]) fails :not_yours(_)
+  expect imagine(village(), :mill, "acme", ["rupert", "rupert"]) fails :named_twice(_)
+  expect imagine(village(), :forge, "acme", ["rupert"]) fails :no_goats_wanted(_)
 }
 
 test "a goat from the market can be imagined before it's bought" {
   var stocked = village()
   name = stock(edit stocked)
-  expect with_goats(stocked, :mill, "acme", [name]).ends_with("and pay 60 coins.\n")
+  expect imagine(stocked, :mill, "acme", [name]).ends_with("and pay 60 coins.\n")
 }
 
 test "imagining allows for a hurdle that's standing, unless it imagines another" {
   parted = village_with_hurdle(sweethearts(), [7])
-  view = with_goats(parted, :mill, "acme", ["rupert"])
+  view = imagine(parted, :mill, "acme", ["rupert"])
   expect view.contains("Behind the hurdle for 2 more bells: Pudding.\n")
   expect view.ends_with("would bring out Rupert and Cecil, and pay nothing.\n")
-  expect with_goats(parted, :mill, "acme", ["rupert"], behind: ["cecil"])
+  expect imagine(parted, :mill, "acme", ["rupert"], behind: ["cecil"])
     .ends_with("would bring out Rupert and Pudding, and pay nothing.\n")
 }
 
 test "a goat from the market can be imagined behind a hurdle, but only if it's imagined in" {
   var stocked = village()
   expect stock(edit stocked) == "Trevor"
-  expect with_goats(stocked, :mill, "acme", ["trevor"], behind: ["trevor", "cecil"])
+  expect imagine(stocked, :mill, "acme", ["trevor"], behind: ["trevor", "cecil"])
     .ends_with("would bring out Trevor and Cecil, and pay nothing.\n")
-  expect with_goats(stocked, :mill, "acme", [], behind: ["trevor"]) fails :not_in_garden("Trevor")
+  expect imagine(stocked, :mill, "acme", [], behind: ["trevor"]) fails :not_in_garden("Trevor")
 }
 
 test "a hurdle can be imagined in a garden that's too full to send a goat to" {
   full = village_with_job(List.filled(each(24, 29), goat(0, [], [])))
-  expect with_goats(full, :mill, "acme", [], behind: ["cecil"])
+  expect imagine(full, :mill, "acme", [], behind: ["cecil"])
     .starts_with("If you put Cecil behind a hurdle in the mill garden:\n")
-  expect with_goats(full, :mill, "acme", ["rupert"], behind: ["cecil"]) fails :garden_full
+  expect imagine(full, :mill, "acme", ["rupert"], behind: ["cecil"]) fails :garden_full
 }
 
 test "a half-done job lists just the goats that are left, at the whole fee" {

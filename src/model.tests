@@ -134,7 +134,7 @@ fn sell(edit village: Village, edit sellers: Sellers, firm: FirmName, goat: Goat
 // Imagines the party in the garden, buys any of them that are for sale, and sends them in.
 fn send(edit village: Village, firm: FirmName, address: Address, party: [Goat]) {
   names = party.map(goat => goat.name)
-  preview: Text? = look.with_goats(village, address, firm, names) catch _ { none }
+  preview: Text? = look.imagine(village, address, firm, names) catch _ { none }
   for goat in party {
     if goat.owner is :dealer and not buy(edit village, firm, goat) { return }
   }
@@ -170,7 +170,7 @@ fn hurdle(
   party: [Goat],
 ) {
   names = party.map(goat => goat.name)
-  preview: Text? = look.with_goats(village, address, firm, [], names) catch _ { none }
+  preview: Text? = look.imagine(village, address, firm, [], names) catch _ { none }
   before = copy village
   herd = all_goats(before).filter(goat => goat.place == :garden(address))
   behind = herd.filter(goat => party.has(goat)).map(goat => goat.id)

@@ -145,7 +145,7 @@ fn Session.respond(edit self, connection: listener.Connection, request: Request)
     :jobs => views.jobs(database.state(), @firm())
     :look(address) => look.at_garden(database.state(), address, @firm())
     :imagine(address, names, behind) =>
-      look.with_goats(database.state(), address, @require_firm(), names, behind)
+      look.imagine(database.state(), address, @require_firm(), names, behind)
     :command(command) => run_as(@require_firm(), command)
     :yard => views.yard(database.state(), @require_firm())
   }
