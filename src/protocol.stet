@@ -25,50 +25,53 @@ pub type Command =
   | buy(goat: Text)
   | sell(goat: Text)
 
-table Verb | operands: Str    | purpose: Str {
-  found    | "NAME"           | "start a firm, and get its key"
-  enter    | "NAME KEY"       | "come back to your firm"
-  yard     | ""               | "see your goats and your coins"
-  jobs     | ""               | "see what each garden needs"
-  look     | "GARDEN"         | "see who follows whom"
-  imagine  | "GARDEN GOAT..." | "see who would, if you sent these goats in"
-  send     | "GARDEN GOAT..." | "let your goats into a garden"
-  hurdle   | "GARDEN GOAT..." | "pay to put one or two goats behind a hurdle"
-  open     | "GARDEN"         | "open the gate and call your goats"
-  market   | ""               | "see the goats for sale"
-  buy      | "GOAT"           | "buy one of them"
-  sell     | "GOAT"           | "sell one of yours, for half its price"
-  league   | ""               | "see which firms have earned the most"
-  rules    | ""               | "learn how goats behave"
-  help     | ""               | "show this list"
-  quit     | ""               | "leave"
+// The ways to write a line, in the order that `help` lists them. A verb with several is parsed
+// under its first.
+table Form       | usage: Str                                | purpose: Str {
+  found          | "found NAME"                              | "start a firm, and get its key"
+  enter          | "enter NAME KEY"                          | "come back to your firm"
+  yard           | "yard"                                    | "see your goats and your coins"
+  jobs           | "jobs"                                    | "see what each garden needs"
+  look           | "look GARDEN"                             | "see who follows whom"
+  imagine        | "imagine GARDEN GOAT..."                  | "see who would, if you sent these goats in"
+  send           | "send GARDEN GOAT..."                     | "let your goats into a garden"
+  hurdle         | "hurdle GARDEN GOAT..."                   | "pay to put one or two goats behind a hurdle"
+  imagine_hurdle | "imagine GARDEN [GOAT...] hurdle GOAT..." | "see what a hurdle would do, for free"
+  open           | "open GARDEN"                             | "open the gate and call your goats"
+  market         | "market"                                  | "see the goats for sale"
+  buy            | "buy GOAT"                                | "buy one of them"
+  sell           | "sell GOAT"                               | "sell one of yours, for half its price"
+  league         | "league"                                  | "see which firms have earned the most"
+  rules          | "rules"                                   | "learn how goats behave"
+  help           | "help"                                    | "show this list"
+  quit           | "quit"                                    | "leave"
 }
 
-const imagine_hurdle_form = "imagine GARDEN [GOAT...] hurdle GOAT..."
+fn Form.verb(self) -> Str { @usage.cut(' ').0 }
 
-fn Verb.form(self) -> Text { "{@name} {@operands}".trim_end() }
+const purpose_column = 24
 
 pub fn help() -> Text {
   var text = ""
-  for verb in Verb.all {
-    text.add(help_line(verb.form(), verb.purpose))
-    if verb is :hurdle {
-      text.add("{imagine_hurdle_form}\n")
-      text.add(help_line("", "see what a hurdle would do, for free"))
-    }
-  }
-
+  for form in Form.all { text.add(help_entry(form)) }
   text
 }
 
-fn help_line(form: Str, purpose: Str) -> Text { "{form.pad_end(24)}{purpose}\n" }
+// A usage that's too wide for its column gets a line to itself.
+fn help_entry(form: Form) -> Text {
+  if form.usage.size < purpose_column {
+    "{form.usage.pad_end(purpose_column)}{form.purpose}\n"
+  } else {
+    "{form.usage}\n{" ".repeat(purpose_column)}{form.purpose}\n"
+  }
+}
 
 pub fn parse(line: [u8]) -> Request {
   text = line.utf8_lossy().lower_ascii()
   words = text.words().list()
   first = words.first() else return :blank
-  verb = Verb.from_name(first) else fail Refusal.unknown_command
-  match (verb, words[1..]) {
+  form = Form.all.first_where(it => it.verb() == first) else fail Refusal.unknown_command
+  match (form, words[1..]) {
     (:found, [name]) => :found(parse_firm_name(name))
     (:enter, [name, key]) => :enter(parse_firm_name(name), key)
     (:yard, []) => :yard
@@ -85,7 +88,7 @@ pub fn parse(line: [u8]) -> Request {
     (:rules, []) => :rules
     (:help, _) => :help
     (:quit, []) => :quit
-    else => fail Refusal.usage(verb.form())
+    else => fail Refusal.usage(form.usage)
   }
 }
 
@@ -97,7 +100,7 @@ pub fn is_web_request(line: [u8]) -> Bool {
 // No goat is named Hurdle.
 fn parse_imagine(address: Address, words: [Str]) -> Request {
   at = words.find("hurdle") else return :imagine(address, names(words), [])
-  if at == words.size - 1 { fail Refusal.usage(imagine_hurdle_form) }
+  if at == words.size - 1 { fail Refusal.usage(Form.imagine_hurdle.usage) }
   :imagine(address, names(words[..at]), names(words[at + 1..]))
 }
 

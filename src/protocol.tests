@@ -15,13 +15,14 @@ test "a mistake is explained" {
   expect parse("imagine mill {each("", "hazel")} hurdle") fails :usage(
     "imagine GARDEN [GOAT...] hurdle GOAT..."
   )
+  expect parse("imagine_hurdle mill fig") fails :unknown_command
   expect parse("send mill") fails :usage("send GARDEN GOAT...")
   expect parse("look moon") fails :no_such_garden
   expect parse("found {each("a", "(parish)", "göats", "seventeen-letters")}") fails :bad_firm_name
 }
 
-test "a refusal never repeats a player's control characters" (verb: Verb, rest: List<u8>) {
-  _ = parse(concat(["{verb.name} ", rest])) catch reason {
+test "a refusal never repeats a player's control characters" (form: Form, rest: List<u8>) {
+  _ = parse(concat(["{form.verb()} ", rest])) catch reason {
     expect reason.explain().bytes.all(c => c is ' '..='~')
   }
 }

@@ -21,7 +21,7 @@ test "help and rules explain hurdles" {
   with_server(() => {
     help = send("visitor", "help")
     expect help.contains("\nhurdle GARDEN GOAT...   ")
-    expect help.contains("\nimagine GARDEN [GOAT...] hurdle GOAT...\n")
+    expect help.contains("\nimagine GARDEN [GOAT...] hurdle GOAT...\n{" ".repeat(24)}see what a ")
     expect send("visitor", "rules").contains("\nHURDLES ")
   })
 }
