@@ -1,4 +1,5 @@
 // A garden, its removal job, and what that pays.
+import server/store
 import ./goats { Goat, GoatId, Owner }
 import ./herd as following
 import ./hurdles { Hurdle }
@@ -12,9 +13,12 @@ pub const max_hired = 5  // A householder gives up on the brambles after this ma
 
 pub type Roses = Int where 0 <= it <= full_bloom
 
-// The job keeps its own record of each goat, since one that has left may be gone for good. `owner`
-// is whose own it counts as, which no sale changes.
-pub data NamedGoat { id: GoatId, owner: Owner }
+// The job keeps its own record of each goat, since one that has left may be gone for good.
+// `counts_for` is whose own it is in the fee, which no sale changes.
+pub data NamedGoat { id: GoatId, counts_for: Owner }
+
+// Saved villages have the field under its first name.
+pub NamedGoat is store.Row { counts_for as "owner" }
 
 // A hurdle is kept with the job, so that there can't be one without it.
 pub data Job { named: List<NamedGoat>, bells_left: Size = bells_per_job, hurdle: Hurdle? = none }
@@ -28,7 +32,7 @@ pub data Garden {
 }
 
 pub fn Job.naming(herd: [Goat]) -> Job {
-  Job { named: herd.map(goat => NamedGoat { id: goat.id, owner: goat.counts_for() }) }
+  Job { named: herd.map(goat => NamedGoat { id: goat.id, counts_for: goat.counts_for() }) }
 }
 
 pub fn Job.names(self, goat: Goat) -> Bool { @named.any(named => named.id == goat.id) }
@@ -42,13 +46,14 @@ pub fn Job.outstanding(self, herd: [Goat]) -> List<Text> {
 // that's left.
 pub fn Job.fee(self, caller: Owner, roses: Roses) -> Size {
   // Nobody earns anything from a job for just their own goats.
-  claim (result == 0) == every named in @named { named.owner == caller }
-  claim result == 0 or result == 10 * min(@named.count(named => named.owner != caller), 5) + roses
+  claim (result == 0) == every named in @named { named.counts_for == caller }
+  claim result == 0
+    or result == 10 * min(@named.count(named => named.counts_for != caller), 5) + roses
 
   // However many goats are planted in a garden, no job pays more than this.
   claim result <= 80
 
-  fee_for(@named.count(named => named.owner != caller), roses)
+  fee_for(@named.count(named => named.counts_for != caller), roses)
 }
 
 // The fee for a firm that has none of the named goats.

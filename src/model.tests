@@ -230,7 +230,7 @@ fn open(edit village: Village, firm: FirmName, address: Address) -> Int {
   var fee = 0, is_done = false
   if garden.phase is :removal(job) {
     is_done = job.named.all(named => stayers.all(goat => goat.id != named.id))
-    heads = job.named.count(named => named.owner != :firm(firm))
+    heads = job.named.count(named => named.counts_for != :firm(firm))
     if is_done and heads > 0 { fee = 10 * min(heads, 5) + garden.roses }
   }
 
@@ -252,7 +252,8 @@ fn open(edit village: Village, firm: FirmName, address: Address) -> Int {
 // Checks what a bell has made of the garden's work, and that it hired a goat only for brambles.
 fn expect_work(before: Village, after: Village, sellers: Sellers, address: Address, workers: Size) {
   herd = all_goats(before).filter(goat => goat.place == :garden(address))
-  named = herd.map(goat => NamedGoat { id: goat.id, owner: sellers.get(goat.id) else goat.owner })
+  named =
+    herd.map(goat => NamedGoat { id: goat.id, counts_for: sellers.get(goat.id) else goat.owner })
   new_job = Phase.removal(Job { named, bells_left: 30 })
   was = before.garden(address)
   now = after.garden(address)

@@ -130,8 +130,8 @@ pub fn Village.is_in_garden(self, id: GoatId, address: Address) -> Bool {
   @goats.get(id)?.place == :garden(address)
 }
 
-// Whether the goat is in that garden, and counts for the owner that its job lists.
+// Whether the goat is in that garden, and counts for whoever its job says that it does.
 pub fn Village.has_as_named(self, named: NamedGoat, address: Address) -> Bool {
   goat = @goats.get(named.id) else return false
-  goat.place == :garden(address) and goat.counts_for() == named.owner
+  goat.place == :garden(address) and goat.counts_for() == named.counts_for
 }

@@ -270,7 +270,7 @@ test "the rules don't let a job be paid and stay open, or come back" {
 test "the rules don't let a job list a firm's goat as anyone else's" {
   village = starters_at_mill([2])
   owner = each(acme, rival, parish, Owner.farm)
-  garden = Garden { phase: :removal(Job { named: [NamedGoat { id: 2, owner }] }) }
+  garden = Garden { phase: :removal(Job { named: [NamedGoat { id: 2, counts_for: owner }] }) }
   expect village.broken_by(parish, it => it.put_garden(:mill, garden))
     == if owner == acme { none } else { some(posting_rule) }
 }
