@@ -20,19 +20,13 @@ pub fn favorite(herd: [Goat], behind: [GoatId], at: Size) -> Size? {
     leader < herd.size and behind.has(herd[leader].id) == behind.has(herd[at].id)
   }
 
-  // It follows another goat that it admires, and there's none in sight that it likes better.
+  // It follows only another goat, and one that it admires.
   claim if result is some(leader) {
     leader < herd.size and leader != at and herd[at].hearts_for(herd[leader]) > 0
   }
 
-  claim every other in 0..herd.size {
-    if can_see(herd, behind, at, other) and herd[at].hearts_for(herd[other]) > 0 {
-      result is some(leader) and not herd[at].prefers(herd[other], herd[leader])
-    }
-  }
-
-  // The same in sides, hearts and ages, so that a slip in `can_see` or `prefers` can't hide. A tie
-  // goes to the younger.
+  // There's none in sight that it likes better, and a tie goes to the younger. This is put in
+  // sides, hearts and ages, so that a slip in `can_see` or `prefers` can't hide.
   claim every other in 0..herd.size {
     if other != at and behind.has(herd[other].id) == behind.has(herd[at].id) {
       hearts = herd[at].hearts_for(herd[other])
