@@ -173,6 +173,9 @@ fn explain_failed_save(failure: error.Error) -> Text {
 // ## Taking on a firm
 
 fn Session.found(edit self, connection: listener.Connection, name: FirmName) -> Text {
+  // It takes on no firm but the one that was named.
+  claim @firm() == (old self).firm() or (@firm() == name and Session.act_for(_, name) called)
+
   // Until the firm is saved, someone else may still take its name.
   claim before Session.act_for(_, _) { saved_state.Database.change returned _ }
 
@@ -195,6 +198,9 @@ fn Session.found(edit self, connection: listener.Connection, name: FirmName) -> 
 }
 
 fn Session.enter(edit self, connection: listener.Connection, name: FirmName, key: Str) -> Text {
+  // It takes on no firm but the one that was named.
+  claim @firm() == (old self).firm() or (@firm() == name and Session.act_for(_, name) called)
+
   // Nobody gets in without that being counted.
   claim if succeeds { Entries.record(name) called }
 
