@@ -14,8 +14,12 @@ import ./village {
 import ./words
 
 pub fn run(edit village: Village, firm: FirmName, command: Command) -> Text {
-  // These saved rules are proved here one at a time, since the search for them all is too long.
   claim if succeeds and (old village).is_valid() { village.is_valid() }
+
+  // These claims add no rule. All thirteen in village/rules.stet are proved where a change is
+  // saved, but the search for them all at once runs out. These seven have been the hardest to prove
+  // there, so each gets a search of its own here. The other six need no help. If a change leaves
+  // one of those unproved, claim it here too.
   claim if succeeds and (old village).is_valid() {
     every at: Address {
       if ends_only_when_done(old village, village, at) returns ok { ok }
